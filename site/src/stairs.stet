@@ -1,0 +1,109 @@
+// A staircase, and the surfaces that it gives a spring to land on. Lengths are in centimeters. The
+// nose of the top step is at (0, 0), the stairs go down to the right, and y points up.
+
+pub const top_step_width = 60
+pub const floor_width = 200
+pub const doormat_thickness = 2
+
+const book_width = 19
+pub const book_thickness = 3
+const slipper_heel_width = 15
+const slipper_toe_width = 6
+
+// A soft material soaks up the wave in a spring that stands on it, at the rate `softness`.
+pub table Material | grip: F64 | softness: F64 {
+  wood             | 0.53      | 0.0
+  book             | 0.3       | 0.0
+  slipper          | 0.9       | 0.6
+  doormat          | 1.2       | 5.0
+}
+
+pub type Clutter = nothing | book | books | slipper
+pub type Rise = Int where 10 <= it <= 30
+pub type Tread = Int where 22 <= it <= 30
+
+// `rise` is how far the step lies below the one before it.
+pub data Step { rise: Rise, tread: Tread, clutter: Clutter = :nothing }
+
+// The doormat lies against the last riser, which is `last_rise` high.
+pub data Staircase { steps: List<Step>, last_rise: Rise, doormat_width: Int }
+
+// A level stretch of the stairs' outline, which is solid below `height`. The top step is step 0,
+// and the floor is the one after the last.
+pub data Surface { left: Int, right: Int, height: Int, material: Material, step: Int }
+
+pub fn Staircase.floor_step(self) -> Int { @steps.size + 1 }
+
+// The woodwork alone, with one surface for each step from the top one to the floor.
+pub fn Staircase.treads(self) -> List<Surface> {
+  var last = Surface { left: -top_step_width, right: 0, height: 0, material: :wood, step: 0 }
+  var treads: List<Surface> = [last]
+  for step in @steps {
+    last = last.next_tread(step.rise, step.tread)
+    treads.push(last)
+  }
+
+  treads.push(last.next_tread(@last_rise, floor_width))
+  treads
+}
+
+fn Surface.next_tread(self, rise: Int, width: Int) -> Surface {
+  Surface { ..self, left: @right, right: @right + width, height: @height - rise, step: @step + 1 }
+}
+
+// The outline from left to right, with whatever lies on each step.
+pub fn Staircase.surfaces(self) -> List<Surface> {
+  var surfaces = List<Surface>()
+  for tread in @treads() {
+    var left = tread.left
+    for pad in @pads_on(tread.step) {
+      height = tread.height + pad.thickness
+      surfaces.push(Surface {
+        ..tread,
+        left,
+        right: left + pad.width,
+        height,
+        material: pad.material,
+      })
+
+      left += pad.width
+    }
+
+    surfaces.push(Surface { ..tread, left })
+  }
+
+  surfaces
+}
+
+// Something that lies on a step. A step's pads lie end to end, starting from its riser.
+data Pad { width: Int, thickness: Int, material: Material }
+
+fn Staircase.pads_on(self, step: Int) -> List<Pad> {
+  if step == 0 { return [] }
+  if step == @floor_step() {
+    return [Pad { width: @doormat_width, thickness: doormat_thickness, material: :doormat }]
+  }
+
+  match @steps[step - 1].clutter {
+    :nothing => []
+    :book => [Pad { width: book_width, thickness: book_thickness, material: :book }]
+    :books => [Pad { width: book_width, thickness: 2 * book_thickness, material: :book }]
+    :slipper => [
+      Pad { width: slipper_heel_width, thickness: 2, material: :slipper },
+      Pad { width: slipper_toe_width, thickness: 4, material: :slipper },
+    ]
+  }
+}
+
+// What a person would call a surface, as in "the book on step 3".
+pub fn Staircase.name_of(self, surface: Surface) -> Text {
+  match surface.material {
+    :doormat => "the doormat"
+    :slipper => "the slipper on step {surface.step}"
+    :book if @steps[surface.step - 1].clutter == :books => "the books on step {surface.step}"
+    :book => "the book on step {surface.step}"
+    :wood if surface.step == 0 => "the top step"
+    :wood if surface.step == @floor_step() => "the floor"
+    :wood => "step {surface.step}"
+  }
+}
