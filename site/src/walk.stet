@@ -1,0 +1,117 @@
+// The referee. It sees only a spring's recorded contacts with the stairs, and from those it counts
+// the strides and calls the result.
+import ./stairs { Surface }
+
+// The head is the end that starts on top, and the tail is the one that starts on the step.
+pub type End = head | tail
+
+pub type Touch =
+  // An end came down flat.
+  | landing(End)
+  // The side of the spring struck the stairs while neither end was down.
+  | side
+  // The spring came to rest as an upright pile, with one end down.
+  | standing
+
+// `x` is how far across the contact was, and `frame` is when it happened.
+pub data Contact { touch: Touch, surface: Surface, x: F64, frame: Int }
+
+// A stall or a tumble holds the contact at which it began.
+pub type Verdict = home(Contact) | stall(Contact) | tumble(Contact)
+
+pub type Walk {
+  pub readonly contacts: List<Contact>,
+  // The first is where the spring stood when it was let go, and each of the others ends a stride.
+  pub readonly footfalls: List<Contact>,
+  // The lowest landing so far, which is the one that the next stride has to beat.
+  pub readonly footing: Contact,
+}
+  claim not @footfalls.is_empty()
+  claim every footfall in @footfalls { footfall.touch is :landing(_) }
+  claim every footfall in @footfalls {
+    any contact in @contacts { identical(contact, footfall) }
+  }
+  // Each footfall is lower than all of those before it, so no surface is ever counted twice.
+  claim every later in 0..@footfalls.size {
+    every earlier in 0..later {
+      @footfalls[later].surface.height < @footfalls[earlier].surface.height
+    }
+  }
+  // The ends take turns.
+  claim every i in 1..@footfalls.size { @footfalls[i].touch != @footfalls[i - 1].touch }
+  claim if not has_tumbled(@contacts) { @footing.touch == @footfalls[@footfalls.size - 1].touch }
+  claim @footing.touch is :landing(_)
+  claim any contact in @contacts { identical(contact, @footing) }
+  claim every contact in @contacts {
+    if contact.touch is :landing(_) { @footing.surface.height <= contact.surface.height }
+  }
+
+fn has_tumbled(contacts: [Contact]) -> Bool { contacts.any(contact => contact.touch == :side) }
+
+// A walk begins with the spring standing on its tail.
+pub fn Walk.new(surface: Surface, x: F64) -> Walk {
+  claim result.strides() == 0
+
+  start = Contact { touch: :landing(:tail), surface, x, frame: 0 }
+  Walk { contacts: [start], footfalls: [start], footing: start }
+}
+
+pub fn Walk.strides(self) -> Int { @footfalls.size - 1 }
+
+pub fn Walk.record(edit self, contact: Contact) {
+  spec is_stride = contact.touch is :landing(_)
+    and contact.touch != (old @footfalls)[(old @footfalls).size - 1].touch
+    and (every earlier in old @contacts { earlier.touch != :side })
+    and every earlier in old @contacts {
+      if earlier.touch is :landing(_) { contact.surface.height < earlier.surface.height }
+    }
+
+  claim identical(@contacts, old @contacts + [contact])
+  claim identical(@footfalls, if is_stride { old @footfalls + [contact] } else { old @footfalls })
+
+  if contact.touch is :landing(_) and contact.surface.height < @footing.surface.height {
+    if contact.touch != @footing.touch and not has_tumbled(@contacts) { @footfalls.push(contact) }
+    @footing = contact
+  }
+
+  @contacts.push(contact)
+}
+
+// The result of a walk that's over.
+pub fn Walk.verdict(self) -> Verdict {
+  spec last = @contacts[@contacts.size - 1]
+  spec has_fallen = any contact in @contacts { contact.touch == :side }
+  spec is_on_doormat = last.touch == :standing and last.surface.material == :doormat
+  claim (result is :tumble(_)) == has_fallen
+  claim (result is :home(_)) == (is_on_doormat and not has_fallen)
+
+  // A tumble began at the first contact by the spring's side.
+  claim if result is :tumble(began) {
+    any i in 0..@contacts.size {
+      identical(@contacts[i], began)
+        and began.touch == :side
+        and every j in 0..i { @contacts[j].touch != :side }
+    }
+  }
+
+  // A stall began at a landing that the spring never got below.
+  claim if result is :stall(began) {
+    began.touch is :landing(_)
+      and (any contact in @contacts { identical(contact, began) })
+      and every contact in @contacts {
+        if contact.touch is :landing(_) { began.surface.height <= contact.surface.height }
+      }
+  }
+
+  if @contacts.first_where(contact => contact.touch == :side) is some(fall) { return :tumble(fall) }
+  finish = @contacts[@contacts.size - 1]
+  if finish.touch == :standing and finish.surface.material == :doormat { return :home(finish) }
+  :stall(@footing)
+}
+
+// The contact that a verdict rests on.
+pub fn Verdict.contact(self) -> Contact {
+  match self {
+    :home(contact) | :stall(contact) | :tumble(contact) => contact
+  }
+}

@@ -1,0 +1,74 @@
+import ./stairs { Material }
+
+fn ledge(height: Int, material: Material = :wood) -> Surface {
+  Surface { left: 0, right: 24, height, material, step: 0 }
+}
+
+// The contacts' frames count from 1, so a frame says which of them a footfall or a verdict names.
+fn walk_of(touches: [(Touch, Surface)]) -> Walk {
+  var walk = Walk(ledge(0), -8.0)
+  for i, (touch, surface) in touches {
+    walk.record(Contact { touch, surface, x: 8.0, frame: i + 1 })
+  }
+
+  walk
+}
+
+fn head(height: Int, material: Material = :wood) -> (Touch, Surface) {
+  (:landing(:head), ledge(height, material: material))
+}
+
+fn tail(height: Int, material: Material = :wood) -> (Touch, Surface) {
+  (:landing(:tail), ledge(height, material: material))
+}
+
+fn stride_frames(touches: [(Touch, Surface)]) -> List<Int> {
+  walk_of(touches).footfalls[1..].map(footfall => footfall.frame)
+}
+
+fn call_of(touches: [(Touch, Surface)]) -> Text {
+  match walk_of(touches).verdict() {
+    :home(contact) => "home at {contact.frame}"
+    :stall(contact) => "stall at {contact.frame}"
+    :tumble(contact) => "tumble at {contact.frame}"
+  }
+}
+
+test "a stride is the opposite end landing lower" {
+  expect stride_frames([head(-20), tail(-40), head(-41)]) == [1, 2, 3]
+}
+
+test "a bounce, a level landing and a landing higher up aren't strides" {
+  expect stride_frames([head(-20), head(-20), tail(-20), tail(-17), tail(-40)]) == [1, 5]
+}
+
+test "a hop to a lower step on the same end isn't a stride" {
+  expect stride_frames([head(-20), head(-40), tail(-60)]) == [1, 3]
+}
+
+test "once an end slips off a book, the other has to land below the step" {
+  expect stride_frames([head(-17, material: :book), head(-20), tail(-20)]) == [1]
+}
+
+test "nothing counts after a tumble" {
+  expect stride_frames([head(-20), (:side, ledge(-20)), tail(-40)]) == [1]
+}
+
+test "standing on the doormat is the only way home" {
+  doormat = ledge(-38, material: :doormat)
+  arrival = [head(-20), tail(-38, material: :doormat)]
+  expect call_of(arrival + [(:standing, doormat)]) == "home at 3"
+  expect call_of(arrival) == "stall at 2"
+  expect call_of(arrival + [head(-38, material: :doormat)]) == "stall at 2"
+  expect call_of(arrival + [head(-40), (:standing, ledge(-40))]) == "stall at 3"
+}
+
+test "a spring that never leaves the top step stalls there" {
+  expect call_of([]) == "stall at 0"
+  expect call_of([(:standing, ledge(0))]) == "stall at 0"
+}
+
+test "a tumble begins at the first fall, even if it ends upright on the doormat" {
+  falls: List<(Touch, Surface)> = [head(-20), (:side, ledge(-20)), (:side, ledge(-40))]
+  expect call_of(falls + [(:standing, ledge(-58, material: :doormat))]) == "tumble at 2"
+}
