@@ -1,0 +1,102 @@
+// How the stairs push on a coil, and which of their surfaces a coil is touching.
+import ./coil { Coil, contact_damping, contact_stiffness, radius }
+import ./plane { Vector, vector }
+import ./stairs { Staircase, Surface }
+
+// A coil this close to a surface is touching it.
+const touching_gap = 0.3
+
+// A point that's deeper than this below a surface got there from the side.
+const deepest_dent = 1.0
+
+pub type Ground {
+  surfaces: List<Surface>,
+  // For each centimeter from the left, the position of the surface that's there.
+  columns: List<Size>,
+}
+
+pub fn Ground.new(stairs: Staircase) -> Ground {
+  surfaces = stairs.surfaces()
+  var columns = List<Size>()
+  for i, surface in surfaces { columns.grow_by(surface.right - surface.left, i) }
+  Ground { surfaces, columns }
+}
+
+// The top step and the floor go on forever.
+fn Ground.position_at(self, x: F64) -> Size {
+  @columns[(x - F64(@surfaces[0].left)).to_int_clamped(0, @columns.size - 1)]
+}
+
+pub fn Ground.surface_at(self, x: F64) -> Surface { @surfaces[@position_at(x)] }
+
+// Pushes the coil's edge at `arm` from its center out of the stairs, by the shortest way.
+pub fn Ground.repel_edge(self, edit coil: Coil, arm: Vector) {
+  point = coil.center + arm
+  at = @position_at(point.x)
+  surface = @surfaces[at]
+  var depth = F64(surface.height) - point.y, way_out = vector(0.0, 1.0)
+  if depth <= 0.0 { return }
+
+  if @is_open(at + 1, point.y) and F64(surface.right) - point.x < depth {
+    (depth, way_out) = (F64(surface.right) - point.x, vector(1.0, 0.0))
+  }
+
+  if @is_open(at - 1, point.y) and point.x - F64(surface.left) < depth {
+    (depth, way_out) = (point.x - F64(surface.left), vector(-1.0, 0.0))
+  }
+
+  press(edit coil, arm, way_out, depth, surface.material.grip)
+}
+
+fn Ground.is_open(self, at: Int, y: F64) -> Bool {
+  @surfaces.get(at) is some(surface) and F64(surface.height) < y
+}
+
+// Pushes an end coil off any corner that it's lying across. `inward` points into the spring.
+pub fn Ground.repel_face(self, edit coil: Coil, inward: Vector) {
+  if inward.y <= 0.0 { return }
+  for at in @position_at(coil.center.x - radius)..@position_at(coil.center.x + radius) {
+    (left, right) = (@surfaces[at], @surfaces[at + 1])
+    upper = if left.height > right.height { left } else { right }
+    arm = vector(F64(left.right), F64(upper.height)) - coil.center
+    depth = arm.dot(inward)
+    if 0.0 < depth < deepest_dent and arm.dot(coil.across).abs() < radius {
+      press(edit coil, arm, inward, depth, upper.material.grip)
+    }
+  }
+}
+
+fn press(edit coil: Coil, arm: Vector, way_out: Vector, depth: F64, grip: F64) {
+  velocity = coil.velocity + arm.perpendicular() * coil.spin
+  pressure = max(0.0, contact_stiffness * depth - contact_damping * velocity.dot(way_out))
+  along = way_out.perpendicular()
+  friction = (-contact_damping * velocity.dot(along)).clamp(-grip * pressure, grip * pressure)
+  force = way_out * pressure + along * friction
+  coil.push(force, arm.cross(force))
+}
+
+// The lowest surface that a nearly level coil lies on, of those on the step below its center.
+pub fn Ground.surface_under_face(self, coil: Coil) -> Surface? {
+  step = @surface_at(coil.center.x).step
+  reach = radius * coil.across.x.abs()
+  nearby = @surfaces[@position_at(coil.center.x - reach)..@position_at(coil.center.x + reach) + 1]
+  nearby.filter(it => it.step == step and lies_on(coil, it)).min_by(it => it.height)
+}
+
+fn lies_on(coil: Coil, surface: Surface) -> Bool {
+  reach = radius * coil.across.x.abs()
+  slope = coil.across.y / coil.across.x
+  from = max(-reach, F64(surface.left) - coil.center.x)
+  to = min(reach, F64(surface.right) - coil.center.x)
+  is_touching(coil.center.y + min(from * slope, to * slope), surface)
+}
+
+// The surface that a point is touching from above.
+pub fn Ground.surface_under(self, point: Vector) -> Surface? {
+  surface = @surface_at(point.x)
+  if is_touching(point.y, surface) { surface } else { none }
+}
+
+fn is_touching(y: F64, surface: Surface) -> Bool {
+  -deepest_dent < y - F64(surface.height) < touching_gap
+}
