@@ -3,9 +3,9 @@
 import ./plane { Vector, vector }
 
 pub const radius = 7.4
-pub const thickness = 0.3
+pub const thickness = 0.245
 pub const gravity = 981.0
-const inertia = 0.32 * radius * radius
+const inertia = 0.315 * radius * radius
 
 // Things that touch are held apart by a very stiff spring and a damper.
 pub const contact_stiffness = 600_000.0

@@ -33,23 +33,28 @@ pub fn Ground.surface_at(self, x: F64) -> Surface { @surfaces[@position_at(x)] }
 pub fn Ground.repel_edge(self, edit coil: Coil, arm: Vector) {
   point = coil.center + arm
   at = @position_at(point.x)
-  surface = @surfaces[at]
-  var depth = F64(surface.height) - point.y, way_out = vector(0.0, 1.0)
+  var surface = @surfaces[at]
+  depth = F64(surface.height) - point.y
   if depth <= 0.0 { return }
 
-  if @is_open(at + 1, point.y) and F64(surface.right) - point.x < depth {
-    (depth, way_out) = (F64(surface.right) - point.x, vector(1.0, 0.0))
+  // An edge that's pushed out of a riser may also be in the surface at its foot.
+  (to_left, to_right) = (point.x - F64(surface.left), F64(surface.right) - point.x)
+  if to_right < depth and @is_lower(at + 1, surface) {
+    press(edit coil, arm, vector(1.0, 0.0), to_right, surface.material.grip)
+    surface = @surfaces[at + 1]
+  } else if to_left < depth and @is_lower(at - 1, surface) {
+    press(edit coil, arm, vector(-1.0, 0.0), to_left, surface.material.grip)
+    surface = @surfaces[at - 1]
   }
 
-  if @is_open(at - 1, point.y) and point.x - F64(surface.left) < depth {
-    (depth, way_out) = (point.x - F64(surface.left), vector(-1.0, 0.0))
+  dent = F64(surface.height) - point.y
+  if dent > 0.0 {
+    press(edit coil, arm, vector(0.0, 1.0), dent, surface.material.grip)
   }
-
-  press(edit coil, arm, way_out, depth, surface.material.grip)
 }
 
-fn Ground.is_open(self, at: Int, y: F64) -> Bool {
-  @surfaces.get(at) is some(surface) and F64(surface.height) < y
+fn Ground.is_lower(self, at: Int, than: Surface) -> Bool {
+  @surfaces.get(at) is some(surface) and surface.height < than.height
 }
 
 // Pushes an end coil off any corner that it's lying across. `inward` points into the spring.

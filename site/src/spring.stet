@@ -4,8 +4,8 @@ import ./ground { Ground }
 import ./plane { Vector, vector }
 import ./wire
 
-pub const fewest_coils = 24
-pub const most_coils = 56
+pub const fewest_coils = 28
+pub const most_coils = 60
 pub const stiffest = 10
 
 pub type Length = Int where fewest_coils <= it <= most_coils
@@ -45,19 +45,8 @@ fn resting_height(number: Int, length: Length) -> F64 {
 pub fn Spring.tail(self) -> Coil { @coils[0] }
 pub fn Spring.head(self) -> Coil { @coils[@coils.size - 1] }
 
-// Each notch makes the wire about a fifth stiffer.
-table wire_stiffness(stiffness: Stiffness) -> F64 {
-  1    => 900.0
-  2    => 1100.0
-  3    => 1350.0
-  4    => 1650.0
-  5    => 2000.0
-  6    => 2450.0
-  7    => 3000.0
-  8    => 3650.0
-  9    => 4450.0
-  else => 5400.0
-}
+// Each notch makes the wire a sixth stiffer than the one below.
+fn wire_stiffness(stiffness: Stiffness) -> F64 { 2400.0 * (7.0 / 6.0).powi(stiffness - 5) }
 
 // Moves the spring on by one tick. `drag` is the share of its speed that it loses in a second.
 pub fn Spring.advance(edit self, ground: Ground, drag: F64) {
@@ -78,6 +67,8 @@ pub fn Spring.advance(edit self, ground: Ground, drag: F64) {
     ground.repel_edge(edit coil, coil.across * -radius)
     coil.advance(tick, drag)
   }
+
+  for i in 0..last { wire.keep_apart(edit @coils[i], edit @coils[i + 1]) }
 }
 
 // Puts one coil where a hand wants it, and stops it there.

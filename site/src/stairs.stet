@@ -12,15 +12,15 @@ const slipper_toe_width = 6
 
 // A soft material soaks up the wave in a spring that stands on it, at the rate `softness`.
 pub table Material | grip: F64 | softness: F64 {
-  wood             | 0.53      | 0.0
-  book             | 0.3       | 0.0
+  wood             | 0.28      | 0.0
+  book             | 0.2       | 0.0
   slipper          | 0.9       | 0.6
   doormat          | 1.2       | 5.0
 }
 
 pub type Clutter = nothing | book | books | slipper
-pub type Rise = Int where 10 <= it <= 30
-pub type Tread = Int where 22 <= it <= 30
+pub type Rise = Int where 14 <= it <= 28
+pub type Tread = Int where 22 <= it <= 28
 
 // `rise` is how far the step lies below the one before it.
 pub data Step { rise: Rise, tread: Tread, clutter: Clutter = :nothing }

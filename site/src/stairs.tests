@@ -4,7 +4,7 @@ fn cluttered() -> Staircase {
     Step { rise: 15, tread: 26, clutter: :slipper },
     Step { rise: 18, tread: 22, clutter: :book },
   ]
-  Staircase { steps, last_rise: 12, doormat_width: 40 }
+  Staircase { steps, last_rise: 14, doormat_width: 40 }
 }
 
 test "books, slippers and the doormat raise the outline where they lie" {
@@ -18,8 +18,8 @@ test "books, slippers and the doormat raise the outline where they lie" {
     (45, 50, -35),
     (50, 69, -50),
     (69, 72, -53),
-    (72, 112, -63),
-    (112, 272, -65),
+    (72, 112, -65),
+    (112, 272, -67),
   ]
 }
 
@@ -40,7 +40,7 @@ test "every surface has a name" {
 }
 
 test "the outline has no gaps, and each step lies below all of the one before" (steps: List<Step>) {
-  surfaces = Staircase { steps, last_rise: 10, doormat_width: 40 }.surfaces()
+  surfaces = Staircase { steps, last_rise: 14, doormat_width: 40 }.surfaces()
   for i in 1..surfaces.size {
     (before, surface) = (surfaces[i - 1], surfaces[i])
     expect before.right == surface.left and surface.left < surface.right

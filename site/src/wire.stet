@@ -5,17 +5,18 @@ import ./coil { Coil, contact_damping, contact_stiffness, gravity, radius, thick
 import ./plane { Vector }
 
 // These two are multiples of the stiffness in stretching.
-const shear_ratio = 48.0
-const bend_ratio = 1.08 * radius * radius
+const shear_ratio = 44.0
+const bend_ratio = radius * radius
 
 // Each damper is given as a time, which multiplies its stiffness.
-const stretch_damping = 0.0155
-const shear_damping = 0.001
-const bend_damping = 0.0004
+const stretch_damping = 0.0147
+const shear_damping = 0.0009
+const bend_damping = 0.0003
 
 // The wire is wound tight, so it takes this much force to part two coils at all.
-const pretension = 0.4 * gravity
-const wire_grip = 0.25
+const pretension = 0.13 * gravity
+const wire_grip = 0.21
+const least_spacing = thickness / 3.0
 
 // What the wire does to the coil nearer the tail. The other gets the opposite force.
 pub data Pull { force: Vector, torque: F64, next_torque: F64 }
@@ -73,6 +74,15 @@ pub fn pull(coil: Coil, next: Coil, stiffness: F64) -> Pull {
   Pull { force, torque: balance + bending, next_torque: balance - bending }
 }
 
-// How far the next coil's center lies ahead of this one's. If it were ever negative, one would have
-// passed through the other.
-pub fn spacing(coil: Coil, next: Coil) -> F64 { strain(coil, next).stretch }
+// A hard landing would drive coils right through each other, so this stops them short of that.
+// It moves only the next coil, and so doesn't disturb the pairs that are nearer the tail.
+pub fn keep_apart(edit coil: Coil, edit next: Coil) {
+  axis = (coil.axis() + next.axis()).normalize_or_zero()
+  shortfall = least_spacing - (next.center - coil.center).dot(axis)
+  if shortfall <= 0.0 { return }
+
+  next.center += axis * shortfall
+  closing = max(0.0, (coil.velocity - next.velocity).dot(axis))
+  coil.velocity -= axis * (closing / 2.0)
+  next.velocity += axis * (closing / 2.0)
+}

@@ -1,0 +1,143 @@
+// One trip down the stairs. It moves the spring a frame at a time, keeps each frame for replays,
+// and tells the referee of each contact.
+import ./coil { Coil, radius, thickness }
+import ./ground { Ground }
+import ./hand { Throw }
+import ./spring { Spring, start_x, ticks_a_second }
+import ./stairs { Staircase, Surface }
+import ./walk { Contact, End, Touch, Walk }
+
+pub const frames_a_second = 60
+
+const air_drag = 0.02
+
+// A spring that has got no lower for this many frames is helped to settle, and then given up on.
+const frames_until_settling = 150
+const frames_until_over = 300
+const settling_drag = 3.0
+
+// A spring is at rest if no coil has strayed this far in this many frames.
+const resting_distance = 0.6
+const resting_frames = 30
+
+// An end is down flat if it's within about 25 degrees of level. A coil is on its edge if it's more
+// than 60 degrees from level.
+const flat_cosine = 0.9
+const edge_cosine = 0.5
+
+// The surface that each part of the spring is touching.
+data Touches { head: Surface?, tail: Surface?, side: Surface? }
+
+pub type Run {
+  pub readonly throw: Throw,
+  pub readonly frames: List<Spring>,
+  pub readonly walk: Walk,
+  pub readonly is_over: Bool,
+  ground: Ground,
+  touches: Touches,
+}
+  claim not @frames.is_empty()
+  // Every frame shows the spring that the player chose.
+  claim every frame in @frames { frame.design == @throw.design }
+
+pub fn Run.new(stairs: Staircase, throw: Throw) -> Run {
+  ground = Ground(stairs)
+  spring = hand.release(hand.arches(throw.design, ground)[throw.arch], throw.flick)
+  top_step = ground.surface_at(start_x)
+  touches = Touches { head: none, tail: top_step, side: none }
+
+  // A full arch can drag the tail forward from where it stood.
+  walk = Walk(top_step, spring.tail().center.x)
+  Run { throw, frames: [spring], walk, is_over: false, ground, touches }
+}
+
+pub fn Run.last_frame(self) -> Int { @frames.size - 1 }
+
+// Adds a frame, unless the run is over.
+pub fn Run.advance(edit self) {
+  if @is_over { return }
+  var spring = @frames[@last_frame()]
+  drag = @drag()
+  for _ in 0..ticks_a_second / frames_a_second { spring.advance(@ground, drag) }
+  @frames.push(spring)
+  @record_contacts(spring)
+
+  if @is_at_rest() or @idle_frames() >= frames_until_over {
+    @is_over = true
+    @record_standing(spring)
+  }
+}
+
+fn Run.idle_frames(self) -> Int { @last_frame() - @walk.footing.frame }
+
+fn Run.drag(self) -> F64 {
+  softness =
+    max(@touches.head?.material.softness else 0.0, @touches.tail?.material.softness else 0.0)
+  max(softness, if @idle_frames() > frames_until_settling { settling_drag } else { air_drag })
+}
+
+fn Run.record(edit self, touch: Touch, surface: Surface, x: F64) {
+  @walk.record(Contact { touch, surface, x, frame: @last_frame() })
+}
+
+// Records each touch that's new in this frame.
+fn Run.record_contacts(edit self, spring: Spring) {
+  head = surface_under_end(spring, :head, @ground)
+  tail = surface_under_end(spring, :tail, @ground)
+  if head is some(surface) and head != @touches.head {
+    @record(:landing(:head), surface, spring.head().center.x)
+  }
+
+  if tail is some(surface) and tail != @touches.tail {
+    @record(:landing(:tail), surface, spring.tail().center.x)
+  }
+
+  // While an end is down, a coil that brushes the stairs is just part of the stride.
+  var side: Surface? = none
+  if head is none and tail is none and side_touch(spring, @ground) is some((surface, x)) {
+    side = surface
+    if side != @touches.side { @record(:side, surface, x) }
+  }
+
+  @touches = Touches { head, tail, side }
+}
+
+fn surface_under_end(spring: Spring, end: End, ground: Ground) -> Surface? {
+  (coil, up) = if end == :head { (spring.head(), -1.0) } else { (spring.tail(), 1.0) }
+  if coil.axis().y * up > flat_cosine { ground.surface_under_face(coil) } else { none }
+}
+
+// Where a coil from the middle half of the spring has its edge on the stairs.
+fn side_touch(spring: Spring, ground: Ground) -> (Surface, F64)? {
+  quarter = spring.coils.size / 4
+  for coil in spring.coils[quarter..spring.coils.size - quarter] {
+    if coil.across.x.abs() > edge_cosine { continue }
+    edge = coil.center - coil.across * radius * coil.across.y.sign()
+    if ground.surface_under(edge) is some(surface) { return (surface, edge.x) }
+  }
+
+  none
+}
+
+fn Run.is_at_rest(self) -> Bool {
+  if @frames.size <= resting_frames { return false }
+  now = @frames[@last_frame()]
+  @frames[@last_frame() - resting_frames..].all(
+    earlier => earlier.coils.all(coil => strayed(coil, now.coils[coil.number]) < resting_distance)
+  )
+}
+
+fn strayed(from: Coil, to: Coil) -> F64 {
+  (to.center - from.center).length() + (to.across - from.across).length() * radius
+}
+
+// The spring is standing if one end is down, and every coil faces the same way up as that one.
+fn Run.record_standing(edit self, spring: Spring) {
+  if @touches.tail is some(surface) and spring.coils.all(coil => coil.axis().y > flat_cosine) {
+    @record(:standing, surface, spring.tail().center.x)
+  }
+
+  if @touches.head is some(surface) and spring.coils.all(coil => -coil.axis().y > flat_cosine) {
+    @record(:standing, surface, spring.head().center.x)
+  }
+}

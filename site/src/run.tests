@@ -1,0 +1,93 @@
+import ./houses { House }
+import ./spring { Design }
+
+pub fn finished(stairs: Staircase, throw: Throw) -> Run {
+  var run = Run(stairs, throw)
+  while not run.is_over { run.advance() }
+  run
+}
+
+fn throw_of(length: Int, stiffness: Int, arch: Int, flick: Int) -> Throw {
+  Throw { design: Design { length, stiffness }, arch, flick }
+}
+
+test "each house's hint walks to the doormat, with one stride to a step" {
+  set_time_limit(120s)
+  house = each(House.all)
+  walk = finished(house.stairs(), house.hint()).walk
+  expect walk.verdict() is :home(_)
+  expect walk.footfalls.map(it => it.surface.step) == house.stairs().treads().map(it => it.step)
+}
+
+test "a spring that's barely tipped stands up again, and stalls on the top step" {
+  walk = finished(House.first_flight.stairs(), throw_of(44, 5, 30, 10)).walk
+  expect walk.verdict() is :stall(began) and began.surface.step == 0
+  expect walk.strides() == 0 and walk.contacts.last()?.touch == :standing
+}
+
+test "slippers stall a soft spring" {
+  walk = finished(House.bedtime.stairs(), throw_of(52, 3, 80, 45)).walk
+  expect walk.verdict() is :stall(began) and began.surface.material == :slipper
+}
+
+test "a wild flick tumbles, and the spring is on its side where the tumble is called" {
+  run = finished(House.first_flight.stairs(), throw_of(44, 5, 80, 100))
+  :tumble(began) = run.walk.verdict() else panic("it didn't tumble")
+  expect run.frames[began.frame].coils.any(
+    coil => coil.across.y.abs() > 0.85
+      and (coil.center.y - F64(began.surface.height)).is_near(radius, 1.5)
+      and coil.center.x.is_near(began.x, 4.0)
+  )
+}
+
+test "the same throw walks the same way, and a run that's over stays as it is" {
+  throw = throw_of(30, 9, 95, 80)
+  var run = finished(House.library.stairs(), throw)
+  run.advance()
+  expect run == finished(House.library.stairs(), throw)
+}
+
+test "the start is marked where the hand left the tail, even if it was dragged" {
+  run = Run(House.bedtime.stairs(), throw_of(28, 5, 97, 0))
+  expect run.walk.footfalls[0].x.is_near(-5.4, 0.5)
+}
+
+test "whatever the throw, the picture agrees with the rules" (house: House, throw: Throw) {
+  set_time_limit(5m)
+  run = finished(house.stairs(), throw)
+  surfaces = house.stairs().surfaces()
+  for spring in run.frames {
+    expect_in_order(spring)
+    for coil in spring.coils { expect_above(coil, surfaces) }
+  }
+
+  for footfall in run.walk.footfalls {
+    spring = run.frames[footfall.frame]
+    end = if footfall.touch == :landing(:head) { spring.head() } else { spring.tail() }
+    expect end.center.x.is_near(footfall.x, 3.0)
+    expect -1.0 < end.center.y - F64(footfall.surface.height) < 3.6
+  }
+
+  if run.walk.verdict() is :home(finish) {
+    last = run.frames[run.last_frame()]
+    expect F64(finish.surface.left) < finish.x < F64(finish.surface.right)
+    expect last.coils.all(coil => coil.center.x.is_near(finish.x, 3.0))
+  }
+}
+
+// No coil has passed through its neighbor.
+fn expect_in_order(spring: Spring) {
+  for i in 1..spring.coils.size {
+    (coil, next) = (spring.coils[i - 1], spring.coils[i])
+    expect (next.center - coil.center).dot(coil.axis() + next.axis()) > 0.0
+  }
+}
+
+// Neither edge of the coil has sunk into the stairs.
+fn expect_above(coil: Coil, surfaces: [Surface]) {
+  for edge in [coil.center + coil.across * radius, coil.center - coil.across * radius] {
+    expect not surfaces.any(
+      it => F64(it.left) + 1.0 < edge.x < F64(it.right) - 1.0 and edge.y < F64(it.height) - 1.0
+    )
+  }
+}
