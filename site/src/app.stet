@@ -1,28 +1,32 @@
-import browser
-import ./camera
+// The page: a staircase to pick, the stage, and the controls beside it.
+import widgets/tabs
+import ./controls { Controls }
+import ./game
 import ./houses { House }
-import ./paint/brush
-import ./paint/coils
-import ./paint/hall
-import ./plane { vector }
-import ./spring { Spring }
-
-fn paint(canvas: HTMLCanvasElement) {
-  pen = canvas.get_context("2d") else return
-  house = House.moving_day
-  brush.look_through(pen, camera.whole(house.stairs(), vector(1200.0, 700.0)), 1.0)
-  hall.paint(pen, house)
-  coils.paint(pen, Spring(house.hint().design).coils)
-}
+import ./stage { Stage }
 
 view Page() {
-  <main>
-    <canvas
-      width="1200"
-      height="700"
-      role="img"
-      aria-label="The stairs"
-      on.mount={paint(element)}
-    ></canvas>
-  </main>
+  <div class="page light">
+    <header>
+      <h1>"Spring Down the Stairs"</h1>
+      <tabs.Tabs
+        id="houses"
+        aria-label="Staircases"
+        items={House.all}
+        selected={game.house}
+        on.select={game.visit(value)}
+      >
+        view label(house) { {house.title} }
+      </tabs.Tabs>
+    </header>
+    <main>
+      <tabs.Panel id="houses" class="house">
+        <div class="stage"><Stage/></div>
+        <aside>
+          <p class="blurb">{game.house.blurb}</p>
+          <Controls/>
+        </aside>
+      </tabs.Panel>
+    </main>
+  </div>
 }

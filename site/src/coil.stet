@@ -30,6 +30,12 @@ pub fn Coil.axis(self) -> Vector { @across.perpendicular() }
 // The speed of the coil's faster edge, at most.
 pub fn Coil.speed(self) -> F64 { @velocity.length() + @spin.abs() * radius }
 
+// The coil's pose, a share of the way to a later one.
+pub fn Coil.toward(self, later: Coil, share: F64) -> Coil {
+  across = @across.mix(later.across, share).normalize_or_zero()
+  Coil { number: @number, center: @center.mix(later.center, share), across }
+}
+
 pub fn Coil.push(edit self, force: Vector, torque: F64) {
   @force += force
   @torque += torque

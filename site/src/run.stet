@@ -40,9 +40,12 @@ pub type Run {
   // Every frame shows the spring that the player chose.
   claim every frame in @frames { frame.design == @throw.design }
 
-pub fn Run.new(stairs: Staircase, throw: Throw) -> Run {
+// `poses` are the hand's arches of the throw's spring, which are slow to work out.
+pub fn Run.new(stairs: Staircase, throw: Throw, poses: [Spring]) -> Run {
+  require poses[throw.arch].design == throw.design
+
   ground = Ground(stairs)
-  spring = hand.release(hand.arches(throw.design, ground)[throw.arch], throw.flick)
+  spring = hand.release(poses[throw.arch], throw.flick)
   top_step = ground.surface_at(start_x)
   touches = Touches { head: none, tail: top_step, side: none }
 
@@ -52,6 +55,17 @@ pub fn Run.new(stairs: Staircase, throw: Throw) -> Run {
 }
 
 pub fn Run.last_frame(self) -> Int { @frames.size - 1 }
+
+// The coils at a moment that may lie between two frames.
+pub fn Run.coils_at(self, moment: F64) -> List<Coil> {
+  claim result.size == @throw.design.length
+  claim every i in 0..result.size { result[i].number == i }
+
+  frame = moment.to_int_clamped(0, @last_frame())
+  (before, after) = (@frames[frame], @frames[min(frame + 1, @last_frame())])
+  share = moment - F64(frame)
+  before.coils.map(coil => coil.toward(after.coils[coil.number], share))
+}
 
 // Adds a frame, unless the run is over.
 pub fn Run.advance(edit self) {

@@ -1,8 +1,12 @@
 import ./houses { House }
 import ./spring { Design }
 
+fn started(stairs: Staircase, throw: Throw) -> Run {
+  Run(stairs, throw, hand.arches(throw.design, Ground(stairs)))
+}
+
 pub fn finished(stairs: Staircase, throw: Throw) -> Run {
-  var run = Run(stairs, throw)
+  var run = started(stairs, throw)
   while not run.is_over { run.advance() }
   run
 }
@@ -48,7 +52,7 @@ test "the same throw walks the same way, and a run that's over stays as it is" {
 }
 
 test "the start is marked where the hand left the tail, even if it was dragged" {
-  run = Run(House.bedtime.stairs(), throw_of(28, 5, 97, 0))
+  run = started(House.bedtime.stairs(), throw_of(28, 5, 97, 0))
   expect run.walk.footfalls[0].x.is_near(-5.4, 0.5)
 }
 

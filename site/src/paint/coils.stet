@@ -4,7 +4,7 @@ import ./brush { Pen, depth }
 import ../coil { Coil, radius }
 import ../plane { Vector }
 
-pub fn hue(number: Int, length: Int) -> F64 { 2.0 + 222.0 * F64(number) / F64(length - 1) }
+fn hue(number: Int, length: Int) -> F64 { 25.0 + 240.0 * F64(number) / F64(length - 1) }
 
 // Half a turn of wire, from one edge of the spring to the other.
 data Sweep { from: Vector, to: Vector, hue: F64 }
@@ -13,13 +13,13 @@ pub fn paint(pen: Pen, coils: [Coil]) {
   (fronts, backs) = sweeps(coils)
   for sweep in backs {
     trace(pen, sweep, 1.0)
-    stroke(pen, "hsl({sweep.hue} 70% 36%)", 0.42)
+    stroke(pen, "oklch(0.52 0.15 {sweep.hue})", 0.42)
   }
 
   for sweep in fronts {
     trace(pen, sweep, -1.0)
-    stroke(pen, "hsl({sweep.hue} 75% 24%)", 0.62)
-    stroke(pen, "hsl({sweep.hue} 92% 58%)", 0.36)
+    stroke(pen, "oklch(0.44 0.14 {sweep.hue})", 0.56)
+    stroke(pen, "oklch(0.72 0.2 {sweep.hue})", 0.38)
   }
 }
 
@@ -27,7 +27,7 @@ pub fn paint(pen: Pen, coils: [Coil]) {
 pub fn paint_ghost(pen: Pen, coils: [Coil], opacity: F64) {
   for sweep in sweeps(coils).0 {
     trace(pen, sweep, -1.0)
-    stroke(pen, "hsl({sweep.hue} 85% 50% / {opacity})", 0.36)
+    stroke(pen, "oklch(0.6 0.19 {sweep.hue} / {opacity})", 0.36)
   }
 }
 

@@ -1,0 +1,25 @@
+// Everything that's in one picture. Two equal scenes look the same.
+import browser
+import ./brush { Pen }
+import ./coils
+import ./hall
+import ../camera { Camera }
+import ../coil { Coil }
+import ../houses { House }
+
+pub data Scene { camera: Camera, density: F64, house: House, coils: List<Coil> }
+
+pub fn Scene.paint(self, pen: Pen) {
+  @fit(pen.canvas)
+  brush.look_through(pen, @camera, @density)
+  hall.paint(pen, @house)
+  coils.paint(pen, @coils)
+}
+
+// Setting a canvas's size is slow, so that's done only when it has changed.
+fn Scene.fit(self, canvas: HTMLCanvasElement) {
+  width = (@camera.size.x * @density).round().to_int_clamped(1, 8192)
+  height = (@camera.size.y * @density).round().to_int_clamped(1, 8192)
+  if canvas.width != width { canvas.width = width }
+  if canvas.height != height { canvas.height = height }
+}

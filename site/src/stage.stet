@@ -1,0 +1,48 @@
+// The canvas, and the loop that moves the game on and paints it.
+import browser
+import ./camera { Camera }
+import ./game
+import ./paint/scene { Scene }
+import ./plane { Vector, vector }
+
+// A hidden tab gets no frames, so a long gap counts as a short one.
+const longest_gap_ms = 100.0
+
+var eye: Camera? = none
+
+fn camera_goal(size: Vector) -> Camera {
+  if game.is_over { return camera.whole(game.stairs, size) }
+  if game.run is none { return camera.close_on(vector(-6.0, 4.0), size) }
+  coils = game.shown_coils()
+  middle = vector(coils.sum(coil => coil.center.x), coils.sum(coil => coil.center.y))
+  camera.close_on(middle / F64(coils.size), size)
+}
+
+fn animate(canvas: HTMLCanvasElement) {
+  pen = canvas.get_context("2d") else return
+  var painted: Scene? = none
+  var last_frame = await Window.next_frame()
+  loop {
+    now = await Window.next_frame()
+    seconds = min(now - last_frame, longest_gap_ms) / 1000.0
+    last_frame = now
+    game.advance(seconds)
+
+    size = vector(F64(max(1, canvas.client_width)), F64(max(1, canvas.client_height)))
+    goal = camera_goal(size)
+    moved = (@eye else goal).toward(goal, seconds)
+    @eye = moved
+    density = min(window.device_pixel_ratio, 2.0)
+    shown = Scene { camera: moved, density, house: game.house, coils: game.shown_coils() }
+    if painted != shown { shown.paint(pen) }
+    painted = shown
+  }
+}
+
+pub view Stage() {
+  <canvas
+    role="img"
+    aria-label="The spring on the stairs"
+    on.mount={await animate(element)}
+  ></canvas>
+}
