@@ -76,6 +76,62 @@ legend, aside h2 {
 .buttons { display: flex; gap: 0.5rem }
 .buttons .primary { flex: 1 }
 
+/* Footfalls, and the verdict */
+
+.footfalls { display: flex; flex-direction: column; min-height: 5rem }
+.footfalls p { margin: 0 }
+.footfalls ol { margin: 0; padding: 0; overflow-y: auto }
+
+.footfalls li {
+  display: flex;
+  align-items: center;
+  gap: 0.5rem;
+  margin: 0;
+  padding: 0.22rem 0;
+  border-bottom: 1px solid var(--line);
+}
+
+.footfalls .place::first-letter { text-transform: uppercase }
+.footfalls small { margin-inline-start: auto; white-space: nowrap; color: var(--muted-foreground) }
+
+.stride {
+  flex: none;
+  width: 1.4rem;
+  border-radius: 50%;
+  font-size: 0.75rem;
+  line-height: 1.4rem;
+  text-align: center;
+  color: white;
+}
+
+.stride.red { background: #d8432f }
+.stride.blue { background: #2f6fde }
+
+.verdict {
+  --tone: #8a5a00;
+  position: absolute;
+  top: 1rem;
+  right: 1rem;
+  display: grid;
+  justify-items: start;
+  gap: 0.45rem;
+  width: 19.5rem;
+  padding: 0.9rem 1.1rem 1rem;
+  border-radius: 12px;
+  background: #fffdf8f2;
+  box-shadow: 0 4px 18px #4a301038;
+  animation: arrive 300ms ease-out;
+}
+
+.verdict.home { --tone: #2f6b33 }
+.verdict.tumble { --tone: #8e2470 }
+.verdict h2 { margin: 0; font-size: 1.35rem; color: var(--tone) }
+.verdict p { margin: 0 }
+
+@keyframes arrive {
+  from { opacity: 0; translate: 0 -0.5rem }
+}
+
 @media (max-width: 70rem) {
   .page > header { flex-wrap: wrap; height: auto; padding-block: 0.6rem }
   .page > header [role="tablist"] { order: 1; width: 100%; overflow-x: auto }
@@ -88,4 +144,5 @@ legend, aside h2 {
   h1 { font-size: 1.3rem }
   .house { display: flex; flex-direction: column; height: auto }
   .stage canvas { position: static; display: block; height: min(24rem, 52dvh) }
+  .verdict { position: static; width: auto; margin-top: 0.75rem }
 }

@@ -3,6 +3,7 @@ import widgets/tabs
 import ./controls { Controls }
 import ./game
 import ./houses { House }
+import ./report { Footfalls, VerdictCard }
 import ./stage { Stage }
 
 view Page() {
@@ -21,10 +22,16 @@ view Page() {
     </header>
     <main>
       <tabs.Panel id="houses" class="house">
-        <div class="stage"><Stage/></div>
+        <div class="stage">
+          <Stage/>
+          <div role="status">
+            if game.is_over and game.walk is some(walk) { <VerdictCard walk={walk}/> }
+          </div>
+        </div>
         <aside>
           <p class="blurb">{game.house.blurb}</p>
           <Controls/>
+          <Footfalls/>
         </aside>
       </tabs.Panel>
     </main>

@@ -1,4 +1,5 @@
 // Which part of the hall is in the picture.
+import ./coil { Coil }
 import ./plane { Vector, vector }
 import ./stairs { Staircase }
 
@@ -11,11 +12,12 @@ pub fn close_on(subject: Vector, size: Vector) -> Camera {
   Camera { center: subject + vector(0.17 * size.x, -0.13 * size.y) / scale, scale, size }
 }
 
-// Far enough back to see everything from the top step to the front door.
-pub fn whole(stairs: Staircase, size: Vector) -> Camera {
+// Far enough back to see everything from the top step to the doormat, and the spring too.
+pub fn whole(stairs: Staircase, coils: [Coil], size: Vector) -> Camera {
   floor = stairs.treads()[stairs.floor_step()]
-  low = vector(-42.0, F64(floor.height) - 20.0)
-  high = vector(F64(floor.left + stairs.doormat_width) + 38.0, 42.0)
+  low = vector(-55.0, F64(floor.height) - 20.0)
+  furthest = coils.map(coil => coil.center.x).max() else 0.0
+  high = vector(max(F64(floor.left + stairs.doormat_width), furthest) + 30.0, 42.0)
   scale = min(size.x / (high.x - low.x), size.y / (high.y - low.y))
   Camera { center: low.mix(high, 0.5), scale, size }
 }

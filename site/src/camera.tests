@@ -14,14 +14,20 @@ test "the wide view has the top step and all of the doormat in it" {
     vector(-20.0, 30.0),
     vector(F64(floor.left + stairs.doormat_width), F64(floor.height)),
   ] {
-    pixel = whole(stairs, size).to_pixels(point)
+    pixel = whole(stairs, [], size).to_pixels(point)
     expect 0.0 < pixel.x < size.x and 0.0 < pixel.y < size.y
   }
 }
 
+test "the wide view takes in a spring that has rolled far across the floor" {
+  rolled = Coil { number: 0, center: vector(300.0, -113.0) }
+  wide = whole(House.first_flight.stairs(), [rolled], vector(400.0, 400.0))
+  expect wide.to_pixels(vector(310.0, -113.0)).x < 400.0
+}
+
 test "a moving camera comes to a stop on its goal" {
   size = vector(900.0, 500.0)
-  goal = whole(House.cellar.stairs(), size)
+  goal = whole(House.cellar.stairs(), [], size)
   var camera = close_on(vector(0.0, 0.0), size)
   for _ in 0..180 { camera = camera.toward(goal, 1.0 / 60.0) }
   expect camera == goal

@@ -24,7 +24,10 @@ live design = @throw.design
 pub live poses = hand.arches(@design, Ground(@stairs))
 
 pub live is_ready = @run is none and @arching is none
+pub live walk = @run?.walk
 pub live is_over = @run is some(run) and run.is_over
+
+pub fn shown_frame() -> Int { @playhead.to_int_clamped(0, @run?.last_frame() else 0) }
 
 pub fn shown_coils() -> List<Coil> {
   if @run is some(run) { return run.coils_at(@playhead) }

@@ -2,6 +2,7 @@
 import browser
 import ./camera { Camera }
 import ./game
+import ./paint/marks { Marks }
 import ./paint/scene { Scene }
 import ./plane { Vector, vector }
 
@@ -11,11 +12,21 @@ const longest_gap_ms = 100.0
 var eye: Camera? = none
 
 fn camera_goal(size: Vector) -> Camera {
-  if game.is_over { return camera.whole(game.stairs, size) }
+  if game.is_over { return camera.whole(game.stairs, game.shown_coils(), size) }
   if game.run is none { return camera.close_on(vector(-6.0, 4.0), size) }
   coils = game.shown_coils()
   middle = vector(coils.sum(coil => coil.center.x), coils.sum(coil => coil.center.y))
   camera.close_on(middle / F64(coils.size), size)
+}
+
+fn scene_from(camera: Camera) -> Scene {
+  Scene {
+    camera,
+    density: min(window.device_pixel_ratio, 2.0),
+    house: game.house,
+    coils: game.shown_coils(),
+    marks: if game.run is some(run) { marks.left_by(run, game.shown_frame()) } else { Marks {} },
+  }
 }
 
 fn animate(canvas: HTMLCanvasElement) {
@@ -32,8 +43,7 @@ fn animate(canvas: HTMLCanvasElement) {
     goal = camera_goal(size)
     moved = (@eye else goal).toward(goal, seconds)
     @eye = moved
-    density = min(window.device_pixel_ratio, 2.0)
-    shown = Scene { camera: moved, density, house: game.house, coils: game.shown_coils() }
+    shown = scene_from(moved)
     if painted != shown { shown.paint(pen) }
     painted = shown
   }

@@ -3,17 +3,20 @@ import browser
 import ./brush { Pen }
 import ./coils
 import ./hall
+import ./marks { Marks }
 import ../camera { Camera }
 import ../coil { Coil }
 import ../houses { House }
 
-pub data Scene { camera: Camera, density: F64, house: House, coils: List<Coil> }
+pub data Scene { camera: Camera, density: F64, house: House, coils: List<Coil>, marks: Marks }
 
 pub fn Scene.paint(self, pen: Pen) {
   @fit(pen.canvas)
   brush.look_through(pen, @camera, @density)
   hall.paint(pen, @house)
+  @marks.paint_traces(pen)
   coils.paint(pen, @coils)
+  @marks.paint_flag(pen, @camera)
 }
 
 // Setting a canvas's size is slow, so that's done only when it has changed.

@@ -1,0 +1,43 @@
+import test_tabs { BrowserTab, TestColor, becomes_true, css, open_tab, wait }
+import ./camera { Camera }
+import ./plane { Vector, vector }
+
+// A low frame rate makes a whole walk quick to play.
+pub fn open_game() -> BrowserTab {
+  tab = open_tab("/")
+  tab.set_frame_rate(10)
+  wait(200ms)
+  tab
+}
+
+pub fn set_sliders(tab: BrowserTab, length: Int, stiffness: Int, arch: Int, flick: Int) {
+  tab.type("Length", "{length}")
+  tab.type("Stiffness", "{stiffness}")
+  tab.type("Arch", "{arch}")
+  tab.type("Flick", "{flick}")
+}
+
+pub fn sliders(tab: BrowserTab) -> List<Text> { tab.texts(css(".slider b")) }
+
+// Waits for the walk to end, and gives the headline.
+pub fn verdict(tab: BrowserTab) -> Text {
+  expect becomes_true(25s, () => tab.count(css(".verdict")) == 1)
+  tab.texts(css(".verdict h2"))[0]
+}
+
+pub fn let_go(tab: BrowserTab) -> Text {
+  tab.click("Let go")
+  verdict(tab)
+}
+
+pub fn stage_size(tab: BrowserTab) -> Vector {
+  box = tab.bounding_box(css("canvas"))
+  vector(box.width.round(), box.height.round())
+}
+
+// The color that's painted at a point of the hall.
+pub fn color_in_hall(tab: BrowserTab, camera: Camera, point: Vector) -> (Int, Int, Int) {
+  pixel = camera.to_pixels(point)
+  color = tab.color_at(css("canvas"), pixel.x, pixel.y)
+  (color.r, color.g, color.b)
+}

@@ -1,0 +1,44 @@
+// The list of footfalls, and the card that gives the verdict.
+import icons { Icon }
+import ./game
+import ./walk { Walk }
+import ./words
+
+pub view Footfalls() {
+  live footfalls = game.walk?.footfalls else []
+
+  <section class="footfalls">
+    <h2>"Footfalls"</h2>
+    if @footfalls.size < 2 {
+      <p class="muted">"A stride counts when the opposite end lands on something lower."</p>
+    } else {
+      <ol follow={0}>
+        for stride in 1..@footfalls.size {
+          footfall = @footfalls[stride]
+          drop = @footfalls[stride - 1].surface.height - footfall.surface.height
+          <li>
+            <b class="stride {words.end_color(footfall)}">"{stride}"</b>
+            <span class="sr-only">" {words.end_color(footfall)} end, "</span>
+            <span class="place">{game.stairs.name_of(footfall.surface)}</span>
+            <small>" {drop} cm down · {words.seconds(footfall.frame)}"</small>
+          </li>
+        }
+      </ol>
+    }
+  </section>
+}
+
+pub view VerdictCard(walk: Walk) {
+  verdict = walk.verdict()
+
+  <div class="verdict" class.home={verdict is :home(_)} class.tumble={verdict is :tumble(_)}>
+    <h2>{words.headline(verdict, game.stairs)}</h2>
+    <p class="account">{words.account(walk)}</p>
+    if words.advice(walk, game.stairs) is some(advice) { <p class="muted">{advice}</p> }
+    if verdict is :home(_) and game.house.next() is some(next) {
+      <button class="primary" on.click={game.visit(next)}>
+        "Next: {next.title}"<Icon name={icons.arrow_right}/>
+      </button>
+    }
+  </div>
+}

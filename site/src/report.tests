@@ -1,0 +1,69 @@
+import test_tabs { css, wait }
+import ./camera
+import ./hand { Throw }
+import ./helpers { color_in_hall, let_go, open_game, set_sliders, stage_size }
+import ./houses { House }
+import ./plane { vector }
+import ./run { finished }
+import ./spring { Design }
+
+with test_tabs
+
+test "a walk to the doormat lists every footfall, and leads on to the next staircase" {
+  tab = open_game()
+  tab.click("Library")
+  set_sliders(tab, 56, 3, 80, 45)
+  expect let_go(tab) == "Standing on the doormat!"
+  expect tab.texts(css(".footfalls .blue")) == ["1", "3", "5", "7"]
+  expect tab.texts(css(".footfalls .red")) == ["2", "4", "6"]
+  expect tab.texts(css(".footfalls .place")) == [
+    "Step 1",
+    "The book on step 2",
+    "Step 3",
+    "The book on step 4",
+    "Step 5",
+    "The books on step 6",
+    "The doormat",
+  ]
+
+  // Every riser is 20 high. A book is 3 thick, and the doormat is 2.
+  drops = tab.texts(css(".footfalls small")).map(text => text.trim().first_bytes(2))
+  expect drops == ["20", "17", "23", "17", "23", "14", "24"]
+  expect tab.has_text(css(".account"), "It took 7 strides")
+
+  tab.click("Next: Cellar")
+  expect tab.count(css(".verdict")) == 0 and tab.count(css(".footfalls li")) == 0
+  expect tab.has_text(css(".blurb"), "Steep")
+}
+
+test "each footfall has a badge in its end's color, below where it landed" {
+  tab = open_game()
+  _ = let_go(tab)
+  wait(3s)
+  stairs = House.first_flight.stairs()
+  run = finished(stairs, House.first_flight.hint())
+  wide = camera.whole(stairs, run.coils_at(F64(run.last_frame())), stage_size(tab))
+  footfalls = run.walk.footfalls
+  for stride, height in [0.0, -20.0, -40.0, -60.0, -80.0, -100.0, -118.0] {
+    color = color_in_hall(tab, wide, vector(footfalls[stride].x + 2.5, height - 12.6))
+    expect (color == (47, 111, 222)) == (stride % 2 == 1)
+    expect (color == (216, 67, 47)) == (stride % 2 == 0 and stride > 0)
+  }
+}
+
+test "a stall and a tumble are each flagged where they began" {
+  (house, stiffness, flick, headline, color) = each(
+    (House.bedtime, 2, 45, "Stalled on the slipper on step 4", (138, 90, 0)),
+    (House.first_flight, 5, 100, "Tumbled on step 2", (142, 36, 112)),
+  )
+  tab = open_game()
+  tab.click(house.title)
+  set_sliders(tab, 44, stiffness, 80, flick)
+  expect let_go(tab) == headline
+  wait(3s)
+  throw = Throw { design: Design { length: 44, stiffness }, arch: 80, flick }
+  run = finished(house.stairs(), throw)
+  began = run.walk.verdict().contact()
+  wide = camera.whole(house.stairs(), run.coils_at(F64(run.last_frame())), stage_size(tab))
+  expect color_in_hall(tab, wide, vector(began.x, F64(began.surface.height))) == color
+}

@@ -1,0 +1,56 @@
+// What the page says about a walk.
+import ./run { frames_a_second }
+import ./stairs { Staircase }
+import ./walk { Contact, Verdict, Walk }
+
+// An end that lands with its center less than this far from the riser has barely cleared the step.
+const short_landing = 11.0
+
+pub fn seconds(frame: Int) -> Text { "{(F64(frame) / F64(frames_a_second)).to_fixed(1)} s" }
+
+// The color of the end that made a footfall.
+pub fn end_color(footfall: Contact) -> Literal {
+  if footfall.touch == :landing(:head) { "blue" } else { "red" }
+}
+
+pub fn headline(verdict: Verdict, stairs: Staircase) -> Text {
+  match verdict {
+    :home(_) => "Standing on the doormat!"
+    :stall(began) => "Stalled on {stairs.name_of(began.surface)}"
+    :tumble(began) => "Tumbled on {stairs.name_of(began.surface)}"
+  }
+}
+
+// What the contacts show, for a walk that's over.
+pub fn account(walk: Walk) -> Text {
+  strides = walk.strides().with_noun("stride", "strides")
+  match walk.verdict() {
+    :home(_) => "It took {strides}, and reached the doormat at {seconds(walk.footing.frame)}."
+    :tumble(began) =>
+      "After {strides}, its side hit at {seconds(began.frame)} with neither end down."
+    :stall(began) if began.frame == 0 => "Neither end landed on anything lower."
+    :stall(began) =>
+      "The {end_color(began)} end landed at {seconds(began.frame)}, and {sequel(walk)}."
+  }
+}
+
+fn sequel(walk: Walk) -> Str {
+  if walk.footing.surface.material == :doormat { return "the spring didn't end up standing there" }
+  if walk.contacts.last()?.touch == :standing { return "the spring stood still" }
+  "neither end landed lower"
+}
+
+// A rule of thumb, which can be wrong.
+pub fn advice(walk: Walk, stairs: Staircase) -> Str? {
+  footfall = walk.footfalls[walk.strides()]
+  from_riser = footfall.x - F64(stairs.treads()[footfall.surface.step].left)
+  match walk.verdict() {
+    :home(_) => none
+    :stall(began) if began.frame == 0 => "Try arching it further, or flicking it harder."
+    _ if footfall.surface.step == stairs.floor_step() => "It arrived too fast. Try a softer spring."
+    _ if walk.strides() == 0 => "Try a longer spring, or another mix of arch and flick."
+    :stall(_) => "It needs more reach. Try a longer or a stiffer spring."
+    :tumble(_) if from_riser < short_landing => "It fell short and tripped. Try a longer spring."
+    :tumble(_) => "It overstepped. Try a softer spring, or a gentler flick."
+  }
+}

@@ -1,0 +1,55 @@
+import ./houses { House }
+import ./walk { Touch }
+
+const library = House.library.stairs()
+
+// Each touch has how far across it was. They come 90 frames apart.
+fn said(touches: [(Touch, Int)]) -> (Text, Text, Text) {
+  surfaces = library.surfaces()
+  var walk = Walk(surfaces[0], -8.0)
+  for i, (touch, x) in touches {
+    surface = surfaces.first_where(it => x < it.right) else panic("that's past the floor")
+    walk.record(Contact { touch, surface, x: F64(x), frame: 90 * (i + 1) })
+  }
+
+  (headline(walk.verdict(), library), account(walk), advice(walk, library) else "")
+}
+
+test "a stall says which end landed last, and what came of it" {
+  expect said([])
+    == (
+      "Stalled on the top step",
+      "Neither end landed on anything lower.",
+      "Try arching it further, or flicking it harder.",
+    )
+  expect said([(:landing(:head), 8), (:landing(:tail), 33), (:standing, 33)])
+    == (
+      "Stalled on the book on step 2",
+      "The red end landed at 3.0 s, and the spring stood still.",
+      "It needs more reach. Try a longer or a stiffer spring.",
+    )
+  expect said([(:landing(:head), 8), (:landing(:tail), 22)]).1
+    == "The blue end landed at 1.5 s, and neither end landed lower."
+  expect said([(:landing(:head), 160)])
+    == (
+      "Stalled on the doormat",
+      "The blue end landed at 1.5 s, and the spring didn't end up standing there.",
+      "It arrived too fast. Try a softer spring.",
+    )
+}
+
+test "a tumble's advice goes by where the last footfall was on its step" {
+  expect said([(:landing(:head), 8), (:side, 23)])
+    == (
+      "Tumbled on step 1",
+      "After 1 stride, its side hit at 3.0 s with neither end down.",
+      "It fell short and tripped. Try a longer spring.",
+    )
+  expect said([(:landing(:head), 20), (:side, 60)]).2
+    == "It overstepped. Try a softer spring, or a gentler flick."
+}
+
+test "getting home needs no advice" {
+  expect said([(:landing(:head), 8), (:landing(:tail), 160), (:standing, 160)])
+    == ("Standing on the doormat!", "It took 2 strides, and reached the doormat at 3.0 s.", "")
+}
