@@ -47,6 +47,59 @@ h1 { margin: 0 auto 0 0; font-size: 1.65rem; white-space: nowrap }
   box-shadow: 0 2px 10px #4a301030;
 }
 
+.zoom { position: absolute; top: 0.75rem; left: 0.75rem; background: #fffdf8e6 }
+
+.overlay { position: absolute; inset: 0; overflow: clip; pointer-events: none }
+
+.handle {
+  position: absolute;
+  width: 7rem;
+  height: 7rem;
+  translate: -50% -50%;
+  border-radius: 50%;
+  cursor: grab;
+  pointer-events: auto;
+  touch-action: none;
+  user-select: none;
+}
+
+.handle::before {
+  content: "";
+  position: absolute;
+  inset: calc(50% - 0.65rem);
+  border: 3px solid white;
+  border-radius: 50%;
+  background: #2f6fde;
+  animation: beckon 1.8s ease-out infinite;
+}
+
+.handle.held { cursor: grabbing }
+.handle.held::before { animation: none }
+
+.tip {
+  position: absolute;
+  bottom: 4.6rem;
+  right: 4.4rem;
+  width: max-content;
+  max-width: min(7.6rem, 22vw);
+  padding: 0.3rem 0.6rem;
+  border-radius: 10px 10px 2px 10px;
+  font-size: 0.85rem;
+  font-weight: 600;
+  line-height: 1.25;
+  color: white;
+  background: #33291f;
+}
+
+@keyframes beckon {
+  from { box-shadow: 0 0 0 0 #2f6fde99 }
+  to { box-shadow: 0 0 0 1.4rem #2f6fde00 }
+}
+
+@media (prefers-reduced-motion) {
+  .handle::before, .verdict { animation: none !important }
+}
+
 aside {
   grid-area: 1 / 2 / 3;
   display: flex;

@@ -7,7 +7,7 @@ import ./report { Footfalls, VerdictCard }
 import ./stage { Stage }
 
 view Page() {
-  <div class="page light">
+  <div class="page light" on.keydown.escape={game.drop()}>
     <header>
       <h1>"Spring Down the Stairs"</h1>
       <tabs.Tabs

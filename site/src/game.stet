@@ -1,49 +1,66 @@
 // What the player has chosen, and how far the spring has got.
 import ./coil { Coil }
+import ./gesture { Drag }
 import ./ground { Ground }
-import ./hand { Percent, Throw }
+import ./hand { Throw }
 import ./houses { House }
+import ./plane { Vector }
 import ./run { Run, frames_a_second }
+import ./spring { Spring }
 
-// After a press of Let go, the hand arches the spring by this many percent a second.
-const arching_speed = 130.0
+// The most that the hand arches the spring in a second, in percent.
+const arching_speed = 180.0
+
+type Phase =
+  // The spring stands on the top step.
+  | ready
+  // A pointer has hold of it.
+  | held(Drag)
+  // The throw is settled, and the hand is carrying the spring to its arch.
+  | arching
+  | thrown(Run)
 
 pub var house = House.first_flight
 pub var throw = House.first_flight.hint()
+var phase = Phase.ready
 
-// How far over the hand has the spring, while it's arching it.
-var arching: F64? = none
-
-pub var run: Run? = none
+// How far over the hand has the spring, in percent, until it's thrown.
+var arched = 0.0
 
 // The moment of the run that's shown, in frames.
 pub var playhead = 0.0
+pub var shows_whole_staircase = false
 
 pub live stairs = @house.stairs()
 live design = @throw.design
 pub live poses = hand.arches(@design, Ground(@stairs))
 
-pub live is_ready = @run is none and @arching is none
+pub live is_ready = @phase is :ready
+pub live drag: Drag? = if @phase is :held(drag) { drag } else { none }
+pub live run: Run? = if @phase is :thrown(run) { run } else { none }
 pub live walk = @run?.walk
 pub live is_over = @run is some(run) and run.is_over
+
+pub fn held_pose() -> Spring { @poses[@arched.round().to_int_clamped(0, 100)] }
 
 pub fn shown_frame() -> Int { @playhead.to_int_clamped(0, @run?.last_frame() else 0) }
 
 pub fn shown_coils() -> List<Coil> {
-  if @run is some(run) { return run.coils_at(@playhead) }
-  @poses[(@arching else 0.0).to_int_clamped(0, 100)].coils
+  if @run is some(run) { run.coils_at(@playhead) } else { held_pose().coils }
 }
 
 // Puts the spring back on the top step.
 pub fn reset() {
-  @run = none
-  @arching = none
+  if @phase is :thrown(_) { @shows_whole_staircase = false }
+  @phase = :ready
+  @arched = 0.0
   @playhead = 0.0
 }
 
 pub fn visit(chosen: House) {
   reset()
   @house = chosen
+  @shows_whole_staircase = true
 }
 
 pub fn choose(chosen: Throw) {
@@ -51,24 +68,62 @@ pub fn choose(chosen: Throw) {
   @throw = chosen
 }
 
+pub fn toggle_view() { @shows_whole_staircase = not @shows_whole_staircase }
+
 pub fn let_go() {
   reset()
-  @arching = 0.0
+  begin_throw()
+}
+
+fn begin_throw() {
+  @phase = :arching
+  @shows_whole_staircase = false
+}
+
+pub fn grab(pointer: Int, point: Vector, time: F64) {
+  if @phase is :ready { @phase = :held(Drag(pointer, point, time)) }
+}
+
+pub fn pull(pointer: Int, point: Vector, time: F64) {
+  if edit @phase is :held(drag) and drag.pointer == pointer { drag.move(point, time) }
+}
+
+pub fn flick(pointer: Int, point: Vector, time: F64) {
+  if @drag?.pointer != pointer { return }
+  pull(pointer, point, time)
+  (arch, flick) = @drag?.outcome() else return drop()
+  @throw = Throw { ..@throw, arch, flick }
+  begin_throw()
+}
+
+// Calls off a drag, and lets the spring stand up again.
+pub fn drop() {
+  if @phase is :held(_) { @phase = :ready }
 }
 
 // Moves the game on by the time between two pictures.
 pub fn advance(seconds: F64) {
-  if @arching is some(arched) {
-    @arching = arched + arching_speed * seconds
-    if arched >= F64(@throw.arch) { release() }
-  } else if edit @run is some(run) {
-    wanted = @playhead + seconds * F64(frames_a_second)
-    while not run.is_over and F64(run.last_frame()) < wanted { run.advance() }
-    @playhead = min(wanted, F64(run.last_frame()))
+  match @phase {
+    :ready => move_hand(0, seconds)
+    :held(drag) => move_hand(drag.arch(), seconds)
+    :arching if @arched == F64(@throw.arch) => @phase = :thrown(Run(@stairs, @throw, @poses))
+    :arching => move_hand(@throw.arch, seconds)
+    :thrown(_) => play(seconds)
   }
 }
 
-fn release() {
-  reset()
-  @run = Run(@stairs, @throw, @poses)
+fn move_hand(goal: Int, seconds: F64) {
+  reach = arching_speed * seconds
+  @arched = F64(goal).clamp(@arched - reach, @arched + reach)
+}
+
+fn play(seconds: F64) {
+  if @is_over { return }
+  if edit @phase is :thrown(run) {
+    wanted = @playhead + seconds * F64(frames_a_second)
+    while not run.is_over and F64(run.last_frame()) < wanted { run.advance() }
+    @playhead = if run.is_over { F64(run.last_frame()) } else { wanted }
+  }
+
+  if @is_over { @shows_whole_staircase = true }
 }

@@ -15,14 +15,14 @@ const full_turn = 1.09 * pi
 const rise_of_arch = 17.5
 
 // The head's speed after a full flick, in centimeters a second.
-const full_flick = 390.0
+pub const full_flick = 390.0
 
 // The hand steadies the spring as it goes, so that each pose is nearly at rest.
 const ticks_a_percent = 40
 const steadying_drag = 14.0
 
 // Where the hand holds the head's center, for an arch from 0 to 1.
-pub fn path(design: Design, arch: F64) -> Vector {
+fn path(design: Design, arch: F64) -> Vector {
   top = Spring(design).head().center.y
   angle = arch * pi
   vector(

@@ -1,7 +1,10 @@
 // The canvas, and the loop that moves the game on and paints it.
 import browser
+import icons { Icon }
 import ./camera { Camera }
 import ./game
+import ./handle { Handle }
+import ./paint/guide
 import ./paint/marks { Marks }
 import ./paint/scene { Scene }
 import ./plane { Vector, vector }
@@ -12,12 +15,14 @@ const longest_gap_ms = 100.0
 var eye: Camera? = none
 
 fn camera_goal(size: Vector) -> Camera {
-  if game.is_over { return camera.whole(game.stairs, game.shown_coils(), size) }
+  if game.shows_whole_staircase { return camera.whole(game.stairs, game.shown_coils(), size) }
   if game.run is none { return camera.close_on(vector(-6.0, 4.0), size) }
   coils = game.shown_coils()
   middle = vector(coils.sum(coil => coil.center.x), coils.sum(coil => coil.center.y))
   camera.close_on(middle / F64(coils.size), size)
 }
+
+fn can_grab() -> Bool { game.is_ready or game.drag is not none }
 
 fn scene_from(camera: Camera) -> Scene {
   Scene {
@@ -25,6 +30,7 @@ fn scene_from(camera: Camera) -> Scene {
     density: min(window.device_pixel_ratio, 2.0),
     house: game.house,
     coils: game.shown_coils(),
+    guide: if can_grab() { guide.toward(game.poses, game.throw.arch) } else { none },
     marks: if game.run is some(run) { marks.left_by(run, game.shown_frame()) } else { Marks {} },
   }
 }
@@ -35,7 +41,7 @@ fn animate(canvas: HTMLCanvasElement) {
   var last_frame = await Window.next_frame()
   loop {
     now = await Window.next_frame()
-    seconds = min(now - last_frame, longest_gap_ms) / 1000.0
+    seconds = (now - last_frame).clamp(0.0, longest_gap_ms) / 1000.0
     last_frame = now
     game.advance(seconds)
 
@@ -55,4 +61,12 @@ pub view Stage() {
     aria-label="The spring on the stairs"
     on.mount={await animate(element)}
   ></canvas>
+  if can_grab() and @eye is some(eye) { <div class="overlay"><Handle camera={eye}/></div> }
+  <button class="small zoom" on.click={game.toggle_view()}>
+    if game.shows_whole_staircase {
+      <Icon name={icons.zoom_in}/>"Close up"
+    } else {
+      <Icon name={icons.zoom_out}/>"Whole staircase"
+    }
+  </button>
 }

@@ -25,9 +25,10 @@ pub fn paint(pen: Pen, coils: [Coil]) {
 
 // A faint outline, for where the spring has been or is going to be.
 pub fn paint_ghost(pen: Pen, coils: [Coil], opacity: F64) {
-  for sweep in sweeps(coils).0 {
-    trace(pen, sweep, -1.0)
-    stroke(pen, "oklch(0.6 0.19 {sweep.hue} / {opacity})", 0.36)
+  (fronts, backs) = sweeps(coils)
+  for i, sweep in backs + fronts {
+    trace(pen, sweep, if i < backs.size { 1.0 } else { -1.0 })
+    stroke(pen, "oklch(0.6 0.19 {sweep.hue} / {opacity})", 0.3)
   }
 }
 

@@ -39,7 +39,7 @@ pub fn left_by(run: Run, frame: Int) -> Marks {
 // These go behind the spring.
 pub fn Marks.paint_traces(self, pen: Pen) {
   for stride, footfall in @footfalls { paint_footfall(pen, footfall, stride) }
-  for ghost in @ghosts { coils.paint_ghost(pen, ghost, 0.3) }
+  for ghost in @ghosts { coils.paint_ghost(pen, ghost, 0.22) }
   pen.set_line_dash([0.1, 1.3])
   line(pen, red, 0.55, @tail_path)
   line(pen, blue, 0.55, @head_path)

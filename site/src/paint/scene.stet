@@ -2,18 +2,27 @@
 import browser
 import ./brush { Pen }
 import ./coils
+import ./guide { Guide }
 import ./hall
 import ./marks { Marks }
 import ../camera { Camera }
 import ../coil { Coil }
 import ../houses { House }
 
-pub data Scene { camera: Camera, density: F64, house: House, coils: List<Coil>, marks: Marks }
+pub data Scene {
+  camera: Camera,
+  density: F64,
+  house: House,
+  coils: List<Coil>,
+  guide: Guide?,
+  marks: Marks,
+}
 
 pub fn Scene.paint(self, pen: Pen) {
   @fit(pen.canvas)
   brush.look_through(pen, @camera, @density)
   hall.paint(pen, @house)
+  if @guide is some(guide) { guide.paint(pen) }
   @marks.paint_traces(pen)
   coils.paint(pen, @coils)
   @marks.paint_flag(pen, @camera)

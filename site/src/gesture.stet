@@ -1,0 +1,49 @@
+// Reads an arch and a flick from a drag. Points are in the hall's centimeters, and times are in
+// milliseconds.
+import ./hand { Percent, full_flick }
+import ./plane { Vector }
+
+// Dragging this far to the right arches the spring fully.
+const full_drag = 36.0
+
+// The flick is how fast the pointer moved in this last part of the drag.
+const flick_window = 90.0
+
+// Letting go with less of an arch than this just puts the spring back.
+const least_arch = 10
+
+data Sample { time: F64, point: Vector }
+
+pub type Drag { pub readonly pointer: Int, samples: List<Sample> }
+  claim not @samples.is_empty()
+
+pub fn Drag.new(pointer: Int, point: Vector, time: F64) -> Drag {
+  Drag { pointer, samples: [Sample { time, point }] }
+}
+
+pub fn Drag.move(edit self, point: Vector, time: F64) { @samples.push(Sample { time, point }) }
+
+fn Drag.latest(self) -> Sample { @samples[@samples.size - 1] }
+
+fn Drag.arch_at(self, point: Vector) -> Percent {
+  percent((point.x - @samples[0].point.x) / full_drag)
+}
+
+pub fn Drag.arch(self) -> Percent { @arch_at(@latest().point) }
+
+// The arch and the flick of a drag that has ended, unless it was called off. The arch is taken from
+// where the flick began, or every good flick would overshoot to a full arch.
+pub fn Drag.outcome(self) -> (Percent, Percent)? {
+  if @arch() < least_arch { return none }
+  end = @latest()
+  window = ((end.time - @samples[0].time) / 2.0).clamp(1.0, flick_window)
+
+  // A pointer that's still sends nothing, so it was wherever it was last heard of.
+  from = @samples.last_where(sample => sample.time <= end.time - window) else @samples[0]
+  swipe = end.point - from.point
+  is_onward = swipe.x - swipe.y > 0.0
+  speed = if is_onward { swipe.length() / window * 1000.0 } else { 0.0 }
+  (if is_onward { @arch_at(from.point) } else { @arch() }, percent(speed / full_flick))
+}
+
+fn percent(share: F64) -> Percent { (share * 100.0).round().to_int_clamped(0, 100) }

@@ -1,0 +1,35 @@
+import ./plane { vector }
+
+// Each move is a time and a point, and the drag begins at time 0 at (5, 5).
+fn outcome_of(moves: [(Int, Int, Int)]) -> (Percent, Percent)? {
+  var drag = Drag(1, vector(5.0, 5.0), 0.0)
+  for (time, x, y) in moves { drag.move(vector(F64(x), F64(y)), F64(time)) }
+  drag.outcome()
+}
+
+test "a drag that pauses before it ends has no flick" {
+  expect outcome_of([(300, 32, 20), (800, 32, 20)]) == some((75, 0))
+}
+
+test "a flick's speed is read from its last 90 ms, and its arch from where it began" {
+  // 15 cm in 90 ms is 167 cm a second, of a full 390.
+  expect outcome_of([(300, 32, 20), (950, 36, 15), (1000, 41, 8)]) == some((75, 43))
+}
+
+test "one quick swipe is half arch and half flick" {
+  expect outcome_of([(50, 23, 5), (100, 41, 5)]) == some((50, 92))
+}
+
+test "a wild drag is no more than a full arch and a full flick" {
+  expect outcome_of([(500, 300, 5), (600, 900, -900)]) == some((100, 100))
+}
+
+test "a pointer that's going backward gives no flick" {
+  expect outcome_of([(500, 41, 5), (600, 23, 5)]) == some((50, 0))
+}
+
+test "a click, a drag to the left and a drag that's taken back throw nothing" {
+  expect outcome_of([(0, 5, 5)]) is none
+  expect outcome_of([(200, -30, 5)]) is none
+  expect outcome_of([(200, 35, 5), (400, 7, 5)]) is none
+}

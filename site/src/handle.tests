@@ -1,0 +1,72 @@
+import test_tabs { BrowserTab, css, open_blank_tab, wait }
+import ./camera
+import ./helpers { open_game, sliders, stage_size, verdict }
+import ./plane { Vector, vector }
+
+with test_tabs
+
+const untouched: List<Text> = ["44 coils", "5 of 10", "80%", "45%"]
+
+// The pixel of the canvas that's some centimeters to the right of the top of the standing spring.
+fn pixel(tab: BrowserTab, right: F64) -> Vector {
+  camera.close_on(vector(-6.0, 4.0), stage_size(tab)).to_pixels(vector(-8.4 + right, 10.0))
+}
+
+fn point(tab: BrowserTab, right: F64) {
+  at = pixel(tab, right)
+  tab.point_at(css(".overlay"), at.x, at.y)
+}
+
+fn drag_over(tab: BrowserTab, right: F64) {
+  point(tab, 0.0)
+  tab.pointer_down()
+  point(tab, right)
+  wait(1s)
+}
+
+test "arching the top over and flicking it throws the spring, and sets the sliders" {
+  tab = open_game()
+  tab.type("Arch", "20")
+  tab.type("Flick", "0")
+  drag_over(tab, 28.8)
+  expect tab.is_visible("Arch 80%")
+
+  // 15.8 cm in the last 90 ms is 45% of a full flick.
+  point(tab, 28.8 + 15.8)
+  tab.pointer_up()
+  expect sliders(tab)[2..] == ["80%", "45%"]
+  expect verdict(tab) == "Standing on the doormat!"
+}
+
+test "a small arch that's let go without a flick stalls on the top step" {
+  tab = open_game()
+  drag_over(tab, 10.8)
+  tab.pointer_up()
+  expect sliders(tab)[2..] == ["30%", "0%"]
+  expect verdict(tab) == "Stalled on the top step"
+}
+
+test "a drag that's taken back, or ended by Escape, throws nothing" {
+  tab = open_game()
+  drag_over(tab, 20.0)
+  if each(true, false) { point(tab, 0.0) } else { tab.press("escape") }
+  tab.pointer_up()
+  wait(1s)
+  expect tab.is_visible("Drag me over, and flick") and sliders(tab) == untouched
+}
+
+test "a second finger doesn't take over, and a touch that's canceled throws nothing" {
+  tab = open_blank_tab()
+  tab.add_touch_screen()
+  tab.visit("/")
+  wait(200ms)
+  (start, half) = (pixel(tab, 0.0), pixel(tab, 18.0))
+  tab.finger_down(css(".overlay"), start.x, start.y)
+  tab.finger_down(css(".overlay"), start.x - 20.0, start.y, finger: 2)
+  tab.finger_move(css(".overlay"), half.x, half.y)
+  tab.finger_move(css(".overlay"), half.x + 90.0, half.y, finger: 2)
+  tab.finger_up(finger: 2)
+  expect tab.is_visible("Arch 50%")
+  tab.cancel_touch()
+  expect tab.is_visible("Drag me over, and flick") and sliders(tab) == untouched
+}
