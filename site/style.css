@@ -171,7 +171,7 @@ legend, aside h2 {
   width: 19.5rem;
   padding: 0.9rem 1.1rem 1rem;
   border-radius: 12px;
-  background: #fffdf8f2;
+  background: #fffdf8;
   box-shadow: 0 4px 18px #4a301038;
   animation: arrive 300ms ease-out;
 }
@@ -184,6 +184,35 @@ legend, aside h2 {
 @keyframes arrive {
   from { opacity: 0; translate: 0 -0.5rem }
 }
+
+/* The replay strip */
+
+.replay { display: flex; align-items: center; gap: 0.6rem }
+.replay [aria-pressed="true"] { color: white; background: var(--primary) }
+.clock { width: 2.9rem; text-align: end; font-variant-numeric: tabular-nums; white-space: nowrap }
+
+.chart {
+  position: relative;
+  display: grid;
+  flex: 1;
+  place-items: center;
+  height: 3.75rem;
+  border-radius: 8px;
+  overflow: clip;
+  background: #33291f;
+}
+
+.chart p { margin: 0 0.75rem; font-size: 0.85rem; line-height: 1.2; color: #d9ccb6 }
+.chart svg, .chart input { position: absolute; inset: 0; width: 100%; height: 100%; margin: 0 }
+.chart line { vector-effect: non-scaling-stroke }
+.chart .tick { stroke: #ffffff70; stroke-dasharray: 2 3 }
+.chart .playhead { stroke: white; stroke-width: 3 }
+
+/* The chart draws the slider's thumb, as its playhead. */
+.chart input { opacity: 0; cursor: ew-resize }
+.chart input::-webkit-slider-thumb { width: 2px }
+.chart input::-moz-range-thumb { width: 2px }
+.chart:has(:focus-visible) { outline: 2px solid var(--primary); outline-offset: 2px }
 
 @media (max-width: 70rem) {
   .page > header { flex-wrap: wrap; height: auto; padding-block: 0.6rem }

@@ -3,6 +3,7 @@ import widgets/tabs
 import ./controls { Controls }
 import ./game
 import ./houses { House }
+import ./replay { Replay }
 import ./report { Footfalls, VerdictCard }
 import ./stage { Stage }
 
@@ -28,6 +29,7 @@ view Page() {
             if game.is_over and game.walk is some(walk) { <VerdictCard walk={walk}/> }
           </div>
         </div>
+        <Replay/>
         <aside>
           <p class="blurb">{game.house.blurb}</p>
           <Controls/>

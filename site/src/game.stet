@@ -11,6 +11,11 @@ import ./spring { Spring }
 // The most that the hand arches the spring in a second, in percent.
 const arching_speed = 180.0
 
+const slow_motion = 0.25
+
+// A replay of a mishap starts this many frames before it.
+const lead_up = 45
+
 type Phase =
   // The spring stands on the top step.
   | ready
@@ -29,6 +34,12 @@ var arched = 0.0
 
 // The moment of the run that's shown, in frames.
 pub var playhead = 0.0
+pub var is_slow = false
+
+// While a finished run is being played again, this says where that stops and whether it's slowed.
+data Replay { until: Int, is_slow: Bool }
+var replay: Replay? = none
+
 pub var shows_whole_staircase = false
 
 pub live stairs = @house.stairs()
@@ -40,6 +51,8 @@ pub live drag: Drag? = if @phase is :held(drag) { drag } else { none }
 pub live run: Run? = if @phase is :thrown(run) { run } else { none }
 pub live walk = @run?.walk
 pub live is_over = @run is some(run) and run.is_over
+
+pub live is_replaying = @replay is not none
 
 pub fn held_pose() -> Spring { @poses[@arched.round().to_int_clamped(0, 100)] }
 
@@ -55,6 +68,7 @@ pub fn reset() {
   @phase = :ready
   @arched = 0.0
   @playhead = 0.0
+  @replay = none
 }
 
 pub fn visit(chosen: House) {
@@ -101,6 +115,31 @@ pub fn drop() {
   if @phase is :held(_) { @phase = :ready }
 }
 
+pub fn toggle_slow() { @is_slow = not @is_slow }
+
+// Shows one moment of a finished run.
+pub fn seek(frame: Int) {
+  if not @is_over { return }
+  @playhead = F64(frame)
+  @replay = none
+}
+
+pub fn toggle_replay() {
+  if not @is_over { return }
+  if @is_replaying { return seek(shown_frame()) }
+  last = @run?.last_frame() else return
+  if shown_frame() == last { seek(0) }
+  @replay = Replay { until: last, is_slow: false }
+}
+
+// Plays the lead-up to a moment, slowly and close up, and stops there.
+pub fn replay_up_to(frame: Int) {
+  if not @is_over { return }
+  seek(max(0, frame - lead_up))
+  @replay = Replay { until: frame, is_slow: true }
+  @shows_whole_staircase = false
+}
+
 // Moves the game on by the time between two pictures.
 pub fn advance(seconds: F64) {
   match @phase {
@@ -108,6 +147,7 @@ pub fn advance(seconds: F64) {
     :held(drag) => move_hand(drag.arch(), seconds)
     :arching if @arched == F64(@throw.arch) => @phase = :thrown(Run(@stairs, @throw, @poses))
     :arching => move_hand(@throw.arch, seconds)
+    :thrown(run) if run.is_over => play_again(seconds)
     :thrown(_) => play(seconds)
   }
 }
@@ -117,10 +157,19 @@ fn move_hand(goal: Int, seconds: F64) {
   @arched = F64(goal).clamp(@arched - reach, @arched + reach)
 }
 
+fn frames_in(seconds: F64, is_slow: Bool) -> F64 {
+  seconds * F64(frames_a_second) * (if is_slow { slow_motion } else { 1.0 })
+}
+
+fn play_again(seconds: F64) {
+  Replay { until, is_slow: is_slowed } = @replay else return
+  @playhead += frames_in(seconds, is_slowed or @is_slow)
+  if @playhead >= F64(until) { seek(until) }
+}
+
 fn play(seconds: F64) {
-  if @is_over { return }
   if edit @phase is :thrown(run) {
-    wanted = @playhead + seconds * F64(frames_a_second)
+    wanted = @playhead + frames_in(seconds, @is_slow)
     while not run.is_over and F64(run.last_frame()) < wanted { run.advance() }
     @playhead = if run.is_over { F64(run.last_frame()) } else { wanted }
   }

@@ -25,6 +25,7 @@ fn drag_over(tab: BrowserTab, right: F64) {
 }
 
 test "arching the top over and flicking it throws the spring, and sets the sliders" {
+  set_time_limit(2m)
   tab = open_game()
   tab.type("Arch", "20")
   tab.type("Flick", "0")

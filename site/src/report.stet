@@ -35,10 +35,15 @@ pub view VerdictCard(walk: Walk) {
     <h2>{words.headline(verdict, game.stairs)}</h2>
     <p class="account">{words.account(walk)}</p>
     if words.advice(walk, game.stairs) is some(advice) { <p class="muted">{advice}</p> }
-    if verdict is :home(_) and game.house.next() is some(next) {
-      <button class="primary" on.click={game.visit(next)}>
-        "Next: {next.title}"<Icon name={icons.arrow_right}/>
-      </button>
-    }
+    <div class="row">
+      if verdict is not :home(_) {
+        <button class="primary" on.click={game.reset()}>"Try again"</button>
+        <button on.click={game.replay_up_to(verdict.contact().frame)}>"Show where it began"</button>
+      } else if game.house.next() is some(next) {
+        <button class="primary" on.click={game.visit(next)}>
+          "Next: {next.title}"<Icon name={icons.arrow_right}/>
+        </button>
+      }
+    </div>
   </div>
 }

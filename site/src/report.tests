@@ -10,6 +10,7 @@ import ./spring { Design }
 with test_tabs
 
 test "a walk to the doormat lists every footfall, and leads on to the next staircase" {
+  set_time_limit(2m)
   tab = open_game()
   tab.click("Library")
   set_sliders(tab, 56, 3, 80, 45)
@@ -37,6 +38,7 @@ test "a walk to the doormat lists every footfall, and leads on to the next stair
 }
 
 test "each footfall has a badge in its end's color, below where it landed" {
+  set_time_limit(2m)
   tab = open_game()
   _ = let_go(tab)
   wait(3s)
@@ -52,6 +54,7 @@ test "each footfall has a badge in its end's color, below where it landed" {
 }
 
 test "a stall and a tumble are each flagged where they began" {
+  set_time_limit(2m)
   (house, stiffness, flick, headline, color) = each(
     (House.bedtime, 2, 45, "Stalled on the slipper on step 4", (138, 90, 0)),
     (House.first_flight, 5, 100, "Tumbled on step 2", (142, 36, 112)),

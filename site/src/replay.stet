@@ -1,0 +1,75 @@
+// The strip below the stage. It charts the wave, and plays a finished walk again.
+import icons { Icon }
+import ./game
+import ./run { Run }
+import ./wave
+import ./words
+
+// While a walk is going on, the chart leaves room for at least this many frames.
+const frames_expected = 480
+
+pub view Replay() {
+  <section class="replay" aria-label="Replay">
+    <button
+      class="icon"
+      aria-label={if game.is_replaying { "Pause" } else { "Replay" }}
+      disabled={not game.is_over}
+      on.click={game.toggle_replay()}
+    >
+      <Icon name={if game.is_replaying { icons.pause } else { icons.play }}/>
+    </button>
+    <div class="chart">
+      if game.run is some(run) {
+        <Chart run={run}/>
+      } else {
+        <p>"The wave that runs through the coils will be charted here."</p>
+      }
+      if game.is_over and game.run is some(run) {
+        <input
+          type="range"
+          aria-label="Moment"
+          aria-valuetext={words.seconds(game.shown_frame())}
+          min="0"
+          max={run.last_frame()}
+          value={game.shown_frame()}
+          on.input={game.seek(value)}
+        />
+      }
+    </div>
+    <b class="clock">{words.seconds(game.shown_frame())}</b>
+    <button
+      class="icon"
+      aria-label="Slow motion"
+      title="Slow motion"
+      aria-pressed={game.is_slow}
+      on.click={game.toggle_slow()}
+    >
+      <Icon name={icons.snail}/>
+    </button>
+  </section>
+}
+
+view Chart(run: Run) {
+  live outline = wave.outline(run.frames)
+  span = if run.is_over { run.last_frame() } else { max(frames_expected, run.last_frame()) }
+
+  <svg
+    viewBox="0 0 {span} 100"
+    preserveAspectRatio="none"
+    role="img"
+    aria-label="Which coils were open at each moment"
+  >
+    <linearGradient id="coils" gradientUnits="userSpaceOnUse" x1="0" y1="0" x2="0" y2="100">
+      <stop offset="0" stop-color="#4f86f7"/>
+      <stop offset="0.25" stop-color="#00b9d1"/>
+      <stop offset="0.5" stop-color="#43bd54"/>
+      <stop offset="0.75" stop-color="#dba000"/>
+      <stop offset="1" stop-color="#f4594f"/>
+    </linearGradient>
+    <path d={@outline} fill="url(#coils)" shape-rendering="crispEdges"/>
+    for footfall in run.walk.footfalls[1..] key footfall.surface.height {
+      <line class="tick" x1={footfall.frame} x2={footfall.frame} y1="0" y2="100"/>
+    }
+    <line class="playhead" x1={game.playhead} x2={game.playhead} y1="0" y2="100"/>
+  </svg>
+}
