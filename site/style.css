@@ -185,6 +185,14 @@ legend, aside h2 {
   from { opacity: 0; translate: 0 -0.5rem }
 }
 
+aside > footer { display: flex; flex-wrap: wrap; gap: 0.25rem; margin-top: auto }
+
+.done { display: inline-flex; color: #2f6b33 }
+.done svg { stroke-width: 3.5 }
+
+dialog.tries { width: 50rem; max-width: calc(100vw - 1.5rem) }
+dialog h2 { margin: 0 }
+
 /* The replay strip */
 
 .replay { display: flex; align-items: center; gap: 0.6rem }

@@ -1,4 +1,5 @@
 // The page: a staircase to pick, the stage, and the controls beside it.
+import icons { Icon }
 import widgets/tabs
 import ./controls { Controls }
 import ./game
@@ -6,8 +7,11 @@ import ./houses { House }
 import ./replay { Replay }
 import ./report { Footfalls, VerdictCard }
 import ./stage { Stage }
+import ./tries { TriesDialog }
 
 view Page() {
+  var shows_tries = false
+
   <div class="page light" on.keydown.escape={game.drop()}>
     <header>
       <h1>"Spring Down the Stairs"</h1>
@@ -18,7 +22,12 @@ view Page() {
         selected={game.house}
         on.select={game.visit(value)}
       >
-        view label(house) { {house.title} }
+        view label(house) {
+          {house.title}
+          if game.finished.has(house) {
+            <span class="done" role="img" aria-label="finished"><Icon name={icons.check}/></span>
+          }
+        }
       </tabs.Tabs>
     </header>
     <main>
@@ -34,8 +43,14 @@ view Page() {
           <p class="blurb">{game.house.blurb}</p>
           <Controls/>
           <Footfalls/>
+          <footer>
+            <button class="ghost small" on.click={@shows_tries = true}>
+              <Icon name={icons.notebook_pen}/>"Your tries ({game.tries.size})"
+            </button>
+          </footer>
         </aside>
       </tabs.Panel>
     </main>
+    if @shows_tries { <TriesDialog on.close={@shows_tries = false}/> }
   </div>
 }

@@ -1,9 +1,11 @@
 // What the player has chosen, and how far the spring has got.
+import storage
 import ./coil { Coil }
 import ./gesture { Drag }
 import ./ground { Ground }
 import ./hand { Throw }
 import ./houses { House }
+import ./notebook { Notebook, Try }
 import ./plane { Vector }
 import ./run { Run, frames_a_second }
 import ./spring { Spring }
@@ -41,6 +43,10 @@ data Replay { until: Int, is_slow: Bool }
 var replay: Replay? = none
 
 pub var shows_whole_staircase = false
+
+live saved = storage.slot("notebook", Notebook {})
+pub live finished = @saved.value.finished
+pub live tries = @saved.value.tries_on(@house)
 
 pub live stairs = @house.stairs()
 live design = @throw.design
@@ -174,5 +180,11 @@ fn play(seconds: F64) {
     @playhead = if run.is_over { F64(run.last_frame()) } else { wanted }
   }
 
-  if @is_over { @shows_whole_staircase = true }
+  if @is_over { finish() }
+}
+
+fn finish() {
+  entry = Try(@house, @throw, @walk else return)
+  @saved.change(notebook => notebook.add(entry))
+  @shows_whole_staircase = true
 }

@@ -1,4 +1,5 @@
 // The hand that arches the top of the spring over, and flicks it.
+import json { Json }
 import math { pi }
 import ./ground { Ground }
 import ./plane { Vector, vector }
@@ -8,6 +9,7 @@ pub type Percent = Int where 0 <= it <= 100
 
 // Everything that the player chooses. The same throw on the same stairs always walks the same way.
 pub data Throw { design: Design, arch: Percent, flick: Percent }
+pub Throw is Json
 
 // A full arch carries the head this far forward, and turns it by this angle.
 const full_reach = 33.0

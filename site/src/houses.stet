@@ -1,4 +1,5 @@
 // The staircases that there are to play, from the easiest to the hardest.
+import json { Json }
 import ./hand { Throw }
 import ./spring { Design }
 import ./stairs { Clutter, Rise, Staircase, Step, Tread }
@@ -11,6 +12,8 @@ pub table House | title: Str     | blurb: Str {
   bedtime       | "Bedtime"      | "Slippers soak up the wave, so bring a spring with some life in it."
   moving_day    | "Moving day"   | "Ten steps, with everything that we own left on them."
 }
+
+pub House is Json
 
 fn step(rise: Rise, tread: Tread, on: Clutter = :nothing) -> Step {
   Step { rise, tread, clutter: on }

@@ -4,6 +4,8 @@ import ./game
 import ./walk { Walk }
 import ./words
 
+const misses_for_hint = 3
+
 pub view Footfalls() {
   live footfalls = game.walk?.footfalls else []
 
@@ -45,5 +47,10 @@ pub view VerdictCard(walk: Walk) {
         </button>
       }
     </div>
+    if verdict is not :home(_) and game.tries.count(it => it.outcome != :home) >= misses_for_hint {
+      <button class="link" on.click={game.choose(game.house.hint())}>
+        "Set up a throw that works"
+      </button>
+    }
   </div>
 }

@@ -1,4 +1,5 @@
 // A spring, as a row of coils that moves under its own weight.
+import json { Json }
 import ./coil { Coil, contact_stiffness, gravity, radius, thickness }
 import ./ground { Ground }
 import ./plane { Vector, vector }
@@ -11,6 +12,7 @@ pub const stiffest = 10
 pub type Length = Int where fewest_coils <= it <= most_coils
 pub type Stiffness = Int where 1 <= it <= stiffest
 pub data Design { length: Length, stiffness: Stiffness }
+pub Design is Json
 
 // The contacts are so stiff that the spring has to be moved in very short ticks.
 pub const ticks_a_second = 3840

@@ -1,0 +1,47 @@
+// The record of a player's tries, and of the staircases that they've finished.
+import json { Json }
+import ./hand { Throw }
+import ./houses { House }
+import ./walk { Walk }
+
+pub const most_tries_kept = 200
+
+pub type Outcome = home | stall | tumble
+Outcome is Json
+
+// `step` is where the walk ended or went wrong.
+pub data Try { house: House, throw: Throw, outcome: Outcome, step: Int, strides: Int }
+Try is Json
+
+pub fn Try.new(house: House, throw: Throw, walk: Walk) -> Try {
+  claim (result.outcome == :home) == (walk.verdict() is :home(_))
+
+  verdict = walk.verdict()
+  outcome: Outcome = match verdict {
+    :home(_) => :home
+    :stall(_) => :stall
+    :tumble(_) => :tumble
+  }
+
+  Try { house, throw, outcome, step: verdict.contact().surface.step, strides: walk.strides() }
+}
+
+// Old tries are dropped, so the finished staircases have a list of their own.
+pub data Notebook { tries: List<Try> = [], finished: List<House> = [] }
+pub Notebook is Json
+
+pub fn Notebook.add(edit self, entry: Try) {
+  // A staircase is ticked by getting home on it, and by nothing else, and it stays ticked.
+  claim every house: House {
+    @finished.has(house)
+      == (old @finished.has(house) or (house == entry.house and entry.outcome == :home))
+  }
+
+  claim @tries.last() == entry and @tries.size <= most_tries_kept
+
+  if entry.outcome == :home and not @finished.has(entry.house) { @finished.push(entry.house) }
+  @tries.push(entry)
+  if @tries.size > most_tries_kept { @tries.remove_range(0, @tries.size - most_tries_kept) }
+}
+
+pub fn Notebook.tries_on(self, house: House) -> List<Try> { @tries.filter(it => it.house == house) }

@@ -1,0 +1,64 @@
+import test_tabs { css, wait }
+import ./helpers { let_go, open_game, set_sliders, sliders }
+
+with test_tabs
+
+test "a finished staircase is ticked, even after a reload, and a failed one isn't" {
+  set_time_limit(2m)
+  tab = open_game()
+  set_sliders(tab, 44, 5, 20, 0)
+  _ = let_go(tab)
+  expect tab.count(css(".done")) == 0
+  set_sliders(tab, 44, 5, 80, 45)
+  _ = let_go(tab)
+  tab.reload()
+  expect tab.count(css(".done")) == 1 and tab.count(css("[aria-selected=true] .done")) == 1
+}
+
+test "each try that's played out is listed once, and can be set up again" {
+  set_time_limit(2m)
+  tab = open_game()
+  tab.click("Your tries (0)")
+  expect tab.is_visible("You haven't tried this staircase yet.")
+  tab.click("Close")
+
+  set_sliders(tab, 31, 2, 20, 7)
+  _ = let_go(tab)
+  tab.click("Replay")
+  wait(5s)
+  set_sliders(tab, 44, 5, 80, 45)
+  tab.click("Let go")
+  wait(2s)
+  _ = let_go(tab)
+
+  tab.click("Your tries (2)")
+  expect tab.texts(css("tbody td")) == [
+    "2", "44", "5", "80", "45", "6", "Home", "Set up", "1", "31", "2", "20", "7", "0",
+    "Stalled at the top", "Set up",
+  ]
+  tab.click("Set up try 1")
+  expect sliders(tab) == ["31 coils", "2 of 10", "20%", "7%"]
+  tab.click("Cellar")
+  expect tab.is_visible("Your tries (0)")
+}
+
+test "after three misses there's a hint, and it gets home" {
+  set_time_limit(2m)
+  tab = open_game()
+  tab.click("Moving day")
+  set_sliders(tab, 30, 5, 10, 0)
+  for misses in 1..=3 {
+    _ = let_go(tab)
+    expect tab.is_visible("Set up a throw that works") == (misses == 3)
+  }
+
+  tab.click("Set up a throw that works")
+  expect let_go(tab) == "Standing on the doormat!"
+}
+
+test "a notebook that's been damaged is treated as an empty one" {
+  tab = open_game()
+  tab.store(:local, "notebook", `{"tries": [{"house": "attic"}]}`)
+  tab.reload()
+  expect tab.is_visible("Your tries (0)")
+}
