@@ -6,13 +6,19 @@ import ./game
 import ./houses { House }
 import ./replay { Replay }
 import ./report { Footfalls, VerdictCard }
+import ./sound
 import ./stage { Stage }
 import ./tries { TriesDialog }
 
 view Page() {
   var shows_tries = false
 
-  <div class="page light" on.keydown.escape={game.drop()}>
+  <div
+    class="page light"
+    on.keydown.escape={game.drop()}
+    on.click={sound.wake()}
+    on.pointerup={sound.wake()}
+  >
     <header>
       <h1>"Spring Down the Stairs"</h1>
       <tabs.Tabs
@@ -46,6 +52,15 @@ view Page() {
           <footer>
             <button class="ghost small" on.click={@shows_tries = true}>
               <Icon name={icons.notebook_pen}/>"Your tries ({game.tries.size})"
+            </button>
+            <button
+              class="ghost small icon end"
+              aria-label="Sound"
+              title="Sound"
+              aria-pressed={not sound.is_muted}
+              on.click={sound.toggle()}
+            >
+              <Icon name={if sound.is_muted { icons.volume_x } else { icons.volume_2 }}/>
             </button>
           </footer>
         </aside>

@@ -26,3 +26,11 @@ test "the spring goes back to the top when it's asked to, or when anything is ch
 
   expect tab.is_disabled("Back to the top")
 }
+
+test "the sound stays off after a reload" {
+  tab = open_tab("/")
+  expect tab.attribute("Sound", "aria-pressed") == "true"
+  tab.click("Sound")
+  tab.reload()
+  expect tab.attribute("Sound", "aria-pressed") == "false"
+}
