@@ -22,10 +22,12 @@ body { background: var(--paper) }
   display: flex;
   align-items: center;
   gap: 0 2rem;
-  height: 4rem;
+  height: 4.75rem;
 }
 
-h1 { margin: 0 auto 0 0; font-size: 1.65rem; white-space: nowrap }
+hgroup { display: block; margin: 0 auto 0 0 }
+hgroup p { margin: 0 }
+h1 { margin: 0; font-size: 1.65rem; white-space: nowrap }
 
 /* The stage, with the controls beside it */
 
@@ -33,7 +35,7 @@ h1 { margin: 0 auto 0 0; font-size: 1.65rem; white-space: nowrap }
   display: grid;
   grid-template: minmax(0, 1fr) auto / minmax(0, 1fr) 20rem;
   gap: 0.75rem 1.25rem;
-  height: max(34rem, 100dvh - 5.25rem);
+  height: max(34rem, 100dvh - 6rem);
   padding: 0;
 }
 
@@ -113,7 +115,7 @@ aside {
 .controls { display: grid; gap: 0.75rem }
 .controls fieldset { display: grid; gap: 0.3rem; margin: 0; padding: 0; border: 0 }
 
-legend, aside h2 {
+legend, .footfalls h2 {
   margin: 0 0 0.25rem;
   padding: 0;
   font: 600 0.75rem var(--font-sans);
@@ -191,6 +193,7 @@ aside > footer { display: flex; flex-wrap: wrap; gap: 0.25rem; margin-top: auto 
 .done svg { stroke-width: 3.5 }
 
 dialog.tries { width: 50rem; max-width: calc(100vw - 1.5rem) }
+dialog.help { width: 34rem }
 dialog h2 { margin: 0 }
 
 /* The replay strip */
@@ -225,7 +228,7 @@ dialog h2 { margin: 0 }
 @media (max-width: 70rem) {
   .page > header { flex-wrap: wrap; height: auto; padding-block: 0.6rem }
   .page > header [role="tablist"] { order: 1; width: 100%; overflow-x: auto }
-  .house { height: max(34rem, 100dvh - 8rem) }
+  .house { height: max(34rem, 100dvh - 8.5rem) }
 }
 
 @media (max-width: 48rem) {

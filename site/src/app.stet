@@ -3,7 +3,9 @@ import icons { Icon }
 import widgets/tabs
 import ./controls { Controls }
 import ./game
+import ./help { HelpDialog }
 import ./houses { House }
+import ./keys
 import ./replay { Replay }
 import ./report { Footfalls, VerdictCard }
 import ./sound
@@ -11,30 +13,20 @@ import ./stage { Stage }
 import ./tries { TriesDialog }
 
 view Page() {
-  var shows_tries = false
-
   <div
     class="page light"
-    on.keydown.escape={game.drop()}
-    on.click={sound.wake()}
+    on.keydown={
+      sound.wake()
+      keys.press(event)
+    }
     on.pointerup={sound.wake()}
   >
     <header>
-      <h1>"Spring Down the Stairs"</h1>
-      <tabs.Tabs
-        id="houses"
-        aria-label="Staircases"
-        items={House.all}
-        selected={game.house}
-        on.select={game.visit(value)}
-      >
-        view label(house) {
-          {house.title}
-          if game.finished.has(house) {
-            <span class="done" role="img" aria-label="finished"><Icon name={icons.check}/></span>
-          }
-        }
-      </tabs.Tabs>
+      <hgroup>
+        <h1>"Spring Down the Stairs"</h1>
+        <p>"Walk it down, end over end, and leave it standing on the doormat."</p>
+      </hgroup>
+      <HouseTabs/>
     </header>
     <main>
       <tabs.Panel id="houses" class="house">
@@ -49,23 +41,51 @@ view Page() {
           <p class="blurb">{game.house.blurb}</p>
           <Controls/>
           <Footfalls/>
-          <footer>
-            <button class="ghost small" on.click={@shows_tries = true}>
-              <Icon name={icons.notebook_pen}/>"Your tries ({game.tries.size})"
-            </button>
-            <button
-              class="ghost small icon end"
-              aria-label="Sound"
-              title="Sound"
-              aria-pressed={not sound.is_muted}
-              on.click={sound.toggle()}
-            >
-              <Icon name={if sound.is_muted { icons.volume_x } else { icons.volume_2 }}/>
-            </button>
-          </footer>
+          <Extras/>
         </aside>
       </tabs.Panel>
     </main>
-    if @shows_tries { <TriesDialog on.close={@shows_tries = false}/> }
   </div>
+}
+
+view HouseTabs() {
+  <tabs.Tabs
+    id="houses"
+    aria-label="Staircases"
+    items={House.all}
+    selected={game.house}
+    on.select={game.visit(value)}
+  >
+    view label(house) {
+      {house.title}
+      if game.finished.has(house) {
+        <span class="done" role="img" aria-label="finished"><Icon name={icons.check}/></span>
+      }
+    }
+  </tabs.Tabs>
+}
+
+view Extras() {
+  var shows_tries = false
+  var shows_help = false
+
+  <footer>
+    <button class="ghost small" on.click={@shows_tries = true}>
+      <Icon name={icons.notebook_pen}/>"Your tries ({game.tries.size})"
+    </button>
+    <button class="ghost small" on.click={@shows_help = true}>
+      <Icon name={icons.book_open}/>"How to play"
+    </button>
+    <button
+      class="ghost small icon end"
+      aria-label="Sound"
+      title="Sound"
+      aria-pressed={not sound.is_muted}
+      on.click={sound.toggle()}
+    >
+      <Icon name={if sound.is_muted { icons.volume_x } else { icons.volume_2 }}/>
+    </button>
+  </footer>
+  if @shows_tries { <TriesDialog on.close={@shows_tries = false}/> }
+  if @shows_help { <HelpDialog on.close={@shows_help = false}/> }
 }

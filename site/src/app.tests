@@ -1,4 +1,5 @@
 import test_tabs { css, open_tab, wait }
+import ./helpers { let_go, open_game, verdict }
 
 with test_tabs
 
@@ -33,4 +34,39 @@ test "the sound stays off after a reload" {
   tab.click("Sound")
   tab.reload()
   expect tab.attribute("Sound", "aria-pressed") == "false"
+}
+
+test "the keys do what How to play says, even from a slider" {
+  set_time_limit(2m)
+  tab = open_game()
+  tab.click("How to play")
+  expect tab.texts(css("kbd.shortcut")) == ["L", "B", "R", "S", "W"]
+  tab.press("l")
+  tab.click("Close")
+  expect tab.is_disabled("Back to the top")
+
+  tab.type("Arch", "20")
+  tab.press("l")
+  tab.press("r")
+  expect verdict(tab) == "Stalled on the top step" and tab.is_visible("Close up")
+  tab.press("w")
+  tab.press("s")
+  tab.press("r")
+  expect tab.is_visible("Whole staircase") and tab.is_visible("Pause")
+  expect tab.attribute("Slow motion", "aria-pressed") == "true"
+  tab.press("b")
+  expect tab.is_disabled("Back to the top")
+}
+
+test "the page fits a phone" {
+  tab = open_game()
+  tab.resize(360, 700)
+  tab.type("Arch", "20")
+  _ = let_go(tab)
+  expect not tab.overflows_horizontally(css("html"))
+}
+
+test "pressing things at random breaks nothing" {
+  set_time_limit(2m)
+  open_game().run_random_steps(60)
 }

@@ -1,0 +1,30 @@
+// How to play.
+import widgets/dialog
+import widgets/shortcuts
+import ./keys
+
+pub view HelpDialog(on.close) {
+  <dialog.Dialog class="help light" aria-label="How to play" on.close={on.close()}>
+    <header class="row">
+      <h2>"How to play"</h2>
+      <button class="end" on.click={on.close()}>"Close"</button>
+    </header>
+    <p>
+      "Choose a length and a stiffness. Then drag the top of the spring to the right, and let go "
+      "with a flick. Or set the arch and the flick by their sliders, and press Let go. The same "
+      "throw always walks the same way, so try changing one thing at a time."
+    </p>
+    <ul>
+      <li><b>"A stride"</b>" counts when the opposite end lands on a lower surface."</li>
+      <li>
+        <b>"A tumble"</b>" is the side of the spring hitting the stairs with neither end down."
+      </li>
+      <li><b>"A stall"</b>" is any other walk that doesn't end standing on the doormat."</li>
+    </ul>
+    <p>
+      "The strip below the stairs charts which coils are open, from the red end at the bottom to "
+      "the blue one at the top. When a walk is over, drag along it to go back to any moment."
+    </p>
+    <shortcuts.Sheet commands={keys.commands}/>
+  </dialog.Dialog>
+}

@@ -1,0 +1,27 @@
+// The keyboard's shortcuts.
+import widgets/shortcuts { Command }
+import ./game
+
+pub type Action = let_go | reset | replay | slow | zoom
+
+pub const commands: List<Command<Action>> = [
+  Command { id: :let_go, label: "Let go", keys: "l" },
+  Command { id: :reset, label: "Back to the top", keys: "b" },
+  Command { id: :replay, label: "Replay or pause", keys: "r" },
+  Command { id: :slow, label: "Slow motion", keys: "s" },
+  Command { id: :zoom, label: "Whole staircase or close up", keys: "w" },
+]
+
+var listener = shortcuts.Listener()
+
+pub fn press(event: KeyEvent) {
+  if event.key == "Escape" { game.drop() }
+  chosen = @listener.press(event, commands) else return
+  match chosen {
+    :let_go => game.let_go()
+    :reset => game.reset()
+    :replay => game.toggle_replay()
+    :slow => game.toggle_slow()
+    :zoom => game.toggle_view()
+  }
+}
