@@ -83,7 +83,7 @@ h1 { margin: 0; font-size: 1.65rem; white-space: nowrap }
   bottom: 4.6rem;
   right: 4.4rem;
   width: max-content;
-  max-width: min(7.6rem, 22vw);
+  max-width: min(7.9rem, 24vw);
   padding: 0.3rem 0.6rem;
   border-radius: 10px 10px 2px 10px;
   font-size: 0.85rem;
@@ -169,8 +169,8 @@ legend, .footfalls h2 {
   right: 1rem;
   display: grid;
   justify-items: start;
-  gap: 0.45rem;
-  width: 19.5rem;
+  gap: 0.55rem;
+  width: min(19.5rem, 46%);
   padding: 0.9rem 1.1rem 1rem;
   border-radius: 12px;
   background: #fffdf8;
@@ -192,7 +192,7 @@ aside > footer { display: flex; flex-wrap: wrap; gap: 0.25rem; margin-top: auto 
 .done { display: inline-flex; color: #2f6b33 }
 .done svg { stroke-width: 3.5 }
 
-dialog.tries { width: 50rem; max-width: calc(100vw - 1.5rem) }
+dialog.tries { width: 52rem; max-width: calc(100vw - 1.5rem) }
 dialog.help { width: 34rem }
 dialog h2 { margin: 0 }
 
@@ -228,14 +228,15 @@ dialog h2 { margin: 0 }
 @media (max-width: 70rem) {
   .page > header { flex-wrap: wrap; height: auto; padding-block: 0.6rem }
   .page > header [role="tablist"] { order: 1; width: 100%; overflow-x: auto }
-  .house { height: max(34rem, 100dvh - 8.5rem) }
+  .house { height: max(30rem, 100dvh - 8rem) }
 }
 
-@media (max-width: 48rem) {
+@media (max-width: 56rem) {
   .page { padding-inline: 0.75rem }
   .page > header { column-gap: 0.25rem }
   h1 { font-size: 1.3rem }
   .house { display: flex; flex-direction: column; height: auto }
   .stage canvas { position: static; display: block; height: min(24rem, 52dvh) }
+  .buttons { order: -1 }
   .verdict { position: static; width: auto; margin-top: 0.75rem }
 }

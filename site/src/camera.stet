@@ -15,7 +15,7 @@ pub fn close_on(subject: Vector, size: Vector) -> Camera {
 // Far enough back to see everything from the top step to the doormat, and the spring too.
 pub fn whole(stairs: Staircase, coils: [Coil], size: Vector) -> Camera {
   floor = stairs.treads()[stairs.floor_step()]
-  low = vector(-55.0, F64(floor.height) - 20.0)
+  low = vector(-60.0, F64(floor.height) - 20.0)
   furthest = coils.map(coil => coil.center.x).max() else 0.0
   high = vector(max(F64(floor.left + stairs.doormat_width), furthest) + 30.0, 42.0)
   scale = min(size.x / (high.x - low.x), size.y / (high.y - low.y))

@@ -26,7 +26,7 @@ pub view Handle(camera: Camera) {
     on.pointercancel={if game.drag?.pointer == event.id { game.drop() }}
   >
     <span class="tip">
-      if game.drag is some(drag) { "Arch {drag.arch()}%" } else { "Drag me over, and flick" }
+      if game.drag is some(drag) { "Arch {drag.arch()}%" } else { "Drag the top over, and flick" }
     </span>
   </div>
 }

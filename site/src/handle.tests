@@ -53,7 +53,7 @@ test "a drag that's taken back, or ended by Escape, throws nothing" {
   if each(true, false) { point(tab, 0.0) } else { tab.press("escape") }
   tab.pointer_up()
   wait(1s)
-  expect tab.is_visible("Drag me over, and flick") and sliders(tab) == untouched
+  expect tab.is_visible("Drag the top over, and flick") and sliders(tab) == untouched
 }
 
 test "a second finger doesn't take over, and a touch that's canceled throws nothing" {
@@ -69,5 +69,5 @@ test "a second finger doesn't take over, and a touch that's canceled throws noth
   tab.finger_up(finger: 2)
   expect tab.is_visible("Arch 50%")
   tab.cancel_touch()
-  expect tab.is_visible("Drag me over, and flick") and sliders(tab) == untouched
+  expect tab.is_visible("Drag the top over, and flick") and sliders(tab) == untouched
 }

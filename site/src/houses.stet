@@ -1,4 +1,4 @@
-// The staircases that there are to play, from the easiest to the hardest.
+// The staircases that there are to play, in the order that they're offered.
 import json { Json }
 import ./hand { Throw }
 import ./spring { Design }

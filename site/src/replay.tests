@@ -46,5 +46,5 @@ test "Show where it began plays up to the tumble, and stops there" {
 
   tab.click("Replay")
   tab.click("Try again")
-  expect tab.is_visible("Drag me over, and flick") and tab.is_disabled("Replay")
+  expect tab.is_visible("Drag the top over, and flick") and tab.is_disabled("Replay")
 }

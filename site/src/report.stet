@@ -45,6 +45,8 @@ pub view VerdictCard(walk: Walk) {
         <button class="primary" on.click={game.visit(next)}>
           "Next: {next.title}"<Icon name={icons.arrow_right}/>
         </button>
+      } else {
+        <button on.click={game.reset()}>"Try another spring"</button>
       }
     </div>
     if verdict is not :home(_) and game.tries.count(it => it.outcome != :home) >= misses_for_hint {

@@ -43,14 +43,14 @@ fn result_of(entry: Try) -> Text {
 pub view TriesDialog(on.close) {
   live rows = List.filled_by(game.tries.size, i => row_of(i + 1, game.tries[i]))
   live columns = [
-    data_table.column("number", "Try", numeric: true),
-    data_table.column("length", "Length", numeric: true),
-    data_table.column("stiffness", "Stiffness", numeric: true),
-    data_table.column("arch", "Arch", numeric: true),
-    data_table.column("flick", "Flick", numeric: true),
-    data_table.column("strides", "Strides", numeric: true),
-    data_table.column("result", "Result"),
-    data_table.actions_column("Set up", width: 88),
+    data_table.column("number", "Try", width: 72, numeric: true),
+    data_table.column("length", "Length", width: 88, numeric: true),
+    data_table.column("stiffness", "Stiffness", width: 100, numeric: true),
+    data_table.column("arch", "Arch", width: 76, numeric: true),
+    data_table.column("flick", "Flick", width: 76, numeric: true),
+    data_table.column("strides", "Strides", width: 90, numeric: true),
+    data_table.column("result", "Result", width: 176),
+    data_table.actions_column("Set up", width: 84),
   ]
   live table = data_table.table(
     @rows,

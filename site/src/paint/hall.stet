@@ -27,8 +27,8 @@ pub fn paint(pen: Pen, house: House) {
   paint_door(pen, skirting + vector(8.0, 0.0), decor)
   staircase.paint(pen, treads, decor.paneling)
   paint_moldings(pen, treads)
-  paint_plant(pen, skirting + vector(88.0, -2.0))
-  paint_cat(pen, vector(-40.0, 0.0) + depth * 10.0)
+  paint_plant(pen, skirting + vector(100.0, -2.0))
+  paint_cat(pen, vector(-47.0, 0.0) + depth * 10.0)
   clutter.paint(pen, stairs.surfaces(), treads)
 }
 

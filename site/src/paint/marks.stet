@@ -37,8 +37,10 @@ pub fn left_by(run: Run, frame: Int) -> Marks {
 }
 
 // These go behind the spring.
-pub fn Marks.paint_traces(self, pen: Pen) {
-  for stride, footfall in @footfalls { paint_footfall(pen, footfall, stride) }
+pub fn Marks.paint_traces(self, pen: Pen, camera: Camera) {
+  // The badges stop shrinking while their numbers can still be read.
+  badge_radius = max(3.4, 8.0 / camera.scale)
+  for stride, footfall in @footfalls { paint_footfall(pen, footfall, stride, badge_radius) }
   for ghost in @ghosts { coils.paint_ghost(pen, ghost, 0.22) }
   pen.set_line_dash([0.1, 1.3])
   line(pen, red, 0.55, @tail_path)
@@ -49,16 +51,16 @@ pub fn Marks.paint_traces(self, pen: Pen) {
 fn spot(contact: Contact) -> Vector { vector(contact.x, F64(contact.surface.height)) }
 
 // A print on the surface, with the stride's number on the paneling below it.
-fn paint_footfall(pen: Pen, footfall: Contact, stride: Int) {
+fn paint_footfall(pen: Pen, footfall: Contact, stride: Int, badge_radius: F64) {
   color = if footfall.touch == :landing(:head) { blue } else { red }
   oval(pen, "{color}70", spot(footfall), radius + 0.6, (radius + 0.6) * depth.y)
   if stride == 0 { return }
 
   badge = badge_center(footfall)
   line(pen, color, 0.4, [spot(footfall), badge])
-  disc(pen, "#ffffff", badge, 3.9)
-  disc(pen, color, badge, 3.4)
-  lettering(pen, "#ffffff", "{stride}", badge, 4.2)
+  disc(pen, "#ffffff", badge, badge_radius * 1.15)
+  disc(pen, color, badge, badge_radius)
+  lettering(pen, "#ffffff", "{stride}", badge, badge_radius * 1.2)
 }
 
 fn badge_center(footfall: Contact) -> Vector { spot(footfall) + vector(0.0, depth.y * near - 9.0) }

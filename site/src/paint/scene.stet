@@ -23,7 +23,7 @@ pub fn Scene.paint(self, pen: Pen) {
   brush.look_through(pen, @camera, @density)
   hall.paint(pen, @house)
   if @guide is some(guide) { guide.paint(pen) }
-  @marks.paint_traces(pen)
+  @marks.paint_traces(pen, @camera)
   coils.paint(pen, @coils)
   @marks.paint_flag(pen, @camera)
 }

@@ -35,7 +35,7 @@ fn paint_step(pen: Pen, left: F64, right: F64, height: F64, paneling: Str) {
 
   // The paneling overlaps the next step's a little, so that no seam shows between them.
   corner = back + depth * near
-  panel(pen, paneling, corner - vector(0.3, beyond), right - left + 0.3, beyond)
+  panel(pen, paneling, corner - vector(1.5, beyond), right - left + 1.5, beyond)
   panel(pen, "#00000022", corner - vector(0.0, board_thickness + 0.9), right - left, 1.0)
   panel(pen, "#a9713c", corner - vector(0.0, board_thickness), right - left, board_thickness)
   line(pen, "#f0cb96", 0.25, [corner, front + depth * near])
