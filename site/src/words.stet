@@ -25,7 +25,10 @@ pub fn headline(verdict: Verdict, stairs: Staircase) -> Text {
 pub fn account(walk: Walk) -> Text {
   strides = walk.strides().with_noun("stride", "strides")
   match walk.verdict() {
-    :home(_) => "It took {strides}, and reached the doormat at {seconds(walk.footing.frame)}."
+    :home(finish) => {
+      arrival = walk.contacts.first_where(it => it.surface.material == :doormat) else finish
+      "It took {strides}, and reached the doormat at {seconds(arrival.frame)}."
+    }
     :tumble(began) =>
       "After {strides}, its side hit at {seconds(began.frame)} with neither end down."
     :stall(began) if began.frame == 0 => "Neither end landed on anything lower."

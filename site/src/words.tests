@@ -53,3 +53,8 @@ test "getting home needs no advice" {
   expect said([(:landing(:head), 8), (:landing(:tail), 160), (:standing, 160)])
     == ("Standing on the doormat!", "It took 2 strides, and reached the doormat at 3.0 s.", "")
 }
+
+test "a spring that steps past the doormat and rocks back reached it when it first touched it" {
+  touches: List<(Touch, Int)> = [(:landing(:head), 160), (:landing(:tail), 200), (:standing, 160)]
+  expect said(touches).1 == "It took 2 strides, and reached the doormat at 1.5 s."
+}
