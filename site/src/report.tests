@@ -30,7 +30,11 @@ test "a walk to the doormat lists every footfall, and leads on to the next stair
   // Every riser is 20 high. A book is 3 thick, and the doormat is 2.
   drops = tab.texts(css(".footfalls small")).map(text => text.trim().first_bytes(2))
   expect drops == ["20", "17", "23", "17", "23", "14", "24"]
-  expect tab.has_text(css(".account"), "It took 7 strides")
+  footfalls = finished(House.library.stairs(), House.library.hint()).walk.footfalls[1..]
+  times = footfalls.map(footfall => "{(F64(footfall.frame) / 60.0).to_fixed(1)} s")
+  expect tab.texts(css(".footfalls small")).map(text => copy (text.cut_text("· ").1 else ""))
+    == times
+  expect tab.texts(css(".account")) == ["It took 7 strides, and reached the doormat at {times[6]}."]
 
   tab.click("Next: Cellar")
   expect tab.count(css(".verdict")) == 0 and tab.count(css(".footfalls li")) == 0

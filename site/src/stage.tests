@@ -1,0 +1,55 @@
+import test_tabs { BrowserTab, wait }
+import ./helpers { color_in_hall, let_go, open_game, stage_size }
+import ./houses { House }
+import ./run { finished }
+
+with test_tabs
+
+// The near side of a level coil is drawn this far below its center.
+const bow = 1.8
+
+fn is_blue(color: (Int, Int, Int)) -> Bool { color.2 > color.0 + 50 and color.2 > color.1 }
+fn is_red(color: (Int, Int, Int)) -> Bool { color.0 > 2 * color.1 and color.0 > 2 * color.2 }
+
+test "the standing spring is as tall as its length makes it, with its blue end up" {
+  tab = open_game()
+  close = camera.close_on(vector(-6.0, 4.0), stage_size(tab))
+
+  // 60 coils stand 13 cm high, and 28 stand 6.3.
+  for (length, top) in [(60, 13.0), (28, 6.3)] {
+    tab.type("Length", "{length}")
+    wait(200ms)
+    expect is_blue(color_in_hall(tab, close, vector(-10.0, top - bow - 0.3)))
+    expect is_blue(color_in_hall(tab, close, vector(-12.0, 11.0))) == (length == 60)
+    expect is_red(color_in_hall(tab, close, vector(-10.0, 0.3 - bow)))
+  }
+}
+
+test "books and slippers are painted on the steps where the spring meets them" {
+  tab = open_game()
+  tab.click("Moving day")
+  wait(3s)
+  wide = camera.whole(House.moving_day.stairs(), [], stage_size(tab))
+
+  // Step 4 runs from 75 across and is 88 down, and step 9 runs from 195 and is 195 down.
+  expect color_in_hall(tab, wide, vector(82.0, -86.0)) == (253, 238, 230)
+  expect color_in_hall(tab, wide, vector(197.8, -196.0)) == (63, 122, 69)
+}
+
+test "winding back moves the spring in the picture, and takes away the later footfalls" {
+  set_time_limit(2m)
+  tab = open_game()
+  _ = let_go(tab)
+  wait(3s)
+  run = finished(House.first_flight.stairs(), House.first_flight.hint())
+  wide = camera.whole(House.first_flight.stairs(), [], stage_size(tab))
+  top_of_pile = run.frames[run.last_frame()].head().center - vector(0.0, bow + 0.3)
+  fifth_badge = vector(run.walk.footfalls[5].x + 2.5, -112.6)
+  expect is_blue(color_in_hall(tab, wide, top_of_pile))
+  expect color_in_hall(tab, wide, fifth_badge) == (47, 111, 222)
+
+  tab.type("Moment", "60")
+  wait(200ms)
+  expect not is_blue(color_in_hall(tab, wide, top_of_pile))
+  expect color_in_hall(tab, wide, fifth_badge) != (47, 111, 222)
+}
