@@ -56,6 +56,13 @@ test "the start is marked where the hand left the tail, even if it was dragged" 
   expect run.walk.footfalls[0].x.is_near(-5.4, 0.5)
 }
 
+test "an end that lies across the corner of a book has landed on the book" {
+  run = finished(House.library.stairs(), throw_of(48, 2, 63, 99))
+  footfall = run.walk.footfalls[4]
+  expect footfall.surface.material == :book and footfall.x > F64(footfall.surface.right)
+  expect_landed(run, footfall)
+}
+
 test "whatever the throw, the picture agrees with the rules" (house: House, throw: Throw) {
   set_time_limit(5m)
   run = finished(house.stairs(), throw)
@@ -65,18 +72,24 @@ test "whatever the throw, the picture agrees with the rules" (house: House, thro
     for coil in spring.coils { expect_above(coil, surfaces) }
   }
 
-  for footfall in run.walk.footfalls {
-    spring = run.frames[footfall.frame]
-    end = if footfall.touch == :landing(:head) { spring.head() } else { spring.tail() }
-    expect end.center.x.is_near(footfall.x, 3.0)
-    expect -1.0 < end.center.y - F64(footfall.surface.height) < 3.6
-  }
-
+  for footfall in run.walk.footfalls { expect_landed(run, footfall) }
   if run.walk.verdict() is :home(finish) {
     last = run.frames[run.last_frame()]
     expect F64(finish.surface.left) < finish.x < F64(finish.surface.right)
     expect last.coils.all(coil => coil.center.x.is_near(finish.x, 3.0))
   }
+}
+
+// The end is where its footfall is marked, and some point along it is on the surface.
+fn expect_landed(run: Run, footfall: Contact) {
+  spring = run.frames[footfall.frame]
+  end = if footfall.touch == :landing(:head) { spring.head() } else { spring.tail() }
+  Surface { left, right, height, .. } = footfall.surface
+  points = List.filled_by(101, i => end.center + end.across * (radius * F64(i - 50) / 50.0))
+  expect end.center.x == footfall.x
+  expect points.any(
+    point => F64(left) - 0.2 < point.x < F64(right) + 0.2 and -1.1 < point.y - F64(height) < 0.4
+  )
 }
 
 // No coil has passed through its neighbor.
