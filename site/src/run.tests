@@ -63,6 +63,15 @@ test "an end that lies across the corner of a book has landed on the book" {
   expect_landed(run, footfall)
 }
 
+// This once drove the coils into the step, which then fired the spring across the hall.
+test "a pile that comes down hard on its head stays out of the stairs" {
+  run = finished(House.moving_day.stairs(), throw_of(30, 10, 99, 0))
+  surfaces = House.moving_day.stairs().surfaces()
+  for spring in run.frames {
+    for coil in spring.coils { expect_above(coil, surfaces) }
+  }
+}
+
 test "whatever the throw, the picture agrees with the rules" (house: House, throw: Throw) {
   set_time_limit(5m)
   run = finished(house.stairs(), throw)

@@ -70,7 +70,19 @@ pub fn Spring.advance(edit self, ground: Ground, drag: F64) {
     coil.advance(tick, drag)
   }
 
-  for i in 0..last { wire.keep_apart(edit @coils[i], edit @coils[i + 1]) }
+  @keep_coils_apart()
+}
+
+// This works outward from the lower end, or it would push the coils of a pile into the stairs.
+fn Spring.keep_coils_apart(edit self) {
+  claim @design == old @design
+
+  last = @coils.size - 1
+  if @tail().center.y <= @head().center.y {
+    for i in 0..last { wire.keep_apart(edit @coils[i], edit @coils[i + 1], 1.0) }
+  } else {
+    for i in reverse 0..last { wire.keep_apart(edit @coils[i + 1], edit @coils[i], -1.0) }
+  }
 }
 
 // Puts one coil where a hand wants it, and stops it there.

@@ -74,15 +74,15 @@ pub fn pull(coil: Coil, next: Coil, stiffness: F64) -> Pull {
   Pull { force, torque: balance + bending, next_torque: balance - bending }
 }
 
-// A hard landing would drive coils right through each other, so this stops them short of that.
-// It moves only the next coil, and so doesn't disturb the pairs that are nearer the tail.
-pub fn keep_apart(edit coil: Coil, edit next: Coil) {
-  axis = (coil.axis() + next.axis()).normalize_or_zero()
-  shortfall = least_spacing - (next.center - coil.center).dot(axis)
+// A hard landing would drive coils right through each other, so this stops them short of that. It
+// moves only the outer coil. `toward` is 1 if that's the one nearer the head, and otherwise -1.
+pub fn keep_apart(edit inner: Coil, edit outer: Coil, toward: F64) {
+  axis = (inner.axis() + outer.axis()).normalize_or_zero() * toward
+  shortfall = least_spacing - (outer.center - inner.center).dot(axis)
   if shortfall <= 0.0 { return }
 
-  next.center += axis * shortfall
-  closing = max(0.0, (coil.velocity - next.velocity).dot(axis))
-  coil.velocity -= axis * (closing / 2.0)
-  next.velocity += axis * (closing / 2.0)
+  outer.center += axis * shortfall
+  closing = max(0.0, (inner.velocity - outer.velocity).dot(axis))
+  inner.velocity -= axis * (closing / 2.0)
+  outer.velocity += axis * (closing / 2.0)
 }
