@@ -17,7 +17,8 @@ pub view HelpDialog(on.close) {
     <ul>
       <li><b>"A stride"</b>" counts when the opposite end lands on a lower surface."</li>
       <li>
-        <b>"A tumble"</b>" is the side of the spring hitting the stairs with neither end down."
+        <b>"A tumble"</b>
+        " is a fall through the air, or the spring's side hitting with neither end down."
       </li>
       <li><b>"A stall"</b>" is any other walk that doesn't end standing on the doormat."</li>
     </ul>

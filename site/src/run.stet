@@ -25,6 +25,9 @@ const resting_frames = 30
 const flat_cosine = 0.9
 const edge_cosine = 0.5
 
+// A spring that touches nothing for this many frames is falling, and not walking.
+const falling_frames = 10
+
 // The surface that each part of the spring is touching.
 data Touches { head: Surface?, tail: Surface?, side: Surface? }
 
@@ -35,6 +38,7 @@ pub type Run {
   pub readonly is_over: Bool,
   ground: Ground,
   touches: Touches,
+  frames_in_air: Int = 0,
 }
   claim not @frames.is_empty()
   // Every frame shows the spring that the player chose.
@@ -74,6 +78,7 @@ pub fn Run.advance(edit self) {
   drag = @drag()
   for _ in 0..ticks_a_second / frames_a_second { spring.advance(@ground, drag) }
   @frames.push(spring)
+  @record_fall(spring)
   @record_contacts(spring)
 
   if @is_at_rest() or @idle_frames() >= frames_until_over {
@@ -94,6 +99,17 @@ fn Run.record(edit self, touch: Touch, surface: Surface, x: F64) {
   @walk.record(Contact { touch, surface, x, frame: @last_frame() })
 }
 
+// This comes before the frame's landings, so that the end of a fall isn't counted as a stride.
+fn Run.record_fall(edit self, spring: Spring) {
+  (surface, x) = any_touch(spring, @ground) else {
+    @frames_in_air += 1
+    return
+  }
+
+  if @frames_in_air >= falling_frames { @record(:crash(:fall), surface, x) }
+  @frames_in_air = 0
+}
+
 // Records each touch that's new in this frame.
 fn Run.record_contacts(edit self, spring: Spring) {
   head = surface_under_end(spring, :head, @ground)
@@ -110,7 +126,7 @@ fn Run.record_contacts(edit self, spring: Spring) {
   var side: Surface? = none
   if head is none and tail is none and side_touch(spring, @ground) is some((surface, x)) {
     side = surface
-    if side != @touches.side { @record(:side, surface, x) }
+    if side != @touches.side { @record(:crash(:side), surface, x) }
   }
 
   @touches = Touches { head, tail, side }
@@ -121,12 +137,23 @@ fn surface_under_end(spring: Spring, end: End, ground: Ground) -> Surface? {
   if coil.axis().y * up > flat_cosine { ground.surface_under_face(coil) } else { none }
 }
 
-// Where a coil from the middle half of the spring has its edge on the stairs.
+// Where a coil from the middle half of the spring stands on its edge on the stairs.
 fn side_touch(spring: Spring, ground: Ground) -> (Surface, F64)? {
   quarter = spring.coils.size / 4
-  for coil in spring.coils[quarter..spring.coils.size - quarter] {
-    if coil.across.x.abs() > edge_cosine { continue }
-    edge = coil.center - coil.across * radius * coil.across.y.sign()
+  middle = spring.coils[quarter..spring.coils.size - quarter]
+  edge_touch(middle.filter(coil => coil.across.x.abs() <= edge_cosine), ground)
+}
+
+fn any_touch(spring: Spring, ground: Ground) -> (Surface, F64)? {
+  if surface_under_end(spring, :head, ground) is some(it) { return (it, spring.head().center.x) }
+  if surface_under_end(spring, :tail, ground) is some(it) { return (it, spring.tail().center.x) }
+  edge_touch(spring.coils, ground)
+}
+
+// Where the first of these coils to do so has its lower edge on the stairs.
+fn edge_touch(coils: [Coil], ground: Ground) -> (Surface, F64)? {
+  for coil in coils {
+    edge = coil.center - coil.across * radius.copysign(coil.across.y)
     if ground.surface_under(edge) is some(surface) { return (surface, edge.x) }
   }
 

@@ -44,6 +44,16 @@ test "a wild flick tumbles, and the spring is on its side where the tumble is ca
   )
 }
 
+test "a bold throw can take the steps two at a time, which is still walking" {
+  walk = finished(House.cellar.stairs(), throw_of(34, 4, 91, 86)).walk
+  expect walk.verdict() is :home(_) and walk.footfalls.map(it => it.surface.step) == [0, 2, 4, 6, 8]
+}
+
+test "a spring that snaps shut and drops in a lump has tumbled" {
+  run = finished(House.moving_day.stairs(), throw_of(30, 10, 99, 0))
+  expect run.walk.verdict() is :tumble(began) and began.touch == :crash(:fall)
+}
+
 test "the same throw walks the same way, and a run that's over stays as it is" {
   throw = throw_of(30, 9, 95, 80)
   var run = finished(House.library.stairs(), throw)

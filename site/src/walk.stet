@@ -5,11 +5,16 @@ import ./stairs { Surface }
 // The head is the end that starts on top, and the tail is the one that starts on the step.
 pub type End = head | tail
 
+pub type Crash =
+  // The side of the spring struck the stairs while neither end was down.
+  | side
+  // The whole spring came down after falling through the air.
+  | fall
+
 pub type Touch =
   // An end came down flat.
   | landing(End)
-  // The side of the spring struck the stairs while neither end was down.
-  | side
+  | crash(Crash)
   // The spring came to rest as an upright pile, with one end down.
   | standing
 
@@ -46,7 +51,7 @@ pub type Walk {
     if contact.touch is :landing(_) { @footing.surface.height <= contact.surface.height }
   }
 
-fn has_tumbled(contacts: [Contact]) -> Bool { contacts.any(contact => contact.touch == :side) }
+fn has_tumbled(contacts: [Contact]) -> Bool { contacts.any(contact => contact.touch is :crash(_)) }
 
 // A walk begins with the spring standing on its tail.
 pub fn Walk.new(surface: Surface, x: F64) -> Walk {
@@ -61,7 +66,7 @@ pub fn Walk.strides(self) -> Int { @footfalls.size - 1 }
 pub fn Walk.record(edit self, contact: Contact) {
   spec is_stride = contact.touch is :landing(_)
     and contact.touch != (old @footfalls)[(old @footfalls).size - 1].touch
-    and (every earlier in old @contacts { earlier.touch != :side })
+    and (every earlier in old @contacts { earlier.touch is not :crash(_) })
     and every earlier in old @contacts {
       if earlier.touch is :landing(_) { contact.surface.height < earlier.surface.height }
     }
@@ -80,17 +85,17 @@ pub fn Walk.record(edit self, contact: Contact) {
 // The result of a walk that's over.
 pub fn Walk.verdict(self) -> Verdict {
   spec last = @contacts[@contacts.size - 1]
-  spec has_fallen = any contact in @contacts { contact.touch == :side }
+  spec has_fallen = any contact in @contacts { contact.touch is :crash(_) }
   spec is_on_doormat = last.touch == :standing and last.surface.material == :doormat
   claim (result is :tumble(_)) == has_fallen
   claim (result is :home(_)) == (is_on_doormat and not has_fallen)
 
-  // A tumble began at the first contact by the spring's side.
+  // A tumble began at the first crash.
   claim if result is :tumble(began) {
     any i in 0..@contacts.size {
       identical(@contacts[i], began)
-        and began.touch == :side
-        and every j in 0..i { @contacts[j].touch != :side }
+        and began.touch is :crash(_)
+        and every j in 0..i { @contacts[j].touch is not :crash(_) }
     }
   }
 
@@ -103,7 +108,10 @@ pub fn Walk.verdict(self) -> Verdict {
       }
   }
 
-  if @contacts.first_where(contact => contact.touch == :side) is some(fall) { return :tumble(fall) }
+  if @contacts.first_where(contact => contact.touch is :crash(_)) is some(crash) {
+    return :tumble(crash)
+  }
+
   finish = @contacts[@contacts.size - 1]
   if finish.touch == :standing and finish.surface.material == :doormat { return :home(finish) }
   :stall(@footing)

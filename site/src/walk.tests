@@ -51,7 +51,7 @@ test "once an end slips off a book, the other has to land below the step" {
 }
 
 test "nothing counts after a tumble" {
-  expect stride_frames([head(-20), (:side, ledge(-20)), tail(-40)]) == [1]
+  expect stride_frames([head(-20), (:crash(:side), ledge(-20)), tail(-40)]) == [1]
 }
 
 test "standing on the doormat is the only way home" {
@@ -69,6 +69,8 @@ test "a spring that never leaves the top step stalls there" {
 }
 
 test "a tumble begins at the first fall, even if it ends upright on the doormat" {
-  falls: List<(Touch, Surface)> = [head(-20), (:side, ledge(-20)), (:side, ledge(-40))]
+  falls: List<(Touch, Surface)> = [
+    head(-20), (:crash(:fall), ledge(-20)), (:crash(:side), ledge(-40)),
+  ]
   expect call_of(falls + [(:standing, ledge(-58, material: :doormat))]) == "tumble at 2"
 }

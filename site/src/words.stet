@@ -29,6 +29,8 @@ pub fn account(walk: Walk) -> Text {
       arrival = walk.contacts.first_where(it => it.surface.material == :doormat) else finish
       "It took {strides}, and reached the doormat at {seconds(arrival.frame)}."
     }
+    :tumble(began) if began.touch == :crash(:fall) =>
+      "After {strides}, it left the stairs altogether, and fell until {seconds(began.frame)}."
     :tumble(began) =>
       "After {strides}, its side hit at {seconds(began.frame)} with neither end down."
     :stall(began) if began.frame == 0 => "Neither end landed on anything lower."
@@ -50,6 +52,8 @@ pub fn advice(walk: Walk, stairs: Staircase) -> Str? {
   match walk.verdict() {
     :home(_) => none
     :stall(began) if began.frame == 0 => "Try arching it further, or flicking it harder."
+    :tumble(began) if began.touch == :crash(:fall) =>
+      "It took off. Try a gentler flick, or a softer spring."
     _ if footfall.surface.step == stairs.floor_step() => "It arrived too fast. Try a softer spring."
     _ if walk.strides() == 0 => "Try a longer spring, or another mix of arch and flick."
     :stall(_) => "It needs more reach. Try a longer or a stiffer spring."

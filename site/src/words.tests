@@ -39,14 +39,23 @@ test "a stall says which end landed last, and what came of it" {
 }
 
 test "a tumble's advice goes by where the last footfall was on its step" {
-  expect said([(:landing(:head), 8), (:side, 23)])
+  expect said([(:landing(:head), 8), (:crash(:side), 23)])
     == (
       "Tumbled on step 1",
       "After 1 stride, its side hit at 3.0 s with neither end down.",
       "It fell short and tripped. Try a longer spring.",
     )
-  expect said([(:landing(:head), 20), (:side, 60)]).2
+  expect said([(:landing(:head), 20), (:crash(:side), 60)]).2
     == "It overstepped. Try a softer spring, or a gentler flick."
+}
+
+test "a fall is told apart from a trip" {
+  expect said([(:landing(:head), 8), (:crash(:fall), 60)])
+    == (
+      "Tumbled on step 3",
+      "After 1 stride, it left the stairs altogether, and fell until 3.0 s.",
+      "It took off. Try a gentler flick, or a softer spring.",
+    )
 }
 
 test "getting home needs no advice" {
