@@ -1,6 +1,7 @@
 // The page: a staircase to pick, the stage, and the controls beside it.
 import icons { Icon }
 import widgets/tabs
+import widgets/tooltips
 import ./controls { Controls }
 import ./game
 import ./help { HelpDialog }
@@ -45,6 +46,7 @@ view Page() {
         </aside>
       </tabs.Panel>
     </main>
+    <tooltips.Tooltips/>
   </div>
 }
 
@@ -79,7 +81,7 @@ view Extras() {
     <button
       class="ghost small icon end"
       aria-label="Sound"
-      title="Sound"
+      data-tip="Sound"
       aria-pressed={not sound.is_muted}
       on.click={sound.toggle()}
     >

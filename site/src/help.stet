@@ -26,6 +26,7 @@ pub view HelpDialog(on.close) {
       "The strip below the stairs charts which coils are open, from the red end at the bottom to "
       "the blue one at the top. When a walk is over, drag along it to go back to any moment."
     </p>
+    <p>"With a bold enough throw, some springs will take the stairs two at a time."</p>
     <shortcuts.Sheet commands={keys.commands}/>
   </dialog.Dialog>
 }

@@ -6,10 +6,10 @@ import ./stairs { Clutter, Rise, Staircase, Step, Tread }
 
 pub table House | title: Str     | blurb: Str {
   first_flight  | "First flight" | "Six even steps and a wide doormat. Most springs can walk these."
-  library       | "Library"      | "A book is slick, and makes one drop short and the next one long."
-  cellar        | "Cellar"       | "Steep, narrow steps. A spring with long strides runs out of tread."
-  cottage       | "Cottage"      | "No two steps match, and the deep treads take a long reach."
-  bedtime       | "Bedtime"      | "Slippers soak up the wave, so bring a spring with some life in it."
+  library       | "Library"      | "A book is slick, and shortens one drop to lengthen the next."
+  cellar        | "Cellar"       | "Steep, narrow steps. Long strides soon run out of tread."
+  cottage       | "Cottage"      | "The steps are uneven, and the deep ones take a long reach."
+  bedtime       | "Bedtime"      | "Slippers soak up the wave, so bring a lively spring."
   moving_day    | "Moving day"   | "Ten steps, with everything that we own left on them."
 }
 

@@ -40,7 +40,8 @@ pub view Replay() {
     <button
       class="icon"
       aria-label="Slow motion"
-      title="Slow motion"
+      data-tip="Slow motion"
+      data-tip-keys="S"
       aria-pressed={game.is_slow}
       on.click={game.toggle_slow()}
     >
