@@ -1,5 +1,6 @@
 import test_tabs { css, wait }
 import ./helpers { let_go, open_game, set_sliders, sliders }
+import ./houses { House }
 
 with test_tabs
 
@@ -61,4 +62,11 @@ test "a notebook that's been damaged is treated as an empty one" {
   tab.store(:local, "notebook", `{"tries": [{"house": "attic"}]}`)
   tab.reload()
   expect tab.is_visible("Your tries (0)")
+}
+
+test "a try's result says what went wrong, and where" {
+  house = House.first_flight
+  tumble = Try { house, throw: house.hint(), outcome: :tumble, step: 5, strides: 4 }
+  expect result_of(tumble) == "Tumbled on step 5"
+  expect result_of(Try { ..tumble, outcome: :stall, step: 6 }) == "Stalled at the bottom"
 }
