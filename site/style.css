@@ -68,8 +68,8 @@ h1 { margin: 0; font-size: 1.65rem; white-space: nowrap }
 .handle::before {
   content: "";
   position: absolute;
-  inset: calc(50% - 0.65rem);
-  border: 3px solid white;
+  inset: calc(50% - 0.45rem);
+  border: 2px solid white;
   border-radius: 50%;
   background: #2f6fde;
   animation: beckon 1.8s ease-out infinite;
@@ -83,7 +83,7 @@ h1 { margin: 0; font-size: 1.65rem; white-space: nowrap }
   bottom: 4.6rem;
   right: 4.4rem;
   width: max-content;
-  max-width: min(7.9rem, 24vw);
+  max-width: 6rem;
   padding: 0.3rem 0.6rem;
   border-radius: 10px 10px 2px 10px;
   font-size: 0.85rem;
@@ -92,6 +92,8 @@ h1 { margin: 0; font-size: 1.65rem; white-space: nowrap }
   color: white;
   background: #33291f;
 }
+
+.tip.ahead { inset: 2.2rem auto auto 7rem; max-width: 8rem; border-radius: 2px 10px 10px }
 
 @keyframes beckon {
   from { box-shadow: 0 0 0 0 #2f6fde99 }

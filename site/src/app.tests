@@ -66,6 +66,14 @@ test "the page fits a phone" {
   expect not tab.overflows_horizontally(css("html"))
 }
 
+test "the tip on the spring isn't cut off in a phone's view of the whole staircase" {
+  tab = open_game()
+  tab.resize(360, 700)
+  tab.click("Library")
+  wait(3s)
+  expect tab.bounding_box(css(".tip")).x > tab.bounding_box(css("canvas")).x
+}
+
 test "pressing things at random breaks nothing" {
   set_time_limit(2m)
   open_game().run_random_steps(60)
