@@ -1,4 +1,4 @@
-import test_tabs { css, wait }
+import test_tabs { BrowserTab, css, wait }
 import ./camera
 import ./hand { Throw }
 import ./helpers { color_in_hall, let_go, open_game, set_sliders, stage_size }
@@ -39,6 +39,45 @@ test "a walk to the doormat lists every footfall, and leads on to the next stair
   tab.click("Next: Cellar")
   expect tab.count(css(".verdict")) == 0 and tab.count(css(".footfalls li")) == 0
   expect tab.has_text(css(".blurb"), "Steep")
+}
+
+// Each line under Footfalls, without its time.
+fn listed(tab: BrowserTab) -> List<Text> {
+  tab.texts(css(".footfalls li")).map(line => copy line.cut_text(" cm down").0)
+}
+
+test "a hop is listed in its turn with no number, and the next drop is measured from it" {
+  set_time_limit(2m)
+  tab = open_game()
+  tab.click("Library")
+  set_sliders(tab, 60, 4, 53, 71)
+  expect let_go(tab) == "Standing on the doormat!"
+  expect listed(tab) == [
+    "1 blue end, Step 1 20",
+    "2 red end, The book on step 2 17",
+    "hop red end, Step 3 23",
+    "3 blue end, Step 5 40",
+    "4 red end, The books on step 6 14",
+    "hop red end, The doormat 24",
+  ]
+
+  details = tab.texts(css(".footfalls small"))
+  expect details[2] == "23 cm down · 2.7 s" and details[5] == "24 cm down · 5.0 s"
+  expect tab.texts(css(".account")) == ["It took 4 strides, and reached the doormat at 5.0 s."]
+  expect tab.count(css(".chart .tick")) == 6
+}
+
+test "a spring that hops onto the doormat and stalls there is told that it arrived too fast" {
+  set_time_limit(2m)
+  tab = open_game()
+  tab.click("Library")
+  set_sliders(tab, 36, 5, 89, 60)
+  expect let_go(tab) == "Stalled on the doormat"
+  expect tab.texts(css(".verdict .muted")) == ["It arrived too fast. Try a softer spring."]
+  expect tab.texts(css(".footfalls .stride")) == ["1", "2", "3", "4"]
+  expect listed(tab).last() == "hop red end, The doormat 24"
+  expect tab.texts(css(".footfalls small")).last() == "24 cm down · 2.9 s"
+  expect tab.has_text(css(".account"), "The red end landed at 2.9 s")
 }
 
 test "each footfall has a badge in its end's color, below where it landed" {
