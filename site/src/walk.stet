@@ -42,6 +42,12 @@ pub type Walk {
       @footfalls[later].surface.height < @footfalls[earlier].surface.height
     }
   }
+  // Until a tumble begins, each lower step that an end comes down on has a footfall.
+  claim every i in 0..@contacts.size {
+    if gets_lower(@contacts[i], @contacts[..i]) {
+      any footfall in @footfalls { footfall.surface.step == @contacts[i].surface.step }
+    }
+  }
   // The ends take turns.
   claim every i in 1..@footfalls.size { @footfalls[i].touch != @footfalls[i - 1].touch }
   claim if not has_tumbled(@contacts) { @footing.touch == @footfalls[@footfalls.size - 1].touch }
@@ -52,6 +58,15 @@ pub type Walk {
   }
 
 fn has_tumbled(contacts: [Contact]) -> Bool { contacts.any(contact => contact.touch is :crash(_)) }
+
+// A landing that's below every earlier one, with no crash before it.
+spec fn gets_lower(contact: Contact, earlier: [Contact]) -> Bool {
+  contact.touch is :landing(_)
+    and (every other in earlier { other.touch is not :crash(_) })
+    and every other in earlier {
+      if other.touch is :landing(_) { contact.surface.height < other.surface.height }
+    }
+}
 
 // A walk begins with the spring standing on its tail.
 pub fn Walk.new(surface: Surface, x: F64) -> Walk {

@@ -1,3 +1,4 @@
+import ./houses { House }
 import ./stairs { Material }
 
 fn ledge(height: Int, material: Material = :wood) -> Surface {
@@ -52,6 +53,21 @@ test "once an end slips off a book, the other has to land below the step" {
 
 test "nothing counts after a tumble" {
   expect stride_frames([head(-20), (:crash(:side), ledge(-20)), tail(-40)]) == [1]
+}
+
+// The claims go by heights, and this goes by the steps of real staircases.
+test "until a tumble, each lower step that an end lands on has a footfall" (
+  house: House,
+  landings: List<(End, u8)>,
+) {
+  surfaces = house.stairs().surfaces()
+  var walk = Walk(surfaces[0], -8.0), lowest_step = 0
+  for i, (end, pick) in landings {
+    surface = surfaces[Int(pick) % surfaces.size]
+    walk.record(Contact { touch: :landing(end), surface, x: 8.0, frame: i + 1 })
+    lowest_step = max(lowest_step, surface.step)
+    expect walk.footfalls.last()?.surface.step == lowest_step
+  }
 }
 
 test "standing on the doormat is the only way home" {
