@@ -164,6 +164,19 @@ legend, .footfalls h2 {
 .stride.red { background: #d8432f }
 .stride.blue { background: #2f6fde }
 
+.hop {
+  flex: none;
+  padding: 0 0.3rem;
+  border: 2px solid;
+  border-radius: 0.7rem;
+  font-size: 0.75rem;
+  line-height: calc(1.4rem - 4px);
+  background: white;
+}
+
+.hop.red { color: #d8432f }
+.hop.blue { color: #2f6fde }
+
 .verdict {
   --tone: #8a5a00;
   position: absolute;

@@ -68,8 +68,8 @@ view Chart(run: Run) {
       <stop offset="1" stop-color="#f4594f"/>
     </linearGradient>
     <path d={@outline} fill="url(#coils)" shape-rendering="crispEdges"/>
-    for footfall in run.walk.footfalls[1..] key footfall.surface.height {
-      <line class="tick" x1={footfall.frame} x2={footfall.frame} y1="0" y2="100"/>
+    for footfall in run.walk.footfalls[1..] key footfall.contact.surface.height {
+      <line class="tick" x1={footfall.contact.frame} x2={footfall.contact.frame} y1="0" y2="100"/>
     }
     <line class="playhead" x1={game.playhead} x2={game.playhead} y1="0" y2="100"/>
   </svg>

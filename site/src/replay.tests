@@ -16,7 +16,8 @@ test "a finished walk can be wound to any moment, played, paused and slowed" {
   run = finished(House.first_flight.stairs(), House.first_flight.hint())
   expect moment(tab) == run.last_frame() and tab.count(css(".chart .tick")) == 6
   for footfall in run.walk.footfalls[1..] {
-    expect tab.count(css(".tick[x1='{footfall.frame}'][x2='{footfall.frame}']")) == 1
+    frame = footfall.contact.frame
+    expect tab.count(css(".tick[x1='{frame}'][x2='{frame}']")) == 1
   }
 
   expect tab.attribute(css(".chart path"), "d") == wave.outline(run.frames)

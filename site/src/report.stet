@@ -1,7 +1,7 @@
 // The list of footfalls, and the card that gives the verdict.
 import icons { Icon }
 import ./game
-import ./walk { Walk }
+import ./walk { Footfall, Walk }
 import ./words
 
 const misses_for_hint = 3
@@ -15,14 +15,19 @@ pub view Footfalls() {
       <p class="muted">"A stride counts when the opposite end lands on something lower."</p>
     } else {
       <ol follow={0}>
-        for stride in 1..@footfalls.size {
-          footfall = @footfalls[stride]
-          drop = @footfalls[stride - 1].surface.height - footfall.surface.height
+        for i in 1..@footfalls.size {
+          Footfall { contact, gait } = @footfalls[i]
+          color = words.end_color(contact)
+          drop = @footfalls[i - 1].contact.surface.height - contact.surface.height
           <li>
-            <b class="stride {words.end_color(footfall)}">"{stride}"</b>
-            <span class="sr-only">" {words.end_color(footfall)} end, "</span>
-            <span class="place">{game.stairs.name_of(footfall.surface)}</span>
-            <small>" {drop} cm down · {words.seconds(footfall.frame)}"</small>
+            if gait is :stride(number) {
+              <b class="stride {color}">"{number}"</b>
+            } else {
+              <b class="hop {color}">"hop"</b>
+            }
+            <span class="sr-only">" {color} end, "</span>
+            <span class="place">{game.stairs.name_of(contact.surface)}</span>
+            <small>" {drop} cm down · {words.seconds(contact.frame)}"</small>
           </li>
         }
       </ol>

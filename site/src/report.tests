@@ -31,7 +31,7 @@ test "a walk to the doormat lists every footfall, and leads on to the next stair
   drops = tab.texts(css(".footfalls small")).map(text => text.trim().first_bytes(2))
   expect drops == ["20", "17", "23", "17", "23", "14", "24"]
   footfalls = finished(House.library.stairs(), House.library.hint()).walk.footfalls[1..]
-  times = footfalls.map(footfall => "{(F64(footfall.frame) / 60.0).to_fixed(1)} s")
+  times = footfalls.map(footfall => "{(F64(footfall.contact.frame) / 60.0).to_fixed(1)} s")
   expect tab.texts(css(".footfalls small")).map(text => copy (text.cut_text("· ").1 else ""))
     == times
   expect tab.texts(css(".account")) == ["It took 7 strides, and reached the doormat at {times[6]}."]
@@ -90,7 +90,7 @@ test "each footfall has a badge in its end's color, below where it landed" {
   wide = camera.whole(stairs, run.coils_at(F64(run.last_frame())), stage_size(tab))
   footfalls = run.walk.footfalls
   for stride, height in [0.0, -20.0, -40.0, -60.0, -80.0, -100.0, -118.0] {
-    color = color_in_hall(tab, wide, vector(footfalls[stride].x + 2.5, height - 12.6))
+    color = color_in_hall(tab, wide, vector(footfalls[stride].contact.x + 2.5, height - 12.6))
     expect (color == (47, 111, 222)) == (stride % 2 == 1)
     expect (color == (216, 67, 47)) == (stride % 2 == 0 and stride > 0)
   }

@@ -15,12 +15,15 @@ fn throw_of(length: Int, stiffness: Int, arch: Int, flick: Int) -> Throw {
   Throw { design: Design { length, stiffness }, arch, flick }
 }
 
+fn steps_marked(walk: Walk) -> List<Int> { walk.footfalls.map(it => it.contact.surface.step) }
+
 test "each house's hint walks to the doormat, with one stride to a step" {
   set_time_limit(120s)
   house = each(House.all)
   walk = finished(house.stairs(), house.hint()).walk
   expect walk.verdict() is :home(_)
-  expect walk.footfalls.map(it => it.surface.step) == house.stairs().treads().map(it => it.step)
+  expect steps_marked(walk) == house.stairs().treads().map(it => it.step)
+  expect walk.strides() == house.stairs().floor_step()
 }
 
 test "a spring that's barely tipped stands up again, and stalls on the top step" {
@@ -46,7 +49,8 @@ test "a wild flick tumbles, and the spring is on its side where the tumble is ca
 
 test "a bold throw can take the steps two at a time, which is still walking" {
   walk = finished(House.cellar.stairs(), throw_of(34, 4, 91, 86)).walk
-  expect walk.verdict() is :home(_) and walk.footfalls.map(it => it.surface.step) == [0, 2, 4, 6, 8]
+  expect walk.verdict() is :home(_) and steps_marked(walk) == [0, 2, 4, 6, 8]
+  expect walk.strides() == 4
 }
 
 test "a spring that snaps shut and drops in a lump has tumbled" {
@@ -63,12 +67,12 @@ test "the same throw walks the same way, and a run that's over stays as it is" {
 
 test "the start is marked where the hand left the tail, even if it was dragged" {
   run = started(House.bedtime.stairs(), throw_of(28, 5, 97, 0))
-  expect run.walk.footfalls[0].x.is_near(-5.4, 0.5)
+  expect run.walk.footfalls[0].contact.x.is_near(-5.4, 0.5)
 }
 
 test "an end that lies across the corner of a book has landed on the book" {
   run = finished(House.library.stairs(), throw_of(48, 2, 63, 99))
-  footfall = run.walk.footfalls[4]
+  footfall = run.walk.footfalls[4].contact
   expect footfall.surface.material == :book and footfall.x > F64(footfall.surface.right)
   expect_landed(run, footfall)
 }
@@ -91,7 +95,7 @@ test "whatever the throw, the picture agrees with the rules" (house: House, thro
     for coil in spring.coils { expect_above(coil, surfaces) }
   }
 
-  for footfall in run.walk.footfalls { expect_landed(run, footfall) }
+  for footfall in run.walk.footfalls { expect_landed(run, footfall.contact) }
   if run.walk.verdict() is :home(finish) {
     last = run.frames[run.last_frame()]
     expect F64(finish.surface.left) < finish.x < F64(finish.surface.right)

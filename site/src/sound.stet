@@ -10,9 +10,11 @@ live preference = storage.slot("is_muted", false)
 pub live is_muted = @preference.value
 
 var audio: AudioContext? = none
-var strides_heard = 0
+var footfalls_heard = 0
 
-live strides_shown = game.walk?.footfalls.count(it => 0 < it.frame <= game.shown_frame()) else 0
+live footfalls_shown =
+  game.walk?.footfalls.count(it => 0 < it.contact.frame <= game.shown_frame()) else 0
+
 live is_home = game.is_over and game.walk?.verdict() is some(:home(_))
 
 pub fn toggle() { @preference.set(not @is_muted) }
@@ -25,14 +27,14 @@ pub fn wake() {
 }
 
 task twang {
-  restart on @strides_shown
+  restart on @footfalls_shown
 
-  if @strides_shown == @strides_heard + 1 {
-    below = 12.0 * F64(@strides_heard / scale.size) + scale[@strides_heard % scale.size]
+  if @footfalls_shown == @footfalls_heard + 1 {
+    below = 12.0 * F64(@footfalls_heard / scale.size) + scale[@footfalls_heard % scale.size]
     play(880.0 * (-below / 12.0).exp2(), swoop: 3.0)
   }
 
-  @strides_heard = @strides_shown
+  @footfalls_heard = @footfalls_shown
 }
 
 task chime {

@@ -44,7 +44,7 @@ test "winding back moves the spring in the picture, and takes away the later foo
   run = finished(House.first_flight.stairs(), House.first_flight.hint())
   wide = camera.whole(House.first_flight.stairs(), [], stage_size(tab))
   top_of_pile = run.frames[run.last_frame()].head().center - vector(0.0, bow + 0.3)
-  fifth_badge = vector(run.walk.footfalls[5].x + 2.5, -112.6)
+  fifth_badge = vector(run.walk.footfalls[5].contact.x + 2.5, -112.6)
   expect is_blue(color_in_hall(tab, wide, top_of_pile))
   expect color_in_hall(tab, wide, fifth_badge) == (47, 111, 222)
 

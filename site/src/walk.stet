@@ -1,5 +1,5 @@
-// The referee. It sees only a spring's recorded contacts with the stairs, and from those it counts
-// the strides and calls the result.
+// The referee. It sees only a spring's recorded contacts with the stairs, and from those it finds
+// the footfalls, counts the strides and calls the result.
 import ./stairs { Surface }
 
 // The head is the end that starts on top, and the tail is the one that starts on the step.
@@ -21,36 +21,58 @@ pub type Touch =
 // `x` is how far across the contact was, and `frame` is when it happened.
 pub data Contact { touch: Touch, surface: Surface, x: F64, frame: Int }
 
+// How an end came to make a footfall.
+pub type Gait =
+  // The spring stood there when it was let go.
+  | start
+  // The opposite end landed on a lower surface. Strides are numbered from 1.
+  | stride(number: Int)
+  // The same end landed on a lower step.
+  | hop
+
+pub data Footfall { contact: Contact, gait: Gait }
+
 // A stall or a tumble holds the contact at which it began.
 pub type Verdict = home(Contact) | stall(Contact) | tumble(Contact)
 
 pub type Walk {
   pub readonly contacts: List<Contact>,
-  // The first is where the spring stood when it was let go, and each of the others ends a stride.
-  pub readonly footfalls: List<Contact>,
+  // The first is where the spring stood when it was let go, and the others are strides and hops.
+  pub readonly footfalls: List<Footfall>,
   // The lowest landing so far, which is the one that the next stride has to beat.
   pub readonly footing: Contact,
 }
   claim not @footfalls.is_empty()
-  claim every footfall in @footfalls { footfall.touch is :landing(_) }
+  claim every footfall in @footfalls { footfall.contact.touch is :landing(_) }
   claim every footfall in @footfalls {
-    any contact in @contacts { identical(contact, footfall) }
+    any contact in @contacts { identical(contact, footfall.contact) }
   }
   // Each footfall is lower than all of those before it, so no surface is ever counted twice.
   claim every later in 0..@footfalls.size {
     every earlier in 0..later {
-      @footfalls[later].surface.height < @footfalls[earlier].surface.height
+      @footfalls[later].contact.surface.height < @footfalls[earlier].contact.surface.height
     }
   }
   // Until a tumble begins, each lower step that an end comes down on has a footfall.
   claim every i in 0..@contacts.size {
     if gets_lower(@contacts[i], @contacts[..i]) {
-      any footfall in @footfalls { footfall.surface.step == @contacts[i].surface.step }
+      any footfall in @footfalls { footfall.contact.surface.step == @contacts[i].surface.step }
     }
   }
-  // The ends take turns.
-  claim every i in 1..@footfalls.size { @footfalls[i].touch != @footfalls[i - 1].touch }
-  claim if not has_tumbled(@contacts) { @footing.touch == @footfalls[@footfalls.size - 1].touch }
+  // The ends take turns to stride, and an end that makes two footfalls in a row has changed step.
+  claim @footfalls[0].gait == :start
+  claim every i in 1..@footfalls.size {
+    (from, to) = (@footfalls[i - 1].contact, @footfalls[i].contact)
+    match @footfalls[i].gait {
+      :start => false
+      :stride(_) => to.touch != from.touch
+      :hop => to.touch == from.touch and to.surface.step != from.surface.step
+    }
+  }
+  claim if not has_tumbled(@contacts) {
+    last = @footfalls[@footfalls.size - 1].contact
+    @footing.touch == last.touch and @footing.surface.step == last.surface.step
+  }
   claim @footing.touch is :landing(_)
   claim any contact in @contacts { identical(contact, @footing) }
   claim every contact in @contacts {
@@ -73,24 +95,39 @@ pub fn Walk.new(surface: Surface, x: F64) -> Walk {
   claim result.strides() == 0
 
   start = Contact { touch: :landing(:tail), surface, x, frame: 0 }
-  Walk { contacts: [start], footfalls: [start], footing: start }
+  Walk { contacts: [start], footfalls: [Footfall { contact: start, gait: :start }], footing: start }
 }
 
-pub fn Walk.strides(self) -> Int { @footfalls.size - 1 }
+pub fn Walk.strides(self) -> Int { @footfalls.count(footfall => footfall.gait is :stride(_)) }
+
+pub fn Walk.last_footfall(self) -> Footfall { @footfalls[@footfalls.size - 1] }
 
 pub fn Walk.record(edit self, contact: Contact) {
-  spec is_stride = contact.touch is :landing(_)
-    and contact.touch != (old @footfalls)[(old @footfalls).size - 1].touch
-    and (every earlier in old @contacts { earlier.touch is not :crash(_) })
-    and every earlier in old @contacts {
-      if earlier.touch is :landing(_) { contact.surface.height < earlier.surface.height }
-    }
+  spec last = (old @footfalls)[(old @footfalls).size - 1].contact
+  spec is_lower = gets_lower(contact, old @contacts)
+  spec is_stride = is_lower and contact.touch != last.touch
+  spec is_hop =
+    is_lower and contact.touch == last.touch and contact.surface.step != last.surface.step
 
   claim identical(@contacts, old @contacts + [contact])
-  claim identical(@footfalls, if is_stride { old @footfalls + [contact] } else { old @footfalls })
+  claim @strides() == old @strides() + (if is_stride { 1 } else { 0 })
+  claim if is_stride {
+    identical(@footfalls, old @footfalls + [Footfall { contact, gait: :stride(@strides()) }])
+  } else if is_hop {
+    identical(@footfalls, old @footfalls + [Footfall { contact, gait: :hop }])
+  } else {
+    identical(@footfalls, old @footfalls)
+  }
 
   if contact.touch is :landing(_) and contact.surface.height < @footing.surface.height {
-    if contact.touch != @footing.touch and not has_tumbled(@contacts) { @footfalls.push(contact) }
+    if not has_tumbled(@contacts) {
+      if contact.touch != @footing.touch {
+        @footfalls.push(Footfall { contact, gait: :stride(@strides() + 1) })
+      } else if contact.surface.step != @footing.surface.step {
+        @footfalls.push(Footfall { contact, gait: :hop })
+      }
+    }
+
     @footing = contact
   }
 

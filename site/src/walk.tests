@@ -1,8 +1,9 @@
 import ./houses { House }
 import ./stairs { Material }
 
+// The steps are 20 high, and whatever is above a step lies on it.
 fn ledge(height: Int, material: Material = :wood) -> Surface {
-  Surface { left: 0, right: 24, height, material, step: 0 }
+  Surface { left: 0, right: 24, height, material, step: (-height).ceil_div(20) }
 }
 
 // The contacts' frames count from 1, so a frame says which of them a footfall or a verdict names.
@@ -24,7 +25,12 @@ fn tail(height: Int, material: Material = :wood) -> (Touch, Surface) {
 }
 
 fn stride_frames(touches: [(Touch, Surface)]) -> List<Int> {
-  walk_of(touches).footfalls[1..].map(footfall => footfall.frame)
+  walk_of(touches).footfalls.filter(it => it.gait is :stride(_)).map(it => it.contact.frame)
+}
+
+// The frame and the gait of each footfall after the start.
+fn gaits(touches: [(Touch, Surface)]) -> List<(Int, Gait)> {
+  walk_of(touches).footfalls[1..].map(it => (it.contact.frame, it.gait))
 }
 
 fn call_of(touches: [(Touch, Surface)]) -> Text {
@@ -47,12 +53,29 @@ test "a hop to a lower step on the same end isn't a stride" {
   expect stride_frames([head(-20), head(-40), tail(-60)]) == [1, 3]
 }
 
+test "hops are footfalls, and the strides' numbers pass over them" {
+  expect gaits([tail(-20), head(-40), head(-60), head(-100), tail(-120)])
+    == [(1, :hop), (2, :stride(1)), (3, :hop), (4, :hop), (5, :stride(2))]
+}
+
+test "an end that bounces, or settles lower on the same step, has made one footfall" {
+  expect gaits([head(-17), head(-17), head(-20)]) == [(1, :stride(1))]
+  expect gaits([head(-20), head(-38, material: :doormat), head(-40)])
+    == [(1, :stride(1)), (2, :hop)]
+}
+
+test "an end that trails onto a step that the other has passed makes no footfall" {
+  expect gaits([head(-20), tail(-60), head(-40), head(-80)])
+    == [(1, :stride(1)), (2, :stride(2)), (4, :stride(3))]
+}
+
 test "once an end slips off a book, the other has to land below the step" {
   expect stride_frames([head(-17, material: :book), head(-20), tail(-20)]) == [1]
 }
 
 test "nothing counts after a tumble" {
   expect stride_frames([head(-20), (:crash(:side), ledge(-20)), tail(-40)]) == [1]
+  expect gaits([head(-20), (:crash(:fall), ledge(-40)), head(-40)]) == [(1, :stride(1))]
 }
 
 // The claims go by heights, and this goes by the steps of real staircases.
@@ -66,7 +89,7 @@ test "until a tumble, each lower step that an end lands on has a footfall" (
     surface = surfaces[Int(pick) % surfaces.size]
     walk.record(Contact { touch: :landing(end), surface, x: 8.0, frame: i + 1 })
     lowest_step = max(lowest_step, surface.step)
-    expect walk.footfalls.last()?.surface.step == lowest_step
+    expect walk.last_footfall().contact.surface.step == lowest_step
   }
 }
 

@@ -1,7 +1,7 @@
 // What the page says about a walk.
 import ./run { frames_a_second }
 import ./stairs { Staircase }
-import ./walk { Contact, Verdict, Walk }
+import ./walk { Contact, Footfall, Verdict, Walk }
 
 // An end that lands with its center less than this far from the riser has barely cleared the step.
 const short_landing = 11.0
@@ -47,15 +47,15 @@ fn sequel(walk: Walk) -> Str {
 
 // A rule of thumb, which can be wrong.
 pub fn advice(walk: Walk, stairs: Staircase) -> Str? {
-  footfall = walk.footfalls[walk.strides()]
-  from_riser = footfall.x - F64(stairs.treads()[footfall.surface.step].left)
+  Footfall { contact, gait } = walk.last_footfall()
+  from_riser = contact.x - F64(stairs.treads()[contact.surface.step].left)
   match walk.verdict() {
     :home(_) => none
     :stall(began) if began.frame == 0 => "Try arching it further, or flicking it harder."
     :tumble(began) if began.touch == :crash(:fall) =>
       "It took off. Try a gentler flick, or a softer spring."
-    _ if footfall.surface.step == stairs.floor_step() => "It arrived too fast. Try a softer spring."
-    _ if walk.strides() == 0 => "Try a longer spring, or another mix of arch and flick."
+    _ if contact.surface.step == stairs.floor_step() => "It arrived too fast. Try a softer spring."
+    _ if gait == :start => "Try a longer spring, or another mix of arch and flick."
     :stall(_) => "It needs more reach. Try a longer or a stiffer spring."
     :tumble(_) if from_riser < short_landing => "It fell short and tripped. Try a longer spring."
     :tumble(_) => "It overstepped. Try a softer spring, or a gentler flick."

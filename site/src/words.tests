@@ -49,6 +49,15 @@ test "a tumble's advice goes by where the last footfall was on its step" {
     == "It overstepped. Try a softer spring, or a gentler flick."
 }
 
+test "the advice goes by a hop as it does by a stride" {
+  stride: List<(Touch, Int)> = [(:landing(:head), 20)]
+  expect said(stride + [(:landing(:head), 160)]).2 == "It arrived too fast. Try a softer spring."
+  expect said(stride + [(:landing(:head), 52), (:crash(:side), 70)]).2
+    == "It fell short and tripped. Try a longer spring."
+  expect said([(:landing(:tail), 8)]).2 == "It needs more reach. Try a longer or a stiffer spring."
+  expect said([(:crash(:side), 8)]).2 == "Try a longer spring, or another mix of arch and flick."
+}
+
 test "a fall is told apart from a trip" {
   expect said([(:landing(:head), 8), (:crash(:fall), 60)])
     == (

@@ -7,7 +7,7 @@ import ../camera { Camera }
 import ../coil { Coil, radius }
 import ../plane { Vector, vector }
 import ../run { Run }
-import ../walk { Contact, Verdict }
+import ../walk { Contact, Footfall, Verdict }
 
 const flagpole = 30.0
 
@@ -15,7 +15,7 @@ const red = "#d8432f"
 const blue = "#2f6fde"
 
 pub data Marks {
-  footfalls: List<Contact> = [],
+  footfalls: List<Footfall> = [],
   tail_path: List<Vector> = [],
   head_path: List<Vector> = [],
   // The spring as it was at each footfall. They're shown only once the walk has been watched.
@@ -25,13 +25,17 @@ pub data Marks {
 
 // The marks that a run has left by a frame.
 pub fn left_by(run: Run, frame: Int) -> Marks {
-  footfalls = run.walk.footfalls.filter(footfall => footfall.frame <= frame)
+  footfalls = run.walk.footfalls.filter(footfall => footfall.contact.frame <= frame)
   is_finished = run.is_over and frame == run.last_frame()
   Marks {
     footfalls,
     tail_path: run.frames[..frame + 1].map(spring => spring.tail().center),
     head_path: run.frames[..frame + 1].map(spring => spring.head().center),
-    ghosts: if is_finished { footfalls[1..].map(it => run.frames[it.frame].coils) } else { [] },
+    ghosts: if is_finished {
+      footfalls[1..].map(it => run.frames[it.contact.frame].coils)
+    } else {
+      []
+    },
     verdict: if run.is_over { run.walk.verdict() } else { none },
   }
 }
@@ -40,7 +44,7 @@ pub fn left_by(run: Run, frame: Int) -> Marks {
 pub fn Marks.paint_traces(self, pen: Pen, camera: Camera) {
   // The badges stop shrinking while their numbers can still be read.
   badge_radius = max(3.4, 8.0 / camera.scale)
-  for stride, footfall in @footfalls { paint_footfall(pen, footfall, stride, badge_radius) }
+  for footfall in @footfalls { paint_footfall(pen, footfall, badge_radius) }
   for ghost in @ghosts { coils.paint_ghost(pen, ghost, 0.22) }
   pen.set_line_dash([0.1, 1.3])
   line(pen, red, 0.55, @tail_path)
@@ -50,20 +54,37 @@ pub fn Marks.paint_traces(self, pen: Pen, camera: Camera) {
 
 fn spot(contact: Contact) -> Vector { vector(contact.x, F64(contact.surface.height)) }
 
-// A print on the surface, with the stride's number on the paneling below it.
-fn paint_footfall(pen: Pen, footfall: Contact, stride: Int, badge_radius: F64) {
-  color = if footfall.touch == :landing(:head) { blue } else { red }
-  oval(pen, "{color}70", spot(footfall), radius + 0.6, (radius + 0.6) * depth.y)
-  if stride == 0 { return }
+// A print on the surface, with a badge on the paneling below it.
+fn paint_footfall(pen: Pen, footfall: Footfall, badge_radius: F64) {
+  Footfall { contact, gait } = footfall
+  color = if contact.touch == :landing(:head) { blue } else { red }
+  oval(pen, "{color}70", spot(contact), radius + 0.6, (radius + 0.6) * depth.y)
+  if gait == :start { return }
 
-  badge = badge_center(footfall)
-  line(pen, color, 0.4, [spot(footfall), badge])
-  disc(pen, "#ffffff", badge, badge_radius * 1.15)
-  disc(pen, color, badge, badge_radius)
-  lettering(pen, "#ffffff", "{stride}", badge, badge_radius * 1.2)
+  badge = badge_center(contact)
+  line(pen, color, 0.4, [spot(contact), badge])
+  if gait is :stride(number) {
+    paint_stride_badge(pen, color, number, badge, badge_radius)
+  } else {
+    paint_hop_badge(pen, color, badge, badge_radius)
+  }
 }
 
-fn badge_center(footfall: Contact) -> Vector { spot(footfall) + vector(0.0, depth.y * near - 9.0) }
+fn paint_stride_badge(pen: Pen, color: Str, number: Int, center: Vector, size: F64) {
+  disc(pen, "#ffffff", center, size * 1.15)
+  disc(pen, color, center, size)
+  lettering(pen, "#ffffff", "{number}", center, size * 1.2)
+}
+
+// It's long and hollow where a stride's is round and solid, so they differ even when they're small.
+fn paint_hop_badge(pen: Pen, color: Str, center: Vector, size: F64) {
+  ends = [center - vector(size * 0.8, 0.0), center + vector(size * 0.8, 0.0)]
+  line(pen, color, size * 2.1, ends)
+  line(pen, "#ffffff", size * 1.6, ends)
+  lettering(pen, color, "hop", center, size * 1.2)
+}
+
+fn badge_center(contact: Contact) -> Vector { spot(contact) + vector(0.0, depth.y * near - 9.0) }
 
 // This goes in front, and is the same size on the screen however far away the camera is.
 pub fn Marks.paint_flag(self, pen: Pen, camera: Camera) {

@@ -3,7 +3,7 @@ import ../run { finished }
 
 test "the marks hold only what had happened by their frame, with a path for each end" {
   run = finished(House.first_flight.stairs(), House.first_flight.hint())
-  second = run.walk.footfalls[2]
+  second = run.walk.footfalls[2].contact
   expect left_by(run, second.frame - 1).footfalls.size == 2
 
   // The second stride leaves the tail on step 2, and the head on step 1.
