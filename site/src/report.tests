@@ -80,6 +80,50 @@ test "a spring that hops onto the doormat and stalls there is told that it arriv
   expect tab.has_text(css(".account"), "The red end landed at 2.9 s")
 }
 
+test "the blue end can hop too" {
+  set_time_limit(2m)
+  tab = open_game()
+  set_sliders(tab, 57, 10, 98, 98)
+  expect let_go(tab) == "Standing on the doormat!"
+  expect tab.has_text(css(".account"), "It took 3 strides")
+  expect listed(tab) == [
+    "1 blue end, Step 2 40",
+    "2 red end, Step 4 40",
+    "3 blue end, Step 5 20",
+    "hop blue end, The doormat 18",
+  ]
+
+  expect tab.texts(css(".footfalls .blue")) == ["1", "3", "hop"]
+}
+
+test "an end that bounces before it hops adds no line for its bounces" {
+  set_time_limit(2m)
+  tab = open_game()
+  tab.click("Library")
+  set_sliders(tab, 58, 1, 54, 74)
+  expect let_go(tab) == "Standing on the doormat!"
+  expect tab.has_text(css(".account"), "It took 5 strides")
+  expect listed(tab)[3..] == [
+    "4 red end, The book on step 4 17",
+    "hop red end, Step 5 23",
+    "5 blue end, The books on step 6 14",
+    "hop blue end, The doormat 24",
+  ]
+}
+
+test "settling into a slipper isn't a hop, and nor is going on down after a tumble" {
+  set_time_limit(2m)
+  (house, length, stiffness, arch, flick, headline, strides) = each(
+    (House.bedtime, 58, 3, 72, 56, "Stalled on the slipper on step 4", 4),
+    (House.first_flight, 59, 9, 80, 51, "Tumbled on step 4", 3),
+  )
+  tab = open_game()
+  tab.click(house.title)
+  set_sliders(tab, length, stiffness, arch, flick)
+  expect let_go(tab) == headline
+  expect tab.count(css(".footfalls .stride")) == strides and listed(tab).size == strides
+}
+
 test "each footfall has a badge in its end's color, below where it landed" {
   set_time_limit(2m)
   tab = open_game()

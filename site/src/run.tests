@@ -96,6 +96,7 @@ test "whatever the throw, the picture agrees with the rules" (house: House, thro
   }
 
   for footfall in run.walk.footfalls { expect_landed(run, footfall.contact) }
+  expect_lower_steps_marked(run.walk)
   if run.walk.verdict() is :home(finish) {
     last = run.frames[run.last_frame()]
     expect F64(finish.surface.left) < finish.x < F64(finish.surface.right)
@@ -113,6 +114,16 @@ fn expect_landed(run: Run, footfall: Contact) {
   expect points.any(
     point => F64(left) - 0.2 < point.x < F64(right) + 0.2 and -1.1 < point.y - F64(height) < 0.4
   )
+}
+
+// Until a tumble begins, each lower step that an end comes down on has a footfall.
+fn expect_lower_steps_marked(walk: Walk) {
+  var lowest_step = 0
+  for contact in walk.contacts {
+    if contact.touch is :crash(_) { return }
+    if contact.touch is :landing(_) { lowest_step = max(lowest_step, contact.surface.step) }
+    expect steps_marked(walk).has(lowest_step)
+  }
 }
 
 // No coil has passed through its neighbor.

@@ -1,7 +1,10 @@
-import test_tabs { BrowserTab, wait }
-import ./helpers { color_in_hall, let_go, open_game, stage_size }
+import test_tabs { BrowserTab, css, wait }
+import ./hand { Throw }
+import ./helpers { color_in_hall, let_go, open_game, set_sliders, stage_size }
 import ./houses { House }
 import ./run { finished }
+import ./spring { Design }
+import ./walk { Footfall }
 
 with test_tabs
 
@@ -52,4 +55,43 @@ test "winding back moves the spring in the picture, and takes away the later foo
   wait(200ms)
   expect not is_blue(color_in_hall(tab, wide, top_of_pile))
   expect color_in_hall(tab, wide, fifth_badge) != (47, 111, 222)
+}
+
+// What's painted below a footfall. A stride's badge is solid, and a hop's is long and hollow.
+fn badge_below(tab: BrowserTab, wide: Camera, footfall: Footfall) -> Text {
+  center = vector(footfall.contact.x, F64(footfall.contact.surface.height) - 12.6)
+  size = max(3.4, 8.0 / wide.scale)
+  [inner, middle, outer] = [0.75, 1.4, 1.73].map(
+    share => color_in_hall(tab, wide, center - vector(size * share, 0.0))
+  ) else panic("there are three")
+
+  if inner == (47, 111, 222) { return "blue stride" }
+  if inner == (216, 67, 47) { return "red stride" }
+  if middle.1 < 200 { return "none" }
+  if is_blue(outer) { "blue hop" } else if is_red(outer) { "red hop" } else { "none" }
+}
+
+test "a hop has a badge of its own, which appears at its moment, on a phone too" {
+  set_time_limit(2m)
+  tab = open_game()
+  tab.resize(each(1280, 360), 800)
+  tab.click("Library")
+  set_sliders(tab, 60, 4, 53, 71)
+  _ = let_go(tab)
+  wait(3s)
+  throw = Throw { design: Design { length: 60, stiffness: 4 }, arch: 53, flick: 71 }
+  footfalls = finished(House.library.stairs(), throw).walk.footfalls[1..]
+  wide = camera.whole(House.library.stairs(), [], stage_size(tab))
+  badges = ["blue stride", "red stride", "red hop", "blue stride", "red stride", "red hop"]
+  for footfall in footfalls {
+    expect tab.count(css(".tick[x1='{footfall.contact.frame}']")) == 1
+  }
+
+  // These frames are at 6.9 s, 2.5 s and 3.0 s.
+  for (frame, shown) in [(414, 6), (150, 2), (180, 3)] {
+    tab.type("Moment", "{frame}")
+    wait(200ms)
+    expect footfalls.map(it => badge_below(tab, wide, it))
+      == List<Text>.filled_by(6, i => if i < shown { badges[i] } else { "none" })
+  }
 }
