@@ -58,6 +58,12 @@ test "the keys do what How to play says, even from a slider" {
   expect tab.is_disabled("Back to the top")
 }
 
+test "How to play says what a hop is" {
+  tab = open_tab("/")
+  tab.click("How to play")
+  expect tab.has_text(css(".help"), "A hop is the end that made the last footfall")
+}
+
 test "the page fits a phone" {
   tab = open_game()
   tab.resize(360, 700)

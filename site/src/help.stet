@@ -17,6 +17,11 @@ pub view HelpDialog(on.close) {
     <ul>
       <li><b>"A stride"</b>" counts when the opposite end lands on a lower surface."</li>
       <li>
+        <b>"A hop"</b>
+        " is the end that made the last footfall landing on a lower step, before any tumble. It's "
+        "marked and listed, but it isn't a stride, so it has no number."
+      </li>
+      <li>
         <b>"A tumble"</b>
         " is a fall through the air, or the spring's side hitting with neither end down."
       </li>
