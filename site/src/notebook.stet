@@ -14,7 +14,12 @@ pub data Try { house: House, throw: Throw, outcome: Outcome, step: Int, strides:
 Try is Json
 
 pub fn Try.new(house: House, throw: Throw, walk: Walk) -> Try {
-  claim (result.outcome == :home) == (walk.verdict() is :home(_))
+  claim result.house == house and result.throw == throw and result.strides == walk.strides()
+  claim match walk.verdict() {
+    :home(finish) => result.outcome == :home and result.step == finish.surface.step
+    :stall(began) => result.outcome == :stall and result.step == began.surface.step
+    :tumble(began) => result.outcome == :tumble and result.step == began.surface.step
+  }
 
   verdict = walk.verdict()
   outcome: Outcome = match verdict {
@@ -37,7 +42,9 @@ pub fn Notebook.add(edit self, entry: Try) {
       == (old @finished.has(house) or (house == entry.house and entry.outcome == :home))
   }
 
-  claim @tries.last() == entry and @tries.size <= most_tries_kept
+  // The last 200 tries are kept, in order.
+  spec all_tries = old @tries + [entry]
+  claim @tries == all_tries[max(0, all_tries.size - 200)..]
 
   if entry.outcome == :home and not @finished.has(entry.house) { @finished.push(entry.house) }
   @tries.push(entry)

@@ -74,25 +74,31 @@ pub type Walk {
     @footing.touch == last.touch and @footing.surface.step == last.surface.step
   }
   claim @footing.touch is :landing(_)
-  claim any contact in @contacts { identical(contact, @footing) }
+  claim any i in 0..@contacts.size {
+    identical(@contacts[i], @footing) and is_lowest_landing(@footing, @contacts[..i])
+  }
   claim every contact in @contacts {
     if contact.touch is :landing(_) { @footing.surface.height <= contact.surface.height }
   }
 
 fn has_tumbled(contacts: [Contact]) -> Bool { contacts.any(contact => contact.touch is :crash(_)) }
 
+// A landing that's below every earlier one.
+spec fn is_lowest_landing(contact: Contact, earlier: [Contact]) -> Bool {
+  contact.touch is :landing(_) and every other in earlier {
+    if other.touch is :landing(_) { contact.surface.height < other.surface.height }
+  }
+}
+
 // A landing that's below every earlier one, with no crash before it.
 spec fn gets_lower(contact: Contact, earlier: [Contact]) -> Bool {
-  contact.touch is :landing(_)
-    and (every other in earlier { other.touch is not :crash(_) })
-    and every other in earlier {
-      if other.touch is :landing(_) { contact.surface.height < other.surface.height }
-    }
+  is_lowest_landing(contact, earlier) and every other in earlier { other.touch is not :crash(_) }
 }
 
 // A walk begins with the spring standing on its tail.
 pub fn Walk.new(surface: Surface, x: F64) -> Walk {
   claim result.strides() == 0
+  claim identical(result.contacts, [Contact { touch: :landing(:tail), surface, x, frame: 0 }])
 
   start = Contact { touch: :landing(:tail), surface, x, frame: 0 }
   Walk { contacts: [start], footfalls: [Footfall { contact: start, gait: :start }], footing: start }
@@ -110,6 +116,10 @@ pub fn Walk.record(edit self, contact: Contact) {
     is_lower and contact.touch == last.touch and contact.surface.step != last.surface.step
 
   claim identical(@contacts, old @contacts + [contact])
+  claim identical(
+    @footing,
+    if is_lowest_landing(contact, old @contacts) { contact } else { old @footing },
+  )
   claim @strides() == old @strides() + (if is_stride { 1 } else { 0 })
   claim if is_stride {
     identical(@footfalls, old @footfalls + [Footfall { contact, gait: :stride(@strides()) }])
@@ -142,6 +152,9 @@ pub fn Walk.verdict(self) -> Verdict {
   claim (result is :tumble(_)) == has_fallen
   claim (result is :home(_)) == (is_on_doormat and not has_fallen)
 
+  // A win holds the contact that ended the walk, which is the spring standing on the doormat.
+  claim if result is :home(finish) { identical(finish, last) }
+
   // A tumble began at the first crash.
   claim if result is :tumble(began) {
     any i in 0..@contacts.size {
@@ -151,10 +164,11 @@ pub fn Walk.verdict(self) -> Verdict {
     }
   }
 
-  // A stall began at a landing that the spring never got below.
+  // A stall began at a landing that the spring never got below, and not at a later bounce there.
   claim if result is :stall(began) {
-    began.touch is :landing(_)
-      and (any contact in @contacts { identical(contact, began) })
+    (any i in 0..@contacts.size {
+      identical(@contacts[i], began) and is_lowest_landing(began, @contacts[..i])
+    })
       and every contact in @contacts {
         if contact.touch is :landing(_) { began.surface.height <= contact.surface.height }
       }

@@ -107,6 +107,10 @@ test "a spring that never leaves the top step stalls there" {
   expect call_of([(:standing, ledge(0))]) == "stall at 0"
 }
 
+test "a stall begins where the spring first got that low, however it bounces afterward" {
+  expect call_of([head(-20), head(-20), tail(-20), tail(-17)]) == "stall at 1"
+}
+
 test "a tumble begins at the first fall, even if it ends upright on the doormat" {
   falls: List<(Touch, Surface)> = [
     head(-20), (:crash(:fall), ledge(-20)), (:crash(:side), ledge(-40)),
