@@ -1,3 +1,4 @@
+import random
 import ./houses { House }
 import ./spring { Design }
 
@@ -13,6 +14,13 @@ pub fn finished(stairs: Staircase, throw: Throw) -> Run {
 
 fn throw_of(length: Int, stiffness: Int, arch: Int, flick: Int) -> Throw {
   Throw { design: Design { length, stiffness }, arch, flick }
+}
+
+// A generated Throw leans toward the ends of the sliders, where little happens. These are spread
+// evenly over the throws that are arched far enough to leave the top step.
+pub fn lively_throw(seed: u64) -> Throw {
+  var rng = random.new(seed)
+  throw_of(28 + rng.below(33), 1 + rng.below(10), 50 + rng.below(51), rng.below(101))
 }
 
 fn steps_marked(walk: Walk) -> List<Int> { walk.footfalls.map(it => it.contact.surface.step) }
@@ -88,12 +96,45 @@ test "a pile that comes down hard on its head stays out of the stairs" {
 
 test "whatever the throw, the picture agrees with the rules" (house: House, throw: Throw) {
   set_time_limit(5m)
+  expect_true_picture(house, throw)
+}
+
+test "whatever the lively throw, the picture agrees with the rules" (house: House, seed: u64) {
+  set_time_limit(5m)
+  expect_true_picture(house, lively_throw(seed))
+}
+
+test "the coils stay in order while the hand arches any spring" {
+  set_time_limit(2m)
+  design = Design { length: each(28..=60), stiffness: each(1..=10) }
+  for pose in hand.arches(design, Ground(House.first_flight.stairs())) {
+    expect_in_order(pose.coils)
+  }
+}
+
+test "a moment between two frames shows each coil that share of the way along" {
+  run = finished(House.first_flight.stairs(), House.first_flight.hint())
+  for i, coil in run.coils_at(10.25) {
+    (from, to) = (run.frames[10].coils[i], run.frames[11].coils[i])
+    expect (coil.center - (from.center * 0.75 + to.center * 0.25)).length() < 1e-9
+    across = from.across * 0.75 + to.across * 0.25
+    expect (coil.across - across / across.length()).length() < 1e-9
+  }
+
+  last = run.frames[run.last_frame()]
+  expect run.coils_at(F64(run.last_frame())).map(it => it.center) == last.coils.map(it => it.center)
+}
+
+fn expect_true_picture(house: House, throw: Throw) {
   run = finished(house.stairs(), throw)
   surfaces = house.stairs().surfaces()
   for spring in run.frames {
-    expect_in_order(spring)
+    expect_in_order(spring.coils)
     for coil in spring.coils { expect_above(coil, surfaces) }
   }
+
+  // A slow replay shows the moments between the frames.
+  for eighth in 0..8 * run.last_frame() { expect_in_order(run.coils_at(F64(eighth) / 8.0)) }
 
   for footfall in run.walk.footfalls { expect_landed(run, footfall.contact) }
   expect_lower_steps_marked(run.walk)
@@ -127,9 +168,9 @@ fn expect_lower_steps_marked(walk: Walk) {
 }
 
 // No coil has passed through its neighbor.
-fn expect_in_order(spring: Spring) {
-  for i in 1..spring.coils.size {
-    (coil, next) = (spring.coils[i - 1], spring.coils[i])
+fn expect_in_order(coils: [Coil]) {
+  for i in 1..coils.size {
+    (coil, next) = (coils[i - 1], coils[i])
     expect (next.center - coil.center).dot(coil.axis() + next.axis()) > 0.0
   }
 }
