@@ -61,14 +61,20 @@ fn Ground.is_lower(self, at: Int, than: Surface) -> Bool {
 pub fn Ground.repel_face(self, edit coil: Coil, inward: Vector) {
   if inward.y <= 0.0 { return }
   for at in @position_at(coil.center.x - radius)..@position_at(coil.center.x + radius) {
-    (left, right) = (@surfaces[at], @surfaces[at + 1])
-    upper = if left.height > right.height { left } else { right }
-    arm = vector(F64(left.right), F64(upper.height)) - coil.center
+    (upper, corner) = @corner_after(at)
+    arm = corner - coil.center
     depth = arm.dot(inward)
     if 0.0 < depth < deepest_dent and arm.dot(coil.across).abs() < radius {
       press(edit coil, arm, inward, depth, upper.material.grip)
     }
   }
+}
+
+// The corner between a surface and the next, and the higher of the two.
+fn Ground.corner_after(self, at: Int) -> (Surface, Vector) {
+  (left, right) = (@surfaces[at], @surfaces[at + 1])
+  upper = if left.height > right.height { left } else { right }
+  (upper, vector(F64(left.right), F64(upper.height)))
 }
 
 fn press(edit coil: Coil, arm: Vector, way_out: Vector, depth: F64, grip: F64) {
@@ -94,6 +100,20 @@ fn lies_on(coil: Coil, surface: Surface) -> Bool {
   from = max(-reach, F64(surface.left) - coil.center.x)
   to = min(reach, F64(surface.right) - coil.center.x)
   is_touching(coil.center.y + min(from * slope, to * slope), surface)
+}
+
+// The surface whose corner an end coil is lying across, and how far across that corner is.
+pub fn Ground.corner_under_face(self, coil: Coil, inward: Vector) -> (Surface, F64)? {
+  if inward.y <= 0.0 { return none }
+  for at in @position_at(coil.center.x - radius)..@position_at(coil.center.x + radius) {
+    (upper, corner) = @corner_after(at)
+    arm = corner - coil.center
+    if -touching_gap < arm.dot(inward) < deepest_dent and arm.dot(coil.across).abs() < radius {
+      return (upper, corner.x)
+    }
+  }
+
+  none
 }
 
 // The surface that a point is touching from above.

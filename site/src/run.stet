@@ -147,7 +147,11 @@ fn side_touch(spring: Spring, ground: Ground) -> (Surface, F64)? {
 fn any_touch(spring: Spring, ground: Ground) -> (Surface, F64)? {
   if surface_under_end(spring, :head, ground) is some(it) { return (it, spring.head().center.x) }
   if surface_under_end(spring, :tail, ground) is some(it) { return (it, spring.tail().center.x) }
-  edge_touch(spring.coils, ground)
+  if edge_touch(spring.coils, ground) is some(it) { return it }
+
+  // An end that tips over the nose of a step has no edge down, but it isn't in the air.
+  if ground.corner_under_face(spring.head(), -spring.head().axis()) is some(it) { return it }
+  ground.corner_under_face(spring.tail(), spring.tail().axis())
 }
 
 // Where the first of these coils to do so has its lower edge on the stairs.

@@ -12,7 +12,7 @@ pub fn finished(stairs: Staircase, throw: Throw) -> Run {
   run
 }
 
-fn throw_of(length: Int, stiffness: Int, arch: Int, flick: Int) -> Throw {
+pub fn throw_of(length: Int, stiffness: Int, arch: Int, flick: Int) -> Throw {
   Throw { design: Design { length, stiffness }, arch, flick }
 }
 
