@@ -1,6 +1,7 @@
 import random
 import ./houses { House }
 import ./spring { Design }
+import ./stairs { Surface }
 
 fn started(stairs: Staircase, throw: Throw) -> Run {
   Run(stairs, throw, hand.arches(throw.design, Ground(stairs)))
