@@ -9,6 +9,9 @@ const touching_gap = 0.3
 // A point that's deeper than this below a surface got there from the side.
 const deepest_dent = 1.0
 
+// A surface that's being touched, and how far across the touch is.
+pub data Spot { surface: Surface, x: F64 }
+
 pub type Ground {
   surfaces: List<Surface>,
   // For each centimeter from the left, the position of the surface that's there.
@@ -102,14 +105,14 @@ fn lies_on(coil: Coil, surface: Surface) -> Bool {
   is_touching(coil.center.y + min(from * slope, to * slope), surface)
 }
 
-// The surface whose corner an end coil is lying across, and how far across that corner is.
-pub fn Ground.corner_under_face(self, coil: Coil, inward: Vector) -> (Surface, F64)? {
+// The corner that an end coil is lying across.
+pub fn Ground.corner_under_face(self, coil: Coil, inward: Vector) -> Spot? {
   if inward.y <= 0.0 { return none }
   for at in @position_at(coil.center.x - radius)..@position_at(coil.center.x + radius) {
     (upper, corner) = @corner_after(at)
     arm = corner - coil.center
     if -touching_gap < arm.dot(inward) < deepest_dent and arm.dot(coil.across).abs() < radius {
-      return (upper, corner.x)
+      return Spot { surface: upper, x: corner.x }
     }
   }
 

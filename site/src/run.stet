@@ -62,12 +62,14 @@ pub fn Run.coils_at(self, moment: F64) -> List<Coil> {
 // Adds a frame, unless the run is over.
 pub fn Run.advance(edit self) {
   if @is_over { return }
-  var spring = @frames[@last_frame()]
+  var spring = @frames[@last_frame()], seen = List<Sighting>()
   drag = @drag()
-  for _ in 0..ticks_a_second / frames_a_second { spring.advance(@ground, drag) }
+  for _ in 0..ticks_a_second / frames_a_second {
+    spring.advance(@ground, drag)
+    @lookout.watch(spring, @ground, edit seen)
+  }
+
   @frames.push(spring)
-  var seen = List<Sighting>()
-  @lookout.watch(spring, @ground, edit seen)
   for sighting in seen { @record(sighting) }
 
   if @is_at_rest() or @idle_frames() >= frames_until_over {

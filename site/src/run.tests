@@ -3,7 +3,7 @@ import ./houses { House }
 import ./spring { Design }
 import ./stairs { Surface }
 
-fn started(stairs: Staircase, throw: Throw) -> Run {
+pub fn started(stairs: Staircase, throw: Throw) -> Run {
   Run(stairs, throw, hand.arches(throw.design, Ground(stairs)))
 }
 
@@ -11,6 +11,19 @@ pub fn finished(stairs: Staircase, throw: Throw) -> Run {
   var run = started(stairs, throw)
   while not run.is_over { run.advance() }
   run
+}
+
+// Adds a frame to the run, and gives the spring as it was after each of that frame's ticks.
+pub fn advance_by_ticks(edit run: Run) -> List<Spring> {
+  var spring = copy run.frames[run.last_frame()], ticks = List<Spring>()
+  for _ in 0..ticks_a_second / frames_a_second {
+    spring.advance(run.ground, run.drag())
+    ticks.push(spring)
+  }
+
+  run.advance()
+  expect spring == run.frames[run.last_frame()]
+  ticks
 }
 
 pub fn throw_of(length: Int, stiffness: Int, arch: Int, flick: Int) -> Throw {
@@ -137,7 +150,8 @@ fn expect_true_picture(house: House, throw: Throw) {
   // A slow replay shows the moments between the frames.
   for eighth in 0..8 * run.last_frame() { expect_in_order(run.coils_at(F64(eighth) / 8.0)) }
 
-  for footfall in run.walk.footfalls { expect_landed(run, footfall.contact) }
+  // The other footfalls may fall between frames, so contacts.tests checks those tick by tick.
+  expect_landed(run, run.walk.footfalls[0].contact)
   expect_lower_steps_marked(run.walk)
   if run.walk.verdict() is :home(finish) {
     last = run.frames[run.last_frame()]

@@ -101,6 +101,16 @@ pub fn Witness.supports(self, spring: Spring, how: Certainty) -> List<Place> {
   places
 }
 
+pub fn Witness.is_supported(self, spring: Spring, how: Certainty) -> Bool {
+  End.all.any(end => not @landings(spring, end, how).is_empty())
+    or not @supports(spring, how).is_empty()
+}
+
+pub fn is_upright_on(spring: Spring, end: End, how: Certainty) -> Bool {
+  upward = if end == :head { -1.0 } else { 1.0 }
+  spring.coils.all(coil => degrees_from_up(coil.axis() * upward) <= how.flat)
+}
+
 fn Witness.under_edges(self, coils: [Coil], how: Certainty) -> List<Place> {
   var places = List<Place>()
   for coil in coils {
