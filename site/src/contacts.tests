@@ -59,10 +59,16 @@ fn Audit.expect_none_missed(edit self, spring: Spring, frame: Int, contacts: [Co
             it => it.surface.step == surface.step and it.surface.height <= surface.height
           )
       }
-    } else if @places(touch, spring, :possibly).is_empty() {
+    } else if @is_surely_absent(touch, spring) {
       @absent_at[i] = frame
     }
   }
+}
+
+// A doubtful graze may have ended a fall, so another is only due after a whole new time in the air.
+fn Audit.is_surely_absent(self, touch: Touch, spring: Spring) -> Bool {
+  if touch == :crash(:fall) { return @ticks_surely_in_air >= ticks_in_a_fall }
+  @places(touch, spring, :possibly).is_empty()
 }
 
 fn is_among(contact: Contact, places: [Place]) -> Bool {
@@ -158,4 +164,8 @@ test "a touch that's over before the next frame still counts" {
     (House.bedtime, throw_of(32, 9, 81, 69)),
   )
   expect_true_contacts(house, throw)
+}
+
+test "a fall that ends by grazing a nose is recorded there" {
+  expect_true_contacts(:cellar, throw_of(28, 9, 92, 56))
 }
