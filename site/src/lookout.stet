@@ -3,7 +3,7 @@ import ./coil { Coil, radius }
 import ./ground { Ground, Spot }
 import ./spring { Spring, ticks_a_second }
 import ./stairs { Surface }
-import ./walk { End, Touch }
+import ./walk { Contact, End, Touch }
 
 // An end is down flat if it's within about 25 degrees of level. A coil is on its edge if it's more
 // than 60 degrees from level.
@@ -15,6 +15,10 @@ const falling_ticks = ticks_a_second / 6
 
 // A contact that hasn't been given its frame yet.
 pub data Sighting { touch: Touch, surface: Surface, x: F64 }
+
+pub fn Sighting.at(self, frame: Int) -> Contact {
+  Contact { touch: @touch, surface: @surface, x: @x, frame }
+}
 
 // It remembers the surface that each part of the spring was last seen touching.
 pub type Lookout {
@@ -30,6 +34,9 @@ pub fn Lookout.new(top_step: Surface) -> Lookout { Lookout { tail: top_step } }
 // Adds each touch that's new to `seen`, which holds the present frame's. A bounce can be over
 // within a frame, so this has to be called after every tick.
 pub fn Lookout.watch(edit self, spring: Spring, ground: Ground, edit seen: List<Sighting>) {
+  proved require every sighting in seen { sighting.touch != :standing }
+  claim every sighting in seen { sighting.touch != :standing }
+
   head = landing(spring, :head, ground)
   tail = landing(spring, :tail, ground)
   end_down = if head is none { tail } else { head }

@@ -6,7 +6,7 @@ import ./hand { Throw }
 import ./lookout { Lookout, Sighting }
 import ./spring { Spring, start_x, ticks_a_second }
 import ./stairs { Staircase }
-import ./walk { Contact, Walk }
+import ./walk { Walk }
 
 pub const frames_a_second = 60
 
@@ -32,6 +32,39 @@ pub type Run {
   claim not @frames.is_empty()
   // Every frame shows the spring that the player chose.
   claim every frame in @frames { frame.design == @throw.design }
+  // The contacts are in order of time, and the replay has a frame for each. So do the footfalls.
+  claim every contact in @walk.contacts { 0 <= contact.frame < @frames.size }
+  claim every later in 0..@walk.contacts.size {
+    every earlier in 0..later { @walk.contacts[earlier].frame <= @walk.contacts[later].frame }
+  }
+  claim every later in 0..@walk.footfalls.size {
+    every earlier in 0..later {
+      @walk.footfalls[earlier].contact.frame <= @walk.footfalls[later].contact.frame
+    }
+  }
+  // A walk is over exactly when the spring has been still for half a second, or neither end has
+  // landed lower for five seconds.
+  claim @is_over
+    == (is_still(@frames) or @frames.size - 1 - @walk.footing.frame == 5 * frames_a_second)
+  claim @frames.size - 1 - @walk.footing.frame <= 5 * frames_a_second
+  // Standing ends a walk, so it can't be followed by a crash or a landing.
+  claim every i, contact in @walk.contacts {
+    if contact.touch == :standing {
+      @is_over and i == @walk.contacts.size - 1 and contact.frame == @frames.size - 1
+    }
+  }
+
+// For half a second, each coil has been within 6 mm of where it is now, counting its turning too.
+spec fn is_still(frames: [Spring]) -> Bool {
+  last = frames.size - 1
+  first = last - frames_a_second / 2
+  first >= 0 and every frame in frames[first..] {
+    every i, coil in frame.coils {
+      frames[last].coils.get(i) is some(now)
+        and (now.center - coil.center).length() + (now.across - coil.across).length() * radius < 0.6
+    }
+  }
+}
 
 // `poses` are the hand's arches of the throw's spring, which are slow to work out.
 pub fn Run.new(stairs: Staircase, throw: Throw, poses: [Spring]) -> Run {
@@ -61,6 +94,12 @@ pub fn Run.coils_at(self, moment: F64) -> List<Coil> {
 
 // Adds a frame, unless the run is over.
 pub fn Run.advance(edit self) {
+  claim if old @is_over { identical(self, old self) } else { @frames.size == old @frames.size + 1 }
+
+  // What has happened stays as it was, so a replay shows the walk that was judged.
+  claim identical(@frames[..old @frames.size], old @frames[..])
+  claim identical(@walk.contacts[..old @walk.contacts.size], old @walk.contacts[..])
+
   if @is_over { return }
   var spring = @frames[@last_frame()], seen = List<Sighting>()
   drag = @drag()
@@ -70,31 +109,41 @@ pub fn Run.advance(edit self) {
   }
 
   @frames.push(spring)
-  for sighting in seen { @record(sighting) }
+  frame = @frames.size - 1
+  for sighting in seen { @walk.record(sighting.at(frame)) }
 
-  if @is_at_rest() or @idle_frames() >= frames_until_over {
-    @is_over = true
-    if @lookout.standing(spring) is some(standing) { @record(standing) }
-  }
+  @is_over = is_at_rest(@frames) or frame - @walk.footing.frame >= frames_until_over
+  if @is_over and @lookout.standing(spring) is some(standing) { @walk.record(standing.at(frame)) }
 }
-
-fn Run.idle_frames(self) -> Int { @last_frame() - @walk.footing.frame }
 
 fn Run.drag(self) -> F64 {
+  // Halfway through the five seconds, extra drag helps the spring to settle.
+  spec is_settling = 2 * (@last_frame() - @walk.footing.frame) > 5 * frames_a_second
+  spec ends = [@lookout.head, @lookout.tail]
+  claim if is_settling { result >= 3.0 }
+
+  // Slippers and the doormat damp the whole spring while an end is on them.
+  claim every end in ends {
+    if end is some(surface) { result >= surface.material.softness }
+  }
+
+  claim if not is_settling and (every end in ends { end?.material is none | some(:wood | :book) }) {
+    result == air_drag
+  }
+
   softness =
     max(@lookout.head?.material.softness else 0.0, @lookout.tail?.material.softness else 0.0)
-  max(softness, if @idle_frames() > frames_until_settling { settling_drag } else { air_drag })
+  idle_frames = @last_frame() - @walk.footing.frame
+  max(softness, if idle_frames > frames_until_settling { settling_drag } else { air_drag })
 }
 
-fn Run.record(edit self, sighting: Sighting) {
-  Sighting { touch, surface, x } = sighting
-  @walk.record(Contact { touch, surface, x, frame: @last_frame() })
-}
+fn is_at_rest(frames: [Spring]) -> Bool {
+  proved require every frame in frames { frame.design == frames[0].design }
+  claim result == is_still(frames)
 
-fn Run.is_at_rest(self) -> Bool {
-  if @frames.size <= resting_frames { return false }
-  now = @frames[@last_frame()]
-  @frames[@last_frame() - resting_frames..].all(
+  if frames.size <= resting_frames { return false }
+  now = frames[frames.size - 1]
+  frames[frames.size - 1 - resting_frames..].all(
     earlier => earlier.coils.all(coil => strayed(coil, now.coils[coil.number]) < resting_distance)
   )
 }
