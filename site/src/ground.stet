@@ -1,7 +1,7 @@
 // How the stairs push on a coil, and which of their surfaces a coil is touching.
 import ./coil { Coil, contact_damping, contact_stiffness, radius }
 import ./plane { Vector, vector }
-import ./stairs { Staircase, Surface }
+import ./stairs { Staircase, Surface, descends }
 
 // A coil this close to a surface is touching it.
 const touching_gap = 0.3
@@ -13,10 +13,11 @@ const deepest_dent = 1.0
 pub data Spot { surface: Surface, x: F64 }
 
 pub type Ground {
-  surfaces: List<Surface>,
+  pub readonly surfaces: List<Surface>,
   // For each centimeter from the left, the position of the surface that's there.
   columns: List<Size>,
 }
+  claim descends(@surfaces)
 
 pub fn Ground.new(stairs: Staircase) -> Ground {
   surfaces = stairs.surfaces()

@@ -34,8 +34,8 @@ pub fn Lookout.new(top_step: Surface) -> Lookout { Lookout { tail: top_step } }
 // Adds each touch that's new to `seen`, which holds the present frame's. A bounce can be over
 // within a frame, so this has to be called after every tick.
 pub fn Lookout.watch(edit self, spring: Spring, ground: Ground, edit seen: List<Sighting>) {
-  proved require every sighting in seen { sighting.touch != :standing }
-  claim every sighting in seen { sighting.touch != :standing }
+  proved require every sighting in seen { is_on_the_move(sighting, ground) }
+  claim every sighting in seen { is_on_the_move(sighting, ground) }
 
   head = landing(spring, :head, ground)
   tail = landing(spring, :tail, ground)
@@ -53,6 +53,10 @@ pub fn Lookout.watch(edit self, spring: Spring, ground: Ground, edit seen: List<
 
   (@head, @tail, @side) = (head?.surface, tail?.surface, side?.surface)
   @ticks_in_air = if support is none { @ticks_in_air + 1 } else { 0 }
+}
+
+spec fn is_on_the_move(sighting: Sighting, ground: Ground) -> Bool {
+  sighting.touch != :standing and ground.surfaces.has(sighting.surface)
 }
 
 // A touch follows its part until the frame ends, so that it's marked where that frame shows it.

@@ -6,7 +6,7 @@ import ./hand { Throw }
 import ./lookout { Lookout, Sighting }
 import ./spring { Spring, start_x, ticks_a_second }
 import ./stairs { Staircase }
-import ./walk { Walk }
+import ./walk { Contact, Walk }
 
 pub const frames_a_second = 60
 
@@ -42,6 +42,11 @@ pub type Run {
       @walk.footfalls[earlier].contact.frame <= @walk.footfalls[later].contact.frame
     }
   }
+  // Every contact is with these stairs.
+  claim every contact in @walk.contacts { @ground.surfaces.has(contact.surface) }
+  claim every end in [@lookout.head, @lookout.tail] {
+    if end is some(surface) { @ground.surfaces.has(surface) }
+  }
   // A walk is over exactly when the spring has been still for half a second, or neither end has
   // landed lower for five seconds.
   claim @is_over
@@ -53,6 +58,32 @@ pub type Run {
       @is_over and i == @walk.contacts.size - 1 and contact.frame == @frames.size - 1
     }
   }
+
+// The referee goes by heights, and this says what that comes to in steps.
+pub proof fn goes_down_the_stairs(run: Run) {
+  spec contacts = run.walk.contacts
+  spec footfalls = run.walk.footfalls
+
+  // A hop is on a later step, and no stride goes back up.
+  claim every i in 1..footfalls.size {
+    (from, to) = (footfalls[i - 1].contact.surface, footfalls[i].contact.surface)
+    if footfalls[i].gait == :hop { from.step < to.step } else { from.step <= to.step }
+  }
+
+  // Until a tumble begins, each step that's further down than any so far gets a footfall.
+  claim every i, contact in contacts {
+    if reaches_later_step(contact, contacts[..i]) {
+      any footfall in footfalls { footfall.contact.surface.step == contact.surface.step }
+    }
+  }
+}
+
+// A landing that's on a later step than every earlier one, with no crash before it.
+spec fn reaches_later_step(contact: Contact, earlier: [Contact]) -> Bool {
+  contact.touch is :landing(_) and every other in earlier {
+    other.touch is :landing(_) and other.surface.step < contact.surface.step
+  }
+}
 
 // For half a second, each coil has been within 6 mm of where it is now, counting its turning too.
 spec fn is_still(frames: [Spring]) -> Bool {

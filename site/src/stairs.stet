@@ -5,6 +5,7 @@ pub const top_step_width = 60
 pub const floor_width = 200
 pub const doormat_thickness = 2
 
+const least_rise = 14
 const book_width = 19
 pub const book_thickness = 3
 const slipper_heel_width = 15
@@ -19,7 +20,7 @@ pub table Material | grip: F64 | softness: F64 {
 }
 
 pub type Clutter = nothing | book | books | slipper
-pub type Rise = Int where 14 <= it <= 28
+pub type Rise = Int where least_rise <= it <= 28
 pub type Tread = Int where 22 <= it <= 28
 
 // `rise` is how far the step lies below the one before it.
@@ -32,13 +33,33 @@ pub data Staircase { steps: List<Step>, last_rise: Rise, doormat_width: Int }
 // and the floor is the one after the last.
 pub data Surface { left: Int, right: Int, height: Int, material: Material, step: Int }
 
+// Everything on a later step is lower than everything on an earlier one. The referee goes by
+// heights, and this is what makes its hops and strides go down the stairs.
+pub spec fn descends(surfaces: [Surface]) -> Bool {
+  every earlier in surfaces {
+    every later in surfaces {
+      if earlier.step < later.step { later.height < earlier.height }
+    }
+  }
+}
+
 pub fn Staircase.floor_step(self) -> Int { @steps.size + 1 }
 
 // The woodwork alone, with one surface for each step from the top one to the floor.
 pub fn Staircase.treads(self) -> List<Surface> {
+  claim every i, tread in result { tread.step == i }
+  claim every later in 0..result.size {
+    every earlier in 0..later { result[later].height + least_rise <= result[earlier].height }
+  }
+
   var last = Surface { left: -top_step_width, right: 0, height: 0, material: :wood, step: 0 }
   var treads: List<Surface> = [last]
   for step in @steps {
+    invariant treads.last() == last
+    invariant every later in 0..treads.size {
+      every earlier in 0..later { treads[later].height + least_rise <= treads[earlier].height }
+    }
+
     last = last.next_tread(step.rise, step.tread)
     treads.push(last)
   }
@@ -53,10 +74,17 @@ fn Surface.next_tread(self, rise: Int, width: Int) -> Surface {
 
 // The outline from left to right, with whatever lies on each step.
 pub fn Staircase.surfaces(self) -> List<Surface> {
+  claim descends(result)
+
   var surfaces = List<Surface>()
-  for tread in @treads() {
+  treads = @treads()
+  for tread in treads {
+    invariant every surface in surfaces { lies_on_its_tread(surface, treads) }
+
     var left = tread.left
     for pad in @pads_on(tread.step) {
+      invariant every surface in surfaces { lies_on_its_tread(surface, treads) }
+
       height = tread.height + pad.thickness
       surfaces.push(Surface {
         ..tread,
@@ -73,6 +101,11 @@ pub fn Staircase.surfaces(self) -> List<Surface> {
   }
 
   surfaces
+}
+
+// Nothing that lies on a step is as thick as a riser is high.
+spec fn lies_on_its_tread(surface: Surface, treads: [Surface]) -> Bool {
+  treads.get(surface.step) is some(tread) and 0 <= surface.height - tread.height < least_rise
 }
 
 // Something that lies on a step. A step's pads lie end to end, starting from its riser.
