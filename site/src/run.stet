@@ -5,7 +5,7 @@ import ./ground { Ground }
 import ./hand { Throw }
 import ./lookout { Lookout, Sighting }
 import ./spring { Spring, start_x, ticks_a_second }
-import ./stairs { Staircase }
+import ./stairs { Staircase, Surface }
 import ./walk { Contact, Walk }
 
 pub const frames_a_second = 60
@@ -52,12 +52,33 @@ pub type Run {
   claim @is_over
     == (is_still(@frames) or @frames.size - 1 - @walk.footing.frame == 5 * frames_a_second)
   claim @frames.size - 1 - @walk.footing.frame <= 5 * frames_a_second
+  // Each surface can put off the end only once.
+  claim @walk.footing.frame
+    <= 5 * frames_a_second * count_above(@ground.surfaces, @walk.footing.surface.height)
   // Standing ends a walk, so it can't be followed by a crash or a landing.
   claim every i, contact in @walk.contacts {
     if contact.touch == :standing {
       @is_over and i == @walk.contacts.size - 1 and contact.frame == @frames.size - 1
     }
   }
+
+// Every walk ends, since `advance` adds a frame to any that hasn't, and there's a limit to those.
+pub proof fn is_bounded(run: Run) {
+  claim run.last_frame() <= 5 * frames_a_second * run.ground.surfaces.size
+}
+
+spec fn count_above(surfaces: [Surface], height: Int) -> Int {
+  surfaces.count(it => it.height > height)
+}
+
+proof fn lower_has_more_above(surfaces: [Surface], upper: Surface, lower: Surface) {
+  require lower.height <= upper.height
+  claim count_above(surfaces, lower.height)
+    >= count_above(surfaces, upper.height)
+      + Int(surfaces.has(upper) and lower.height < upper.height)
+
+  if surfaces.size > 0 { lower_has_more_above(surfaces[1..], upper, lower) }
+}
 
 // The referee goes by heights, and this says what that comes to in steps.
 pub proof fn goes_down_the_stairs(run: Run) {
@@ -125,6 +146,7 @@ pub fn Run.coils_at(self, moment: F64) -> List<Coil> {
 
 // Adds a frame, unless the run is over.
 pub fn Run.advance(edit self) {
+  claim terminates
   claim if old @is_over { identical(self, old self) } else { @frames.size == old @frames.size + 1 }
 
   // What has happened stays as it was, so a replay shows the walk that was judged.
@@ -141,7 +163,17 @@ pub fn Run.advance(edit self) {
 
   @frames.push(spring)
   frame = @frames.size - 1
-  for sighting in seen { @walk.record(sighting.at(frame)) }
+  spec footing = @walk.footing
+  for sighting in seen {
+    // The footing stays as it was, or moves down in this frame.
+    invariant identical(@walk.footing, footing)
+      or (@walk.footing.frame == frame and @walk.footing.surface.height < footing.surface.height)
+
+    @walk.record(sighting.at(frame))
+  }
+
+  // A lower footing has more surfaces above it, which pays for its five seconds.
+  proof lower_has_more_above(@ground.surfaces, footing.surface, @walk.footing.surface)
 
   @is_over = is_at_rest(@frames) or frame - @walk.footing.frame >= frames_until_over
   if @is_over and @lookout.standing(spring) is some(standing) { @walk.record(standing.at(frame)) }

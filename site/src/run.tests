@@ -1,7 +1,6 @@
 import random
 import ./houses { House }
 import ./spring { Design }
-import ./stairs { Surface }
 
 pub fn started(stairs: Staircase, throw: Throw) -> Run {
   Run(stairs, throw, hand.arches(throw.design, Ground(stairs)))
