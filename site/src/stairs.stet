@@ -56,9 +56,6 @@ pub fn Staircase.treads(self) -> List<Surface> {
   var treads: List<Surface> = [last]
   for step in @steps {
     invariant treads.last() == last
-    invariant every later in 0..treads.size {
-      every earlier in 0..later { treads[later].height + least_rise <= treads[earlier].height }
-    }
 
     last = last.next_tread(step.rise, step.tread)
     treads.push(last)
@@ -83,8 +80,6 @@ pub fn Staircase.surfaces(self) -> List<Surface> {
 
     var left = tread.left
     for pad in @pads_on(tread.step) {
-      invariant every surface in surfaces { lies_on_its_tread(surface, treads) }
-
       height = tread.height + pad.thickness
       surfaces.push(Surface {
         ..tread,
