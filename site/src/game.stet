@@ -60,6 +60,10 @@ pub live is_over = @run is some(run) and run.is_over
 
 pub live is_replaying = @replay is not none
 
+// A walk is always of the throw that the sliders show, which is the one that its try will name.
+tested claim if @phase is :thrown(run) { run.throw == @throw }
+tested claim if @phase is :thrown(run) { 0.0 <= @playhead <= F64(run.last_frame()) }
+
 pub fn held_pose() -> Spring { @poses[@arched.round().to_int_clamped(0, 100)] }
 
 pub fn shown_frame() -> Int { @playhead.to_int_clamped(0, @run?.last_frame() else 0) }

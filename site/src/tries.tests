@@ -43,6 +43,28 @@ test "each try that's played out is listed once, and can be set up again" {
   expect tab.is_visible("Your tries (0)")
 }
 
+test "a walk that's abandoned isn't a try, on this staircase or the next" {
+  set_time_limit(2m)
+  tab = open_game()
+  tab.click("Let go")
+  wait(2s)
+  expect tab.count(css(".footfalls li")) > 0
+  match each(0..6) {
+    0 => tab.type("Length", "45")
+    1 => tab.type("Stiffness", "6")
+    2 => tab.type("Arch", "81")
+    3 => tab.type("Flick", "46")
+    4 => tab.click("Back to the top")
+    else => tab.click("Cellar")
+  }
+
+  wait(10s)
+  expect tab.count(css(".footfalls li")) == 0 and tab.count(css(".verdict")) == 0
+  expect tab.is_visible("Your tries (0)") and tab.count(css(".done")) == 0
+  tab.click("First flight")
+  expect tab.is_visible("Your tries (0)")
+}
+
 test "after three misses there's a hint, and it gets home" {
   set_time_limit(2m)
   tab = open_game()
