@@ -100,6 +100,20 @@ test "a frame's touches are in the order that they began, and a bounce adds none
   expect seen_in([(down, 1), (side, 1), (down, 1)]) == [Touch.landing(:tail), :crash(:side)]
 }
 
+test "a touch that lasts into the next frame isn't seen again" {
+  ground = Ground(House.first_flight.stairs())
+  spring = match each(0..3) {
+    0 => pile(over_floor(0.0), 0.0)
+    1 => pile(over_floor(180.0), 180.0)
+    else => dipped(airborne(), 14, 90.0)
+  }
+
+  var lookout = Lookout(ground.surfaces[0]), first = List<Sighting>(), second = List<Sighting>()
+  lookout.watch(spring, ground, edit first)
+  lookout.watch(spring, ground, edit second)
+  expect first.size == 1 and second.is_empty()
+}
+
 test "a spring is standing only if an end is down and every coil is upright" {
   ground = Ground(House.first_flight.stairs())
   degrees = each(0.0, 180.0)

@@ -187,7 +187,9 @@ fn Run.drag(self) -> F64 {
 
   // Slippers and the doormat damp the whole spring while an end is on them.
   claim every end in ends {
-    if end is some(surface) { result >= surface.material.softness }
+    if end is some(surface) and surface.material is :slipper | :doormat {
+      result >= surface.material.softness > air_drag
+    }
   }
 
   claim if not is_settling and (every end in ends { end?.material is none | some(:wood | :book) }) {
