@@ -121,6 +121,7 @@ spec fn is_still(frames: [Spring]) -> Bool {
 // `poses` are the hand's arches of the throw's spring, which are slow to work out.
 pub fn Run.new(stairs: Staircase, throw: Throw, poses: [Spring]) -> Run {
   require poses[throw.arch].design == throw.design
+  claim result.throw == throw and result.ground.surfaces == stairs.surfaces()
 
   ground = Ground(stairs)
   spring = hand.release(poses[throw.arch], throw.flick)
@@ -152,6 +153,7 @@ pub fn Run.advance(edit self) {
   // What has happened stays as it was, so a replay shows the walk that was judged.
   claim identical(@frames[..old @frames.size], old @frames[..])
   claim identical(@walk.contacts[..old @walk.contacts.size], old @walk.contacts[..])
+  claim identical(@throw, old @throw) and identical(@ground, old @ground)
 
   if @is_over { return }
   var spring = @frames[@last_frame()], seen = List<Sighting>()
