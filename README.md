@@ -18,10 +18,10 @@ Choose a length and a stiffness. Drag the top of the spring to the right and let
 set the Arch and Flick sliders and press **Let go**. The aim is to finish standing on the doormat.
 
 Each footfall is marked on the stairs, in the color of the end that made it. A stride has a solid
-badge with its number, and a hop has a hollow one that says "hop". The strip below charts the wave in
-the coils, with a tick for each footfall, and replays a finished walk. After a stall or a tumble, a
-flag marks where it began, and **Show where it began** replays that in slow motion. **How to play**
-lists the keys.
+badge with its number, and a hop has a hollow one that says "hop". The strip below charts the wave
+in the coils, with a tick for each footfall, and replays a finished walk. After a stall or a tumble,
+a flag marks where it began, and **Show where it began** replays that in slow motion. **How to
+play** lists the keys.
 
 ## The rules
 
@@ -37,6 +37,8 @@ lists the keys.
 
 The brief leaves the rest open, so these are this page's own choices.
 
+- To touch is to come within 3 mm, however briefly. A touch between two frames belongs to the later
+  one, which may show the spring already clear.
 - An end has landed when it touches a surface within about 25° of level, with its center over the
   same step.
 - "Lower" means below every landing so far. A stride or a hop can skip a step. If the other end then
@@ -46,10 +48,14 @@ The brief leaves the rest open, so these are this page's own choices.
 - A **tumble** begins at the first crash. That's the spring's side hitting the stairs with neither
   end down, or the spring coming down after a sixth of a second in the air. No stride counts after
   it, and it stays a tumble even if the spring ends up on the doormat.
+- The side has hit when a coil from the middle half, more than 60° from level, has its edge on a
+  surface. The spring is in the air when no coil's edge is on a surface, and neither end is on one
+  or across its corner. So tipping over the nose of a step isn't a fall, and sliding down a riser
+  is.
 - Any other walk that doesn't end upright on the doormat is a **stall**, which began at its lowest
   landing.
-- A walk is over when the spring has been still for half a second, or has got no lower for five
-  seconds. Halfway through those five, extra drag helps it to settle.
+- A walk is over when the spring has been still for half a second, to within 6 mm, or neither end
+  has landed lower for five seconds. Halfway through those five, extra drag helps it to settle.
 - Slippers and the doormat damp the whole spring while an end is on them. That's kinder than life.
 - Changing a slider or the staircase abandons a walk, and only finished walks count as tries. The
   browser keeps the last 200 tries, and which staircases have been finished. After three misses on a
@@ -57,37 +63,72 @@ The brief leaves the rest open, so these are this page's own choices.
 
 ## What's proved
 
-These hold for every input.
+These hold for every input, unless the code panics. That it doesn't panic is only tested.
+
+**The coils** (spring.stet, run.stet)
 
 - In every frame, and at every moment between frames, the spring has exactly the chosen number of
-  coils, numbered in order from its tail (spring.stet, run.stet).
-- A recorded contact adds a stride exactly when it's a landing by the other end from the last
-  footfall's, lower than every earlier landing, with no crash before it. So the ends take turns to
-  stride, no surface counts twice, and each stride's number is the count so far (walk.stet).
-- A recorded contact adds a hop exactly when it's a landing by the same end as the last footfall's,
-  on another step and lower than every earlier landing, with no crash before it. Nothing else adds a
-  footfall (walk.stet).
-- Until the first crash, each recorded landing that's lower than every earlier one is on a step that
-  has a footfall (walk.stet).
+  coils, numbered in order from its tail. This is about their numbers, and not their places.
+
+**The referee** (walk.stet, stairs.stet, run.stet). These start from the recorded contacts. That
+those are the real ones is only tested.
+
+- A contact adds a stride exactly when it's a landing by the other end from the last footfall's,
+  lower than every earlier landing, with no crash before it. So the ends take turns to stride, no
+  surface counts twice, and each stride's number is the count so far.
+- A contact adds a hop exactly when it's a landing by the same end as the last footfall's, on
+  another step and lower than every earlier landing, with no crash before it. Nothing else adds a
+  footfall.
+- Every contact is with a surface of the chosen staircase, and everything on a later step is lower
+  than everything on an earlier one. So a hop is always on a later step, and no stride goes back up.
+- Until the first crash, each landing that's lower than every earlier one, or on a later step, is on
+  a step that has a footfall.
 - A walk is called a tumble exactly when a crash was recorded, and that began at the first one. It's
-  called home exactly when there was no crash and its last contact is standing on the doormat.
-  Otherwise it's a stall, which began at a recorded landing that no other got below (walk.stet).
-- Adding a try to the notebook ticks its staircase if it got home, and changes no other tick
-  (notebook.stet).
+  called home exactly when there was no crash and its last contact is standing on the doormat, and
+  the win holds that contact. Otherwise it's a stall, which began at the first of its lowest
+  landings.
+
+**A walk's time** (run.stet)
+
+- A walk is over exactly when its last half second of frames is still, or five seconds have passed
+  since it first landed as low as it has got.
+- Every walk ends, within five seconds for each surface of its staircase.
+- The contacts and the footfalls are in order of time, and each has its frame in the replay.
+  Standing can only be the last contact, in the last frame. No frame or contact changes once it's
+  recorded, and nor does a walk that's over.
+- Extra drag is chosen exactly when the five seconds are more than half gone, or an end was last
+  seen on a slipper or the doormat. What drag does to the spring is only tested.
+
+**The notebook** (notebook.stet)
+
+- A try has its walk's outcome, its count of strides, and the step where it ended or went wrong.
+- Adding a try keeps the last 200, in order. It ticks its staircase if it got home, and changes no
+  other tick.
 
 ## What's only tested
 
-- The physics. On generated throws, no coil's center passes its neighbor's, and no coil's edge sinks
-  more than a centimeter into the stairs. The proof above covers the coils' numbers, and not their
-  places.
-- Finding the contacts in the moving spring, which the proofs take as given. They go by heights, so
-  it's also only tested that a later step is always lower.
+- **Finding the contacts.** On generated throws, contacts.tests follows every tick of the motion
+  with a second opinion, witness.tests, which has geometry of its own. Each landing, side hit, fall
+  and upright finish that the witness is sure of has to be recorded. Each one that's recorded has to
+  have happened in its frame, in its order, and where it's marked. The witness's doubt is a degree
+  at most, and 0.2 mm. lookout.tests tries posed springs on either side of each limit.
+- **The coils' order in space.** No coil's center passes its neighbor's, at every eighth of a frame
+  of generated throws, and at every percent of every spring's arch.
+- **The rest of the physics.** At each frame of generated throws, no coil's edge has sunk more than
+  a centimeter into the stairs. Between frames, the picture can cut the corner of a nose by a little
+  more.
 - That each staircase's hint gets home, and that a throw repeats exactly. Another browser might
   round differently, which could change a close call.
-- Reading an arch and a flick from a drag, and what the page says, lists and draws. The tests read
-  back some of the canvas's pixels, and not all of the picture.
+- That only a finished walk becomes a try, once, and under the throw that was made.
+- Where the steps, books and slippers lie, reading an arch and a flick from a drag, and what the
+  page says, lists and draws. The tests read back some of the canvas's pixels, and not all of the
+  picture.
 
-The advice after a miss is a rule of thumb, and can be wrong. Nothing tests how the sounds sound.
+That the hand's pose is of the chosen spring is checked at run time, as each walk starts. So are the
+indexes and ranges that aren't proved safe.
+
+The advice after a miss is a rule of thumb, and can be wrong. Nothing tests the sounds, apart from
+remembering that they're muted.
 
 ## The code
 
@@ -98,7 +139,8 @@ It's all in site/src.
 | The referee | walk.stet |
 | The stairs | stairs.stet, houses.stet |
 | The physics | coil.stet, wire.stet, ground.stet, spring.stet, hand.stet |
-| One trip down, and its contacts | run.stet |
+| Finding the contacts | lookout.stet |
+| One trip down | run.stet |
 | The page's state | game.stet, with notebook.stet and gesture.stet |
 | The canvas | stage.stet, camera.stet, paint/ |
 | The other views | app.stet, and the files that it imports |
