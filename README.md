@@ -81,8 +81,8 @@ those are the real ones is only tested.
   footfall.
 - Every contact is with a surface of the chosen staircase, and everything on a later step is lower
   than everything on an earlier one. So a hop is always on a later step, and no stride goes back up.
-- Until the first crash, each landing that's lower than every earlier one, or on a later step, is on
-  a step that has a footfall.
+- Until the first crash, a landing's step has a footfall if it's lower than every earlier landing,
+  or on a later step than all of them.
 - A walk is called a tumble exactly when a crash was recorded, and that began at the first one. It's
   called home exactly when there was no crash and its last contact is standing on the doormat, and
   the win holds that contact. Otherwise it's a stall, which began at the first of its lowest
