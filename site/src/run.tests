@@ -1,5 +1,6 @@
 import random
 import ./houses { House }
+import ./plane { Vector }
 import ./spring { Design }
 
 pub fn started(stairs: Staircase, throw: Throw) -> Run {
@@ -107,6 +108,18 @@ test "a pile that comes down hard on its head stays out of the stairs" {
   }
 }
 
+// Each of these once went through the nose of a step, and was called a tumble for it.
+test "an end that lands hard across the nose of a step doesn't go through it" {
+  stairs = House.library.stairs()
+  run = finished(stairs, each(throw_of(56, 10, 85, 38), throw_of(56, 9, 61, 95)))
+  surfaces = stairs.surfaces()
+  for spring in run.frames {
+    for coil in spring.coils { expect not is_sunk(coil.center, surfaces) }
+  }
+
+  expect run.walk.verdict() is :home(_)
+}
+
 test "whatever the throw, the picture agrees with the rules" (house: House, throw: Throw) {
   set_time_limit(5m)
   expect_true_picture(house, throw)
@@ -192,8 +205,13 @@ fn expect_in_order(coils: [Coil]) {
 // Neither edge of the coil has sunk into the stairs.
 fn expect_above(coil: Coil, surfaces: [Surface]) {
   for edge in [coil.center + coil.across * radius, coil.center - coil.across * radius] {
-    expect not surfaces.any(
-      it => F64(it.left) + 1.0 < edge.x < F64(it.right) - 1.0 and edge.y < F64(it.height) - 1.0
-    )
+    expect not is_sunk(edge, surfaces)
   }
+}
+
+// The point is more than a centimeter inside the stairs.
+fn is_sunk(point: Vector, surfaces: [Surface]) -> Bool {
+  surfaces.any(
+    it => F64(it.left) + 1.0 < point.x < F64(it.right) - 1.0 and point.y < F64(it.height) - 1.0
+  )
 }
