@@ -116,7 +116,8 @@ those are the real ones is only tested.
   of generated throws, and at every percent of every spring's arch.
 - **The rest of the physics.** At each frame of generated throws, no coil's edge has sunk more than
   a centimeter into the stairs. Between frames, the picture can cut the corner of a nose by a little
-  more.
+  more. A pile that's dropped on any corner keeps the whole of its end within 2 cm of the outside.
+  Nothing limits how far a nose gets in between the other coils, which has been seen to reach 2 cm.
 - That each staircase's hint gets home, and that a throw repeats exactly. Another browser might
   round differently, which could change a close call.
 - That only a finished walk becomes a try, once, and under the throw that was made.

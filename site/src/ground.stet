@@ -66,12 +66,27 @@ pub fn Ground.repel_face(self, edit coil: Coil, inward: Vector) {
   if inward.y <= 0.0 { return }
   for at in @position_at(coil.center.x - radius)..@position_at(coil.center.x + radius) {
     (upper, corner) = @corner_after(at)
-    arm = corner - coil.center
-    depth = arm.dot(inward)
-    if 0.0 < depth < deepest_dent and arm.dot(coil.across).abs() < radius {
-      press(edit coil, arm, inward, depth, upper.material.grip)
+    if depth_in_face(coil, inward, upper, corner) is some(depth) and depth > 0.0 {
+      press(edit coil, corner - coil.center, inward, depth, upper.material.grip)
     }
   }
+}
+
+// How far a corner of `upper` has come through an end coil, if the coil lies across it.
+fn depth_in_face(coil: Coil, inward: Vector, upper: Surface, corner: Vector) -> F64? {
+  arm = corner - coil.center
+  if arm.dot(coil.across).abs() >= radius { return none }
+
+  depth = arm.dot(inward)
+  if depth < deepest_dent { return depth }
+
+  // A coil that's further in has landed hard if it reaches from the top of `upper` to past the
+  // corner. Otherwise it's only near the corner, standing on its edge or beside the riser.
+  outward = if corner.x == F64(upper.right) { 1.0 } else { -1.0 }
+  reach = coil.across * radius.copysign(coil.across.x * outward)
+  (back, front) = (coil.center - reach - corner, coil.center + reach - corner)
+  is_on_top = back.x * outward < 0.0 and back.y > -deepest_dent
+  if is_on_top and front.x * outward > -deepest_dent { depth } else { none }
 }
 
 // The corner between a surface and the next, and the higher of the two.
@@ -111,8 +126,7 @@ pub fn Ground.corner_under_face(self, coil: Coil, inward: Vector) -> Spot? {
   if inward.y <= 0.0 { return none }
   for at in @position_at(coil.center.x - radius)..@position_at(coil.center.x + radius) {
     (upper, corner) = @corner_after(at)
-    arm = corner - coil.center
-    if -touching_gap < arm.dot(inward) < deepest_dent and arm.dot(coil.across).abs() < radius {
+    if depth_in_face(coil, inward, upper, corner) is some(depth) and depth > -touching_gap {
       return Spot { surface: upper, x: corner.x }
     }
   }
