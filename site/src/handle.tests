@@ -71,3 +71,15 @@ test "a second finger doesn't take over, and a touch that's canceled throws noth
   tab.cancel_touch()
   expect tab.is_visible("Drag the top over, and flick") and sliders(tab) == untouched
 }
+
+// The camera eases for a second or so, and a drag was once read at each moment's own scale.
+test "a press that doesn't move throws nothing, while the camera draws back" {
+  tab = open_game()
+  tab.click("Cellar")
+  tab.hover(css(".handle"))
+  tab.pointer_down()
+  wait(1s)
+  tab.pointer_up()
+  wait(200ms)
+  expect sliders(tab) == untouched and tab.is_disabled("Back to the top")
+}
