@@ -1,6 +1,7 @@
 import test_tabs { BrowserTab, css, open_blank_tab, wait }
 import ./camera
-import ./helpers { open_game, sliders, stage_size, verdict }
+import ./helpers { let_go, open_game, sliders, stage_size, verdict }
+import ./houses { House }
 import ./plane { Vector, vector }
 
 with test_tabs
@@ -82,4 +83,47 @@ test "a press that doesn't move throws nothing, while the camera draws back" {
   tab.pointer_up()
   wait(200ms)
   expect sliders(tab) == untouched and tab.is_disabled("Back to the top")
+}
+
+type Zoom = new_staircase | try_again | key_in_mid_drag
+
+// Each of these goes between the close view of the top step and the whole of the stairs.
+fn begin_zoom(tab: BrowserTab, zoom: Zoom) {
+  match zoom {
+    :new_staircase => tab.click("Cellar")
+    :try_again => {
+      tab.type("Arch", "20")
+      _ = let_go(tab)
+      wait(3s)
+      tab.click("Try again")
+    }
+    :key_in_mid_drag => {}
+  }
+}
+
+test "whatever the camera does, only the pointer's own movement makes the throw" {
+  set_time_limit(2m)
+  (zoom, delay, pull) = (each(Zoom.all), each(100ms, 500ms), each(40.0, 70.0))
+  tab = open_game()
+  begin_zoom(tab, zoom)
+  wait(delay)
+  (handle, stage) = (tab.bounding_box(css(".handle")), tab.bounding_box(css(".overlay")))
+  x = handle.x + handle.width / 2.0 - stage.x
+  y = handle.y + handle.height / 2.0 - stage.y
+  tab.point_at(css(".overlay"), x, y)
+  tab.pointer_down()
+  if zoom == :key_in_mid_drag { tab.press("w") }
+  wait(200ms)
+  tab.point_at(css(".overlay"), x + pull, y)
+  shown = tab.texts(css(".tip"))
+  wait(1s)
+  tab.pointer_up()
+  [_, _, arch, flick] = sliders(tab) else panic("there are four sliders")
+  expect shown == ["Arch {arch}"] and flick == "0%"
+
+  // A full arch is 36 cm, at some scale that the camera has passed through.
+  percent = arch.strip_suffix("%")?.to_float() else panic("it isn't a percent")
+  closest = camera.close_on(vector(0.0, 0.0), stage_size(tab)).scale
+  widest = camera.whole(House.cellar.stairs(), [], stage_size(tab)).scale
+  expect (pull / closest / 0.36).round() <= percent <= (pull / widest / 0.36).round()
 }
