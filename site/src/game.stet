@@ -104,17 +104,17 @@ fn begin_throw() {
   @shows_whole_staircase = false
 }
 
-pub fn grab(pointer: Int, point: Vector, time: F64) {
-  if @phase is :ready { @phase = :held(Drag(pointer, point, time)) }
+pub fn grab(pointer: Int, pixel: Vector, time: F64, scale: F64) {
+  if @phase is :ready { @phase = :held(Drag(pointer, pixel, time, scale)) }
 }
 
-pub fn pull(pointer: Int, point: Vector, time: F64) {
-  if edit @phase is :held(drag) and drag.pointer == pointer { drag.move(point, time) }
+pub fn pull(pointer: Int, pixel: Vector, time: F64) {
+  if edit @phase is :held(drag) and drag.pointer == pointer { drag.move(pixel, time) }
 }
 
-pub fn flick(pointer: Int, point: Vector, time: F64) {
+pub fn flick(pointer: Int, pixel: Vector, time: F64) {
   if @drag?.pointer != pointer { return }
-  pull(pointer, point, time)
+  pull(pointer, pixel, time)
   (arch, flick) = @drag?.outcome() else return drop()
   @throw = Throw { ..@throw, arch, flick }
   begin_throw()

@@ -1,7 +1,7 @@
-// Reads an arch and a flick from a drag. Points are in the hall's centimeters, and times are in
-// milliseconds.
+// Reads an arch and a flick from a drag. A pixel is one of the window's, a point is in the hall's
+// centimeters, and times are in milliseconds.
 import ./hand { Percent, full_flick }
-import ./plane { Vector }
+import ./plane { Vector, vector }
 
 // Dragging this far to the right arches the spring fully.
 const full_drag = 36.0
@@ -14,14 +14,22 @@ const least_arch = 10
 
 data Sample { time: F64, point: Vector }
 
-pub type Drag { pub readonly pointer: Int, samples: List<Sample> }
+// `scale` is the camera's when the drag began. It's kept, or a zoom would move a still pointer.
+pub type Drag { pub readonly pointer: Int, scale: F64, samples: List<Sample> }
   claim not @samples.is_empty()
 
-pub fn Drag.new(pointer: Int, point: Vector, time: F64) -> Drag {
-  Drag { pointer, samples: [Sample { time, point }] }
+pub fn Drag.new(pointer: Int, pixel: Vector, time: F64, scale: F64) -> Drag {
+  Drag { pointer, scale, samples: [sample_of(pixel, time, scale)] }
 }
 
-pub fn Drag.move(edit self, point: Vector, time: F64) { @samples.push(Sample { time, point }) }
+pub fn Drag.move(edit self, pixel: Vector, time: F64) {
+  @samples.push(sample_of(pixel, time, @scale))
+}
+
+// A drag only goes by differences, so it doesn't matter where the window's corner is in the hall.
+fn sample_of(pixel: Vector, time: F64, scale: F64) -> Sample {
+  Sample { time, point: vector(pixel.x, -pixel.y) / scale }
+}
 
 fn Drag.latest(self) -> Sample { @samples[@samples.size - 1] }
 

@@ -1,9 +1,10 @@
 import ./plane { vector }
 
-// Each move is a time and a point, and the drag begins at time 0 at (5, 5).
+// Each move is a time and a point, and the drag begins at time 0 at (5, 5). There are two pixels
+// to a centimeter, and they count downward.
 fn outcome_of(moves: [(Int, Int, Int)]) -> (Percent, Percent)? {
-  var drag = Drag(1, vector(5.0, 5.0), 0.0)
-  for (time, x, y) in moves { drag.move(vector(F64(x), F64(y)), F64(time)) }
+  var drag = Drag(1, vector(10.0, -10.0), 0.0, 2.0)
+  for (time, x, y) in moves { drag.move(vector(F64(2 * x), F64(-2 * y)), F64(time)) }
   drag.outcome()
 }
 

@@ -6,10 +6,7 @@ import ./plane { Vector, vector }
 // With fewer pixels than this to the left of the spring, its tip goes on the right.
 const room_for_tip = 112.0
 
-// A drag only goes by differences, so it doesn't matter where the window's corner is in the hall.
-fn point_of(event: PointerEvent, camera: Camera) -> Vector {
-  vector(event.client_x, -event.client_y) / camera.scale
-}
+fn pixel_of(event: PointerEvent) -> Vector { vector(event.client_x, event.client_y) }
 
 pub view Handle(camera: Camera) {
   at = camera.to_pixels(game.held_pose().head().center)
@@ -21,11 +18,11 @@ pub view Handle(camera: Camera) {
     style.top="{at.y}px"
     on.pointerdown={
       if event.button == 0 {
-        game.grab(event.id, point_of(event, camera), event.time_stamp)
+        game.grab(event.id, pixel_of(event), event.time_stamp, camera.scale)
       }
     }
-    on.pointermove={game.pull(event.id, point_of(event, camera), event.time_stamp)}
-    on.pointerup={game.flick(event.id, point_of(event, camera), event.time_stamp)}
+    on.pointermove={game.pull(event.id, pixel_of(event), event.time_stamp)}
+    on.pointerup={game.flick(event.id, pixel_of(event), event.time_stamp)}
     on.pointercancel={if game.drag?.pointer == event.id { game.drop() }}
   >
     <span class="tip" class.ahead={at.x < room_for_tip}>

@@ -73,7 +73,6 @@ test "a second finger doesn't take over, and a touch that's canceled throws noth
   expect tab.is_visible("Drag the top over, and flick") and sliders(tab) == untouched
 }
 
-// The camera eases for a second or so, and a drag was once read at each moment's own scale.
 test "a press that doesn't move throws nothing, while the camera draws back" {
   tab = open_game()
   tab.click("Cellar")
