@@ -95,3 +95,25 @@ test "a hop has a badge of its own, which appears at its moment, on a phone too"
       == List<Text>.filled_by(6, i => if i < shown { badges[i] } else { "none" })
   }
 }
+
+test "an end that trails onto a step that the other skipped leaves its mark there, at its moment" {
+  set_time_limit(2m)
+  tab = open_game()
+  tab.click("Bedtime")
+  set_sliders(tab, 60, 3, 74, 93)
+  _ = let_go(tab)
+  wait(3s)
+  expect tab.texts(css(".footfalls .stride")) == ["1", "2", "3"]
+
+  // The red end strides to step 3, and then the blue end comes down on step 2, which is 41 down.
+  throw = Throw { design: Design { length: 60, stiffness: 3 }, arch: 74, flick: 93 }
+  contacts = finished(House.bedtime.stairs(), throw).walk.contacts
+  landing = contacts.first_where(it => it.surface.step == 2) else panic("it missed step 2")
+  expect landing.touch == :landing(:head) and landing.frame == 153
+  wide = camera.whole(House.bedtime.stairs(), [], stage_size(tab))
+  for (frame, is_marked) in [(400, true), (152, false), (153, true)] {
+    tab.type("Moment", "{frame}")
+    wait(200ms)
+    expect is_blue(color_in_hall(tab, wide, vector(landing.x, -41.0 - 12.6))) == is_marked
+  }
+}
