@@ -59,6 +59,12 @@ pub type Walk {
       any footfall in @footfalls { footfall.contact.surface.step == @contacts[i].surface.step }
     }
   }
+  // Until a tumble begins, no step that an end comes down on is left without a mark.
+  claim every i in 0..@contacts.size {
+    if is_landing_in_walk(@contacts[i], @contacts[..i]) {
+      any footfall in @footfalls { footfall.contact.surface.step == @contacts[i].surface.step }
+    }
+  }
   // The ends take turns to stride, and an end that makes two footfalls in a row has changed step.
   claim @footfalls[0].gait == :start
   claim every i in 1..@footfalls.size {
@@ -82,6 +88,11 @@ pub type Walk {
   }
 
 fn has_tumbled(contacts: [Contact]) -> Bool { contacts.any(contact => contact.touch is :crash(_)) }
+
+// A landing with no crash before it.
+spec fn is_landing_in_walk(contact: Contact, earlier: [Contact]) -> Bool {
+  contact.touch is :landing(_) and every other in earlier { other.touch is not :crash(_) }
+}
 
 // A landing that's below every earlier one.
 spec fn is_lowest_landing(contact: Contact, earlier: [Contact]) -> Bool {
