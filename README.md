@@ -29,8 +29,8 @@ play** lists the keys.
 - A stride counts only when the opposite end lands on a lower surface.
 - A **hop** is the end that made the last footfall landing on a lower step, before any tumble. The
   floor and its doormat are one step. A hop is a footfall, but not a stride, so it has no number.
-- Until a tumble begins, each lower step that an end comes down on has a footfall marked. The same
-  end bouncing, or settling lower on the same step, is still one footfall.
+- Until a tumble begins, each step that an end comes down on is marked on the stairs. The same end
+  bouncing, or settling lower on the same step, is still one footfall.
 - Each drop in the list is measured from the footfall before it, and the advice after a miss goes by
   the last footfall, whether that's a stride or a hop.
 - A stall or a tumble is called from the recorded contacts, and the page shows where it began.
@@ -42,8 +42,9 @@ The brief leaves the rest open, so these are this page's own choices.
 - An end has landed when it touches a surface within about 25° of level, with its center over the
   same step.
 - "Lower" means below every landing so far. A stride or a hop can skip a step. If the other end then
-  trails onto the step that was skipped, that's neither a stride nor a hop, and it isn't marked.
-  Whether it should be is an open question. Bedtime with 60, 3, 74 and 93 does it on step 2.
+  trails onto the step that was skipped, that's neither a stride nor a hop. It has a print and a
+  plain dot on the stairs, and no line, tick or twang. Drops, hops and advice pass over it. Bedtime
+  with 60, 3, 74 and 93 does it on step 2.
 - A hop twangs, and leaves a faint picture of the spring, as a stride does.
 - A **tumble** begins at the first crash. That's the spring's side hitting the stairs with neither
   end down, or the spring coming down after a sixth of a second in the air. No stride counts after
@@ -82,7 +83,8 @@ those are the real ones is only tested.
 - Every contact is with a surface of the chosen staircase, and everything on a later step is lower
   than everything on an earlier one. So a hop is always on a later step, and no stride goes back up.
 - Until the first crash, a landing's step has a footfall if it's lower than every earlier landing,
-  or on a later step than all of them.
+  or on a later step than all of them. Any other landing before that crash is kept as a trailing
+  one, exactly when its step has no mark yet. So every step that's landed on has one or the other.
 - A walk is called a tumble exactly when a crash was recorded, and that began at the first one. It's
   called home exactly when there was no crash and its last contact is standing on the doormat, and
   the win holds that contact. Otherwise it's a stall, which began at the first of its lowest

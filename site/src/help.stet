@@ -22,6 +22,9 @@ pub view HelpDialog(on.close) {
         "marked and listed, but it isn't a stride, so it has no number."
       </li>
       <li>
+        <b>"A plain dot"</b>" marks an end that trailed onto a step that the other had skipped."
+      </li>
+      <li>
         <b>"A tumble"</b>
         " is a fall through the air, or the spring's side hitting with neither end down."
       </li>

@@ -39,6 +39,9 @@ pub type Walk {
   pub readonly contacts: List<Contact>,
   // The first is where the spring stood when it was let go, and the others are strides and hops.
   pub readonly footfalls: List<Footfall>,
+  // The first landing on each step that the spring had skipped. It's marked, and counts for
+  // nothing.
+  pub readonly trailings: List<Contact> = [],
   // The lowest landing so far, which is the one that the next stride has to beat.
   pub readonly footing: Contact,
 }
@@ -62,7 +65,8 @@ pub type Walk {
   // Until a tumble begins, no step that an end comes down on is left without a mark.
   claim every i in 0..@contacts.size {
     if is_landing_in_walk(@contacts[i], @contacts[..i]) {
-      any footfall in @footfalls { footfall.contact.surface.step == @contacts[i].surface.step }
+      (any footfall in @footfalls { footfall.contact.surface.step == @contacts[i].surface.step })
+        or any trailing in @trailings { trailing.surface.step == @contacts[i].surface.step }
     }
   }
   // The ends take turns to stride, and an end that makes two footfalls in a row has changed step.
@@ -103,12 +107,12 @@ spec fn is_lowest_landing(contact: Contact, earlier: [Contact]) -> Bool {
 
 // A landing that's below every earlier one, with no crash before it.
 spec fn gets_lower(contact: Contact, earlier: [Contact]) -> Bool {
-  is_lowest_landing(contact, earlier) and every other in earlier { other.touch is not :crash(_) }
+  is_lowest_landing(contact, earlier) and is_landing_in_walk(contact, earlier)
 }
 
 // A walk begins with the spring standing on its tail.
 pub fn Walk.new(surface: Surface, x: F64) -> Walk {
-  claim result.strides() == 0
+  claim result.strides() == 0 and result.trailings.is_empty()
   claim identical(result.contacts, [Contact { touch: :landing(:tail), surface, x, frame: 0 }])
 
   start = Contact { touch: :landing(:tail), surface, x, frame: 0 }
@@ -119,6 +123,11 @@ pub fn Walk.strides(self) -> Int { @footfalls.count(footfall => footfall.gait is
 
 pub fn Walk.last_footfall(self) -> Footfall { @footfalls[@footfalls.size - 1] }
 
+fn Walk.has_mark_on(self, step: Int) -> Bool {
+  @footfalls.any(it => it.contact.surface.step == step)
+    or @trailings.any(it => it.surface.step == step)
+}
+
 pub fn Walk.record(edit self, contact: Contact) {
   spec last = (old @footfalls)[(old @footfalls).size - 1].contact
   spec is_lower = gets_lower(contact, old @contacts)
@@ -126,7 +135,13 @@ pub fn Walk.record(edit self, contact: Contact) {
   spec is_hop =
     is_lower and contact.touch == last.touch and contact.surface.step != last.surface.step
 
+  spec is_trailing = is_landing_in_walk(contact, old @contacts)
+    and not is_lower
+    and (every it in old @footfalls { it.contact.surface.step != contact.surface.step })
+    and every it in old @trailings { it.surface.step != contact.surface.step }
+
   claim identical(@contacts, old @contacts + [contact])
+  claim identical(@trailings, if is_trailing { old @trailings + [contact] } else { old @trailings })
   claim identical(
     @footing,
     if is_lowest_landing(contact, old @contacts) { contact } else { old @footing },
@@ -150,6 +165,8 @@ pub fn Walk.record(edit self, contact: Contact) {
     }
 
     @footing = contact
+  } else if contact.touch is :landing(_) and not has_tumbled(@contacts) {
+    if not @has_mark_on(contact.surface.step) { @trailings.push(contact) }
   }
 
   @contacts.push(contact)

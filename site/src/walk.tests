@@ -64,9 +64,12 @@ test "an end that bounces, or settles lower on the same step, has made one footf
     == [(1, :stride(1)), (2, :hop)]
 }
 
-test "an end that trails onto a step that the other has passed makes no footfall" {
+test "an end that trails onto a skipped step is marked once, and is neither a stride nor a hop" {
   expect gaits([head(-20), tail(-60), head(-40), head(-80)])
     == [(1, :stride(1)), (2, :stride(2)), (4, :stride(3))]
+  bouncing = walk_of([head(-20), tail(-60), head(-20), head(-37), head(-40), head(-60)])
+  expect bouncing.trailings.map(it => it.frame) == [4]
+  expect walk_of([tail(-60), (:crash(:side), ledge(-60)), head(-40)]).trailings.is_empty()
 }
 
 test "once an end slips off a book, the other has to land below the step" {

@@ -16,6 +16,7 @@ const blue = "#2f6fde"
 
 pub data Marks {
   footfalls: List<Footfall> = [],
+  trailings: List<Contact> = [],
   tail_path: List<Vector> = [],
   head_path: List<Vector> = [],
   // The spring as it was at each footfall. They're shown only once the walk has been watched.
@@ -29,6 +30,7 @@ pub fn left_by(run: Run, frame: Int) -> Marks {
   is_finished = run.is_over and frame == run.last_frame()
   Marks {
     footfalls,
+    trailings: run.walk.trailings.filter(contact => contact.frame <= frame),
     tail_path: run.frames[..frame + 1].map(spring => spring.tail().center),
     head_path: run.frames[..frame + 1].map(spring => spring.head().center),
     ghosts: if is_finished {
@@ -45,6 +47,7 @@ pub fn Marks.paint_traces(self, pen: Pen, camera: Camera) {
   // The badges stop shrinking while their numbers can still be read.
   badge_radius = max(3.4, 8.0 / camera.scale)
   for footfall in @footfalls { paint_footfall(pen, footfall, badge_radius) }
+  for contact in @trailings { paint_trailing(pen, contact, badge_radius) }
   for ghost in @ghosts { coils.paint_ghost(pen, ghost, 0.22) }
   pen.set_line_dash([0.1, 1.3])
   line(pen, red, 0.55, @tail_path)
@@ -54,11 +57,19 @@ pub fn Marks.paint_traces(self, pen: Pen, camera: Camera) {
 
 fn spot(contact: Contact) -> Vector { vector(contact.x, F64(contact.surface.height)) }
 
+fn color_of(landing: Contact) -> Str {
+  if landing.touch == :landing(:head) { blue } else { red }
+}
+
+fn paint_print(pen: Pen, landing: Contact) {
+  oval(pen, "{color_of(landing)}70", spot(landing), radius + 0.6, (radius + 0.6) * depth.y)
+}
+
 // A print on the surface, with a badge on the paneling below it.
 fn paint_footfall(pen: Pen, footfall: Footfall, badge_radius: F64) {
   Footfall { contact, gait } = footfall
-  color = if contact.touch == :landing(:head) { blue } else { red }
-  oval(pen, "{color}70", spot(contact), radius + 0.6, (radius + 0.6) * depth.y)
+  color = color_of(contact)
+  paint_print(pen, contact)
   if gait == :start { return }
 
   badge = badge_center(contact)
@@ -68,6 +79,15 @@ fn paint_footfall(pen: Pen, footfall: Footfall, badge_radius: F64) {
   } else {
     paint_hop_badge(pen, color, badge, badge_radius)
   }
+}
+
+// It's neither a stride nor a hop, so it has a plain dot in place of a badge.
+fn paint_trailing(pen: Pen, contact: Contact, badge_radius: F64) {
+  paint_print(pen, contact)
+  dot = badge_center(contact)
+  line(pen, color_of(contact), 0.4, [spot(contact), dot])
+  disc(pen, "#ffffff", dot, badge_radius * 0.6)
+  disc(pen, color_of(contact), dot, badge_radius * 0.45)
 }
 
 fn paint_stride_badge(pen: Pen, color: Str, number: Int, center: Vector, size: F64) {
