@@ -45,7 +45,17 @@ fn expect_flag_in_sight(tab: BrowserTab, view_of: Camera, run: Run) {
   // A label is 26 by at least 180, of which the samples and the round corners lose a little.
   label = painted_label(tab, foot)
   expect label.height > 20.0 and label.width > 160.0
-  for cover in tab.bounding_boxes(css(".verdict, .zoom")) { expect not cover.overlaps(label) }
+  canvas = tab.bounding_box(css("canvas"))
+  dot = BoundingBox {
+    x: canvas.x + foot.x - 5.0,
+    y: canvas.y + foot.y - 5.0,
+    width: 10.0,
+    height: 10.0,
+  }
+
+  for cover in tab.bounding_boxes(css(".verdict, .zoom")) {
+    expect not cover.overlaps(label) and not cover.overlaps(dot)
+  }
 }
 
 fn miss(tab: BrowserTab, house: House, throw: Throw) -> Run {
@@ -71,4 +81,42 @@ test "the flag isn't cut off by the top of the picture, or hidden by the verdict
   tab.resize(width, height)
   run = miss(tab, house, throw)
   expect_flag_in_sight(tab, wide_view(tab, house, run), run)
+}
+
+const windows: List<(Int, Int)> = [
+  (360, 700), (800, 360), (900, 600), (900, 700), (1024, 768), (1130, 650), (1366, 650),
+  (1280, 800),
+]
+
+fn close_view(tab: BrowserTab, run: Run) -> Camera {
+  coils = run.frames[run.walk.verdict().contact().frame].coils
+  middle = vector(coils.sum(it => it.center.x), coils.sum(it => it.center.y)) / F64(coils.size)
+  camera.close_on(middle, stage_size(tab))
+}
+
+// They're on the top step, near it, halfway down and at the bottom.
+test "wherever a miss begins, its flag is in sight in any window, far off and close up" {
+  set_time_limit(4m)
+  (house, throw) = each(
+    (House.cellar, throw_of(44, 5, 20, 45)),
+    (House.first_flight, throw_of(44, 5, 80, 100)),
+    (House.library, throw_of(46, 6, 72, 40)),
+    (House.bedtime, throw_of(58, 3, 72, 56)),
+    (House.library, throw_of(36, 5, 89, 60)),
+  )
+  tab = open_game()
+  run = miss(tab, house, throw)
+  for is_close in [false, true] {
+    if is_close {
+      tab.click("Show where it began")
+      wait(6s)
+    }
+
+    for (width, height) in windows {
+      tab.resize(width, height)
+      wait(200ms)
+      view_of = if is_close { close_view(tab, run) } else { wide_view(tab, house, run) }
+      expect_flag_in_sight(tab, view_of, run)
+    }
+  }
 }
