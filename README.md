@@ -125,7 +125,7 @@ those are the real ones is only tested.
 - That only a finished walk becomes a try, once, and under the throw that was made.
 - Where the steps, books and slippers lie, reading an arch and a flick from a drag, and what the
   page says, lists and draws. The tests read back some of the canvas's pixels, and not all of the
-  picture.
+  picture. In eight sizes of window, they check that a miss's flag is whole and that nothing hides it.
 
 That the hand's pose is of the chosen spring is checked at run time, as each walk starts. So are the
 indexes and ranges that aren't proved safe.

@@ -244,6 +244,11 @@ dialog h2 { margin: 0 }
   .page > header { flex-wrap: wrap; height: auto; padding-block: 0.6rem }
   .page > header [role="tablist"] { order: 1; width: 100%; overflow-x: auto }
   .house { height: max(30rem, 100dvh - 8rem) }
+
+  /* In a narrower picture the card would hide the flag's foot, so it goes underneath. */
+  .stage { display: flex; flex-direction: column }
+  .stage canvas { position: static; flex: 1 0 0; min-height: 0 }
+  .verdict { position: static; width: auto; margin-top: 0.75rem }
 }
 
 @media (max-width: 56rem) {
@@ -251,7 +256,6 @@ dialog h2 { margin: 0 }
   .page > header { column-gap: 0.25rem }
   h1 { font-size: 1.3rem }
   .house { display: flex; flex-direction: column; height: auto }
-  .stage canvas { position: static; display: block; height: min(24rem, 52dvh) }
+  .stage canvas { flex: none; height: min(24rem, 52dvh) }
   .buttons { order: -1 }
-  .verdict { position: static; width: auto; margin-top: 0.75rem }
 }

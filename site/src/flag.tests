@@ -45,16 +45,24 @@ fn expect_flag_in_sight(tab: BrowserTab, view_of: Camera, run: Run) {
   // A label is 26 by at least 180, of which the samples and the round corners lose a little.
   label = painted_label(tab, foot)
   expect label.height > 20.0 and label.width > 160.0
-  canvas = tab.bounding_box(css("canvas"))
-  dot = BoundingBox {
-    x: canvas.x + foot.x - 5.0,
-    y: canvas.y + foot.y - 5.0,
-    width: 10.0,
-    height: 10.0,
+  for cover in tab.bounding_boxes(css(".verdict, .zoom")) {
+    expect not cover.overlaps(label) and not cover.overlaps(dot_at(tab, foot))
   }
 
-  for cover in tab.bounding_boxes(css(".verdict, .zoom")) {
-    expect not cover.overlaps(label) and not cover.overlaps(dot)
+  // Nor does the label hide a footfall's badge.
+  for footfall in run.walk.footfalls[1..] {
+    badge = vector(footfall.contact.x, F64(footfall.contact.surface.height) - 12.6)
+    expect not label.overlaps(dot_at(tab, view_of.to_pixels(badge)))
+  }
+}
+
+fn dot_at(tab: BrowserTab, pixel: Vector) -> BoundingBox {
+  canvas = tab.bounding_box(css("canvas"))
+  BoundingBox {
+    x: canvas.x + pixel.x - 5.0,
+    y: canvas.y + pixel.y - 5.0,
+    width: 10.0,
+    height: 10.0,
   }
 }
 

@@ -1,6 +1,7 @@
 // The canvas, and the loop that moves the game on and paints it.
 import browser
 import icons { Icon }
+import page { Rect }
 import ./camera { Camera }
 import ./game
 import ./handle { Handle }
@@ -24,6 +25,14 @@ fn camera_goal(size: Vector) -> Camera {
 
 fn can_grab() -> Bool { game.is_ready or game.drag is not none }
 
+// The verdict's card and the button for the view lie over the canvas, wherever the styles put them.
+fn covers() -> List<Rect> {
+  canvas = page.rect(".stage canvas") else return []
+  [".verdict", ".zoom"]
+    .filter_map(selector => page.rect(selector))
+    .map(it => Rect { ..it, x: it.x - canvas.x, y: it.y - canvas.y })
+}
+
 fn scene_from(camera: Camera) -> Scene {
   Scene {
     camera,
@@ -32,6 +41,7 @@ fn scene_from(camera: Camera) -> Scene {
     coils: game.shown_coils(),
     guide: if can_grab() { guide.toward(game.poses, game.throw.arch) } else { none },
     marks: if game.run is some(run) { marks.left_by(run, game.shown_frame()) } else { Marks {} },
+    covers: if game.is_over { covers() } else { [] },
   }
 }
 

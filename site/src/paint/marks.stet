@@ -1,5 +1,6 @@
 // What a walk leaves behind: its footfalls, the paths of its ends, and a flag for the verdict.
 import browser
+import page { Rect }
 import ./brush { Pen, depth, disc, lettering, line, oval, panel }
 import ./coils
 import ./staircase { near }
@@ -8,8 +9,6 @@ import ../coil { Coil, radius }
 import ../plane { Vector, vector }
 import ../run { Run }
 import ../walk { Contact, Footfall, Verdict }
-
-const flagpole = 30.0
 
 const red = "#d8432f"
 const blue = "#2f6fde"
@@ -44,8 +43,7 @@ pub fn left_by(run: Run, frame: Int) -> Marks {
 
 // These go behind the spring.
 pub fn Marks.paint_traces(self, pen: Pen, camera: Camera) {
-  // The badges stop shrinking while their numbers can still be read.
-  badge_radius = max(3.4, 8.0 / camera.scale)
+  badge_radius = badge_radius_for(camera)
   for footfall in @footfalls { paint_footfall(pen, footfall, badge_radius) }
   for contact in @trailings { paint_trailing(pen, contact, badge_radius) }
   for ghost in @ghosts { coils.paint_ghost(pen, ghost, 0.22) }
@@ -53,6 +51,19 @@ pub fn Marks.paint_traces(self, pen: Pen, camera: Camera) {
   line(pen, red, 0.55, @tail_path)
   line(pen, blue, 0.55, @head_path)
   pen.set_line_dash([])
+}
+
+// The badges stop shrinking while their numbers can still be read.
+fn badge_radius_for(camera: Camera) -> F64 { max(3.4, 8.0 / camera.scale) }
+
+// A square over the middle of each badge and dot, in pixels.
+pub fn Marks.badge_boxes(self, camera: Camera) -> List<Rect> {
+  radius_in_pixels = badge_radius_for(camera) * camera.scale
+  contacts = @footfalls.filter(it => it.gait != :start).map(it => it.contact) + @trailings
+  contacts.map(contact => {
+    corner = camera.to_pixels(badge_center(contact)) - vector(radius_in_pixels, radius_in_pixels)
+    Rect { x: corner.x, y: corner.y, width: 2.0 * radius_in_pixels, height: 2.0 * radius_in_pixels }
+  })
 }
 
 fn spot(contact: Contact) -> Vector { vector(contact.x, F64(contact.surface.height)) }
@@ -105,26 +116,3 @@ fn paint_hop_badge(pen: Pen, color: Str, center: Vector, size: F64) {
 }
 
 fn badge_center(contact: Contact) -> Vector { spot(contact) + vector(0.0, depth.y * near - 9.0) }
-
-// This goes in front, and is the same size on the screen however far away the camera is.
-pub fn Marks.paint_flag(self, pen: Pen, camera: Camera) {
-  verdict = @verdict else return
-  (text, color) = match verdict {
-    :home(_) => return
-    :stall(_) => ("The stall began here", "#8a5a00")
-    :tumble(_) => ("The tumble began here", "#8e2470")
-  }
-
-  at = spot(verdict.contact())
-  pixel = 1.0 / camera.scale
-  (width, height) = ((F64(text.size) * 8.0 + 20.0) * pixel, 26.0 * pixel)
-
-  // The label slides left to stay in the picture, but not so far as to leave its pole.
-  room = camera.to_hall(camera.size).x - 8.0 * pixel - at.x
-  corner = at + vector((room - width).clamp(10.0 * pixel - width, -10.0 * pixel), flagpole)
-  line(pen, color, 2.0 * pixel, [at, at + vector(0.0, flagpole)])
-  disc(pen, "#ffffff", at, 7.0 * pixel)
-  disc(pen, color, at, 5.0 * pixel)
-  panel(pen, color, corner, width, height, rounding: 7.0 * pixel)
-  lettering(pen, "#ffffff", text, corner + vector(width, height) / 2.0, 13.0 * pixel)
-}

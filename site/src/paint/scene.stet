@@ -1,7 +1,9 @@
 // Everything that's in one picture. Two equal scenes look the same.
 import browser
+import page { Rect }
 import ./brush { Pen }
 import ./coils
+import ./flag
 import ./guide { Guide }
 import ./hall
 import ./marks { Marks }
@@ -16,6 +18,8 @@ pub data Scene {
   coils: List<Coil>,
   guide: Guide?,
   marks: Marks,
+  // Where the page's own parts lie over the picture, in pixels.
+  covers: List<Rect>,
 }
 
 pub fn Scene.paint(self, pen: Pen) {
@@ -25,7 +29,7 @@ pub fn Scene.paint(self, pen: Pen) {
   if @guide is some(guide) { guide.paint(pen) }
   @marks.paint_traces(pen, @camera)
   coils.paint(pen, @coils)
-  @marks.paint_flag(pen, @camera)
+  if @marks.verdict is some(verdict) { flag.paint(pen, verdict, @camera, @covers, @marks.badge_boxes(@camera)) }
 }
 
 // Setting a canvas's size is slow, so that's done only when it has changed.
