@@ -10,8 +10,11 @@ import ./keys
 import ./replay { Replay }
 import ./report { Footfalls, VerdictCard }
 import ./sound
+import ./speaker { BrowserSpeaker, Speaker }
 import ./stage { Stage }
 import ./tries { TriesDialog }
+
+with Speaker = BrowserSpeaker {}
 
 view Page() {
   <div

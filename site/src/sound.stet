@@ -1,7 +1,7 @@
 // A twang for each footfall, a note lower each time, and a chime for getting home.
-import browser
 import storage
 import ./game
+import ./speaker { Speaker }
 
 // Semitones down a pentatonic scale.
 const scale: List<F64> = [0.0, 3.0, 5.0, 8.0, 10.0]
@@ -9,7 +9,6 @@ const scale: List<F64> = [0.0, 3.0, 5.0, 8.0, 10.0]
 live preference = storage.slot("is_muted", false)
 pub live is_muted = @preference.value
 
-var audio: AudioContext? = none
 var footfalls_heard = 0
 
 live footfalls_shown =
@@ -21,9 +20,7 @@ pub fn toggle() { @preference.set(not @is_muted) }
 
 // A browser only lets sound start in the handler of a click or a key.
 pub fn wake() {
-  if @audio is none and not @is_muted and window.supports("AudioContext") {
-    @audio = AudioContext()
-  }
+  if not @is_muted { Speaker.wake() }
 }
 
 task twang {
@@ -48,17 +45,5 @@ task chime {
 
 // High notes run fastest through a spring, so its twang swoops down from a multiple of the pitch.
 fn play(pitch: F64, swoop: F64 = 1.0) {
-  if @is_muted { return }
-  context = @audio else return
-  now = context.current_time
-  tone = OscillatorNode(context, type: :triangle)
-  tone.frequency.set_value_at_time(pitch * swoop, now)
-  tone.frequency.exponential_ramp_to_value_at_time(pitch, now + 0.06)
-  volume = GainNode(context)
-  volume.gain.set_value_at_time(0.12, now)
-  volume.gain.exponential_ramp_to_value_at_time(0.001, now + 0.6)
-  tone.connect(volume)
-  volume.connect(context.destination)
-  tone.start(now)
-  tone.stop(now + 0.6)
+  if not @is_muted { Speaker.play(pitch, swoop) }
 }

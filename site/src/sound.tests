@@ -1,0 +1,36 @@
+import test_tabs { wait }
+import ./helpers { let_go, open_game, set_sliders }
+
+// As in a browser, a note that's played before the speaker has been woken is lost.
+shared type Ear { is_awake: Bool = false, twangs: List<F64> = [], chimes: Int = 0 }
+
+Ear is Speaker {
+  fn wake(edit self) { @is_awake = true }
+
+  fn play(edit self, pitch: F64, swoop: F64) {
+    if not @is_awake { return }
+    if swoop > 1.0 { @twangs.push(pitch) } else { @chimes += 1 }
+  }
+}
+
+with test_tabs, Speaker = Ear {}
+
+test "each stride and hop twangs a note lower, and getting home chimes" {
+  set_time_limit(2m)
+  tab = open_game()
+  tab.click("Library")
+  set_sliders(tab, 60, 4, 53, 71)
+  _ = let_go(tab)
+  wait(1s)
+  expect Speaker.twangs.map(it => it.round()) == [880.0, 740.0, 659.0, 554.0, 494.0, 440.0]
+  expect Speaker.chimes == 4
+}
+
+test "a muted walk is silent" {
+  set_time_limit(2m)
+  tab = open_game()
+  tab.click("Sound")
+  _ = let_go(tab)
+  wait(1s)
+  expect Speaker.twangs.is_empty() and Speaker.chimes == 0
+}
