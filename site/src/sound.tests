@@ -1,5 +1,5 @@
-import test_tabs { wait }
-import ./helpers { let_go, open_game, set_sliders }
+import test_tabs { css, wait }
+import ./helpers { let_go, open_game, set_sliders, verdict }
 
 // As in a browser, a note that's played before the speaker has been woken is lost.
 shared type Ear { is_awake: Bool = false, twangs: List<F64> = [], chimes: Int = 0 }
@@ -33,4 +33,25 @@ test "a muted walk is silent" {
   _ = let_go(tab)
   wait(1s)
   expect Speaker.twangs.is_empty() and Speaker.chimes == 0
+}
+
+test "turning the sound on in the middle of a walk makes the rest of it heard" {
+  set_time_limit(2m)
+  tab = open_game()
+  tab.store(:local, "is_muted", "true")
+  tab.click("Let go")
+  wait(1500ms)
+  tab.click("Sound")
+  _ = verdict(tab)
+  wait(1s)
+  expect Speaker.twangs.size == 5 and Speaker.chimes == 4
+}
+
+test "two footfalls in the same frame both twang" {
+  set_time_limit(2m)
+  tab = open_game()
+  set_sliders(tab, 46, 10, 100, 0)
+  _ = let_go(tab)
+  expect tab.count(css(".tick")) == 6 and tab.count(css(".tick[x1='201']")) == 2
+  expect Speaker.twangs.size == 6
 }
