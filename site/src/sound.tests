@@ -1,5 +1,6 @@
-import test_tabs { css, wait }
+import test_tabs { becomes_true, css, wait }
 import ./helpers { let_go, open_game, set_sliders, verdict }
+import ./houses { House }
 
 // As in a browser, a note that's played before the speaker has been woken is lost.
 shared type Ear { is_awake: Bool = false, twangs: List<F64> = [], chimes: Int = 0 }
@@ -54,4 +55,32 @@ test "two footfalls in the same frame both twang" {
   _ = let_go(tab)
   expect tab.count(css(".tick")) == 6 and tab.count(css(".tick[x1='201']")) == 2
   expect Speaker.twangs.size == 6
+}
+
+test "with the sound on, every footfall that's played twangs once, in a walk or a replay" {
+  set_time_limit(3m)
+  (house, length, stiffness, arch, flick) =
+    each((House.moving_day, 35, 4, 96, 100), (House.cottage, 40, 8, 76, 82))
+  tab = open_game()
+  tab.set_frame_rate(each(5, 20))
+  tab.store(:local, "is_muted", "true")
+  tab.click(house.title)
+  set_sliders(tab, length, stiffness, arch, flick)
+  tab.click("Let go")
+  if each(true, false) { tab.click("Sound") } else { tab.press_in("Sound", "enter") }
+  expect becomes_true(60s, () => tab.count(css(".verdict")) == 1)
+  footfalls = tab.count(css(".tick"))
+  walked = copy Speaker.twangs
+  expect walked.size == footfalls >= 5
+  for i in 1..walked.size { expect walked[i] < walked[i - 1] }
+
+  // Jumping about in the walk is silent.
+  for frame in ["0", tab.value("Moment"), "0"] {
+    tab.type("Moment", frame)
+    wait(400ms)
+  }
+
+  tab.click("Replay")
+  expect becomes_true(60s, () => tab.is_visible("Replay"))
+  expect Speaker.twangs == walked + walked
 }
