@@ -130,8 +130,8 @@ those are the real ones is only tested.
 That the hand's pose is of the chosen spring is checked at run time, as each walk starts. So are the
 indexes and ranges that aren't proved safe.
 
-The advice after a miss is a rule of thumb, and can be wrong. Nothing tests the sounds, apart from
-remembering that they're muted.
+The advice after a miss is a rule of thumb, and can be wrong. The tests check which notes are played
+and when, but nobody has listened to them.
 
 ## The code
 
@@ -146,6 +146,7 @@ It's all in site/src.
 | One trip down | run.stet |
 | The page's state | game.stet, with notebook.stet and gesture.stet |
 | The canvas | stage.stet, camera.stet, paint/ |
+| The sounds | sound.stet, speaker.stet |
 | The other views | app.stet, and the files that it imports |
 
 The page uses Stet's look, tabs, dialogs, tooltips, shortcuts, icons and data table. It leaves out

@@ -6,6 +6,9 @@ import ./speaker { Speaker }
 // Semitones down a pentatonic scale.
 const scale: List<F64> = [0.0, 3.0, 5.0, 8.0, 10.0]
 
+// A picture is at most six frames on from the last. A footfall that's longer ago was jumped over.
+const recent_frames = 12
+
 live preference = storage.slot("is_muted", false)
 pub live is_muted = @preference.value
 
@@ -16,7 +19,10 @@ live footfalls_shown =
 
 live is_home = game.is_over and game.walk?.verdict() is some(:home(_))
 
-pub fn toggle() { @preference.set(not @is_muted) }
+pub fn toggle() {
+  @preference.set(not @is_muted)
+  wake()
+}
 
 // A browser only lets sound start in the handler of a click or a key.
 pub fn wake() {
@@ -26,8 +32,11 @@ pub fn wake() {
 task twang {
   restart on @footfalls_shown
 
-  if @footfalls_shown == @footfalls_heard + 1 {
-    below = 12.0 * F64(@footfalls_heard / scale.size) + scale[@footfalls_heard % scale.size]
+  footfalls = game.walk?.footfalls else []
+  for number in @footfalls_heard..@footfalls_shown {
+    // The first footfall is the start, which is silent.
+    if game.shown_frame() - footfalls[number + 1].contact.frame > recent_frames { continue }
+    below = 12.0 * F64(number / scale.size) + scale[number % scale.size]
     play(880.0 * (-below / 12.0).exp2(), swoop: 3.0)
   }
 
