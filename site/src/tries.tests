@@ -1,5 +1,5 @@
 import test_tabs { css, wait }
-import ./helpers { let_go, open_game, set_sliders, sliders }
+import ./helpers { let_go, open_game, set_sliders, sliders, verdict }
 import ./houses { House }
 
 with test_tabs
@@ -63,6 +63,20 @@ test "a walk that's abandoned isn't a try, on this staircase or the next" {
   expect tab.is_visible("Your tries (0)") and tab.count(css(".done")) == 0
   tab.click("First flight")
   expect tab.is_visible("Your tries (0)")
+}
+
+test "two tabs that play at the same time both keep their tries and their ticks" {
+  set_time_limit(2m)
+  (first, second) = (open_game(), open_game())
+  second.click("Cellar")
+  set_sliders(second, 36, 2, 80, 45)
+  first.click("Let go")
+  second.click("Let go")
+  for tab in [first, second] { expect verdict(tab) == "Standing on the doormat!" }
+  wait(200ms)
+  for tab in [first, second] {
+    expect tab.count(css(".done")) == 2 and tab.is_visible("Your tries (1)")
+  }
 }
 
 test "after three misses there's a hint, and it gets home" {
