@@ -4,6 +4,7 @@ import browser
 pub port Speaker {
   // A browser only lets sound start in the handler of a click or a key. Until then, notes are lost.
   wake()
+
   // The note swoops down from a multiple of its pitch.
   play(pitch: F64, swoop: F64)
 }

@@ -40,8 +40,8 @@ pub fn paint(pen: Pen, verdict: Verdict, camera: Camera, covers: [Rect], badges:
   lettering(pen, "#ffffff", text, middle, 13.0 * pixel)
 }
 
-// The label flies to the right from the top of its pole. If it would be out of sight there, or would
-// hide a badge, it flies to the left, or from another height, or hangs below.
+// The label flies to the right from the top of its pole. If it would be out of sight there, or
+// would hide a badge, it flies to the left, or from another height, or hangs below.
 fn place_label(foot: Vector, width: F64, camera: Camera, covers: [Rect], badges: [Rect]) -> Rect {
   // It slides sideways to stay in the picture, but not so far as to leave its pole.
   lefts = [camera.size.x - margin - width, margin].map(
@@ -49,9 +49,12 @@ fn place_label(foot: Vector, width: F64, camera: Camera, covers: [Rect], badges:
   )
   pole = flagpole * camera.scale
   lifts = [pole, short_pole, 2.0 * pole, -short_pole - label_height]
-  places = lifts.flat_map(
-    lift => lefts.map(x => Rect { x, y: foot.y - lift - label_height, width, height: label_height })
-  )
+  places = lifts.flat_map(lift => lefts.map(x => Rect {
+    x,
+    y: foot.y - lift - label_height,
+    width,
+    height: label_height,
+  }))
 
   places.min_by(place => {
     is_cut_off = place.y < 0.0 or place.y + label_height > camera.size.y

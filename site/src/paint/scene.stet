@@ -29,7 +29,9 @@ pub fn Scene.paint(self, pen: Pen) {
   if @guide is some(guide) { guide.paint(pen) }
   @marks.paint_traces(pen, @camera)
   coils.paint(pen, @coils)
-  if @marks.verdict is some(verdict) { flag.paint(pen, verdict, @camera, @covers, @marks.badge_boxes(@camera)) }
+  if @marks.verdict is some(verdict) {
+    flag.paint(pen, verdict, @camera, @covers, @marks.badge_boxes(@camera))
+  }
 }
 
 // Setting a canvas's size is slow, so that's done only when it has changed.
