@@ -12,6 +12,27 @@ Chromium.
     stet prove
     stet release        # writes the site to site/dist
 
+## Open questions
+
+The brief doesn't settle these. A throw is given as its length, stiffness, arch and flick.
+
+1. **Should an end that trails onto a skipped step be listed?** It's only marked on the stairs, as
+   with Bedtime 60, 3, 74, 93. If it were a footfall like the others, its drop would be negative,
+   and that end's next stride would be a hop.
+2. **Is a tilted touch a footfall?** An end that's more than about 25° from level, or has its center
+   past the nose, hasn't landed and gets no mark. In about 1 win in 7, an end's edge touches a step
+   that's left unmarked. Moving day 50, 5, 92, 89 begins with an 84 cm hop for that reason. Counting
+   such touches would change the strides.
+3. **Should a slow walk be given longer?** The extra drag and the five seconds stop about 1 throw in
+   700 that would have got home, such as Cottage 45, 3, 86, 30. Without them, a miss takes longer.
+4. **Is half a second long enough to be still?** About 1 throw in 800 ends with a pile at an edge
+   that would have crept off it. Cellar 45, 10, 63, 72 wins that way. Waiting would slow every walk.
+5. **May the spring pass through itself?** Only neighboring coils collide. In about 1 throw in 90 an
+   end curls through the middle, nearly always after a tumble, as with Library 54, 6, 50, 91 at
+   4.2 s. Stopping that takes more physics at every tick.
+6. **Should the advice know the sliders?** It goes by the contacts alone, so it can ask for a longer
+   spring than 60 coils, as with Library 60, 4, 51, 67, or a softer one than 1.
+
 ## Playing
 
 Choose a length and a stiffness. Drag the top of the spring to the right and let go with a flick, or
@@ -29,7 +50,7 @@ play** lists the keys.
 - A stride counts only when the opposite end lands on a lower surface.
 - A **hop** is the end that made the last footfall landing on a lower step, before any tumble. The
   floor and its doormat are one step. A hop is a footfall, but not a stride, so it has no number.
-- Until a tumble begins, each step that an end comes down on is marked on the stairs. The same end
+- Until a tumble begins, each step that an end lands on is marked on the stairs. The same end
   bouncing, or settling lower on the same step, is still one footfall.
 - Each drop in the list is measured from the footfall before it, and the advice after a miss goes by
   the last footfall, whether that's a stride or a hop.
@@ -57,10 +78,13 @@ The brief leaves the rest open, so these are this page's own choices.
   landing.
 - A walk is over when the spring has been still for half a second, to within 6 mm, or neither end
   has landed lower for five seconds. Halfway through those five, extra drag helps it to settle.
+- A spring that's upright when its five seconds run out is standing, even if it's still swaying.
 - Slippers and the doormat damp the whole spring while an end is on them. That's kinder than life.
 - Changing a slider or the staircase abandons a walk, and only finished walks count as tries. The
   browser keeps the last 200 tries, and which staircases have been finished. After three misses on a
   staircase, the page offers a throw that works.
+- A saved try keeps the result that it had, even if a later version of the page would walk it
+  differently.
 
 ## What's proved
 
@@ -115,17 +139,18 @@ those are the real ones is only tested.
   have happened in its frame, in its order, and where it's marked. The witness's doubt is a degree
   at most, and 0.2 mm. lookout.tests tries posed springs on either side of each limit.
 - **The coils' order in space.** No coil's center passes its neighbor's, at every eighth of a frame
-  of generated throws, and at every percent of every spring's arch.
+  of generated throws, and at every percent of every spring's arch. Coils that aren't neighbors can
+  pass through each other.
 - **The rest of the physics.** At each frame of generated throws, no coil's edge has sunk more than
   a centimeter into the stairs. Between frames, the picture can cut the corner of a nose by a little
-  more. A pile that's dropped on any corner keeps the whole of its end within 2 cm of the outside.
+  more. When a pile is dropped on any corner, no part of its end gets 2 cm into the stairs.
   Nothing limits how far a nose gets in between the other coils, which has been seen to reach 2 cm.
 - That each staircase's hint gets home, and that a throw repeats exactly. Another browser might
   round differently, which could change a close call.
 - That only a finished walk becomes a try, once, and under the throw that was made.
 - Where the steps, books and slippers lie, reading an arch and a flick from a drag, and what the
   page says, lists and draws. The tests read back some of the canvas's pixels, and not all of the
-  picture. In eight sizes of window, they check that a miss's flag is whole and that nothing hides it.
+  picture. In eight sizes of window, they check that a miss's flag is whole and in sight.
 
 That the hand's pose is of the chosen spring is checked at run time, as each walk starts. So are the
 indexes and ranges that aren't proved safe.

@@ -15,7 +15,7 @@ pub type Touch =
   // An end came down flat.
   | landing(End)
   | crash(Crash)
-  // The spring came to rest as an upright pile, with one end down.
+  // The spring was an upright pile when the walk was over, with one end down.
   | standing
 
 // `x` is how far across the contact was, and `frame` is when it happened.
