@@ -4,7 +4,7 @@ import ./hand { Throw }
 import ./helpers { color_in_hall, let_go, open_game, set_sliders, stage_size }
 import ./houses { House }
 import ./plane { vector }
-import ./run { finished }
+import ./run { finished, throw_of }
 import ./spring { Design }
 
 with test_tabs
@@ -78,6 +78,46 @@ test "a spring that hops onto the doormat and stalls there is told that it arriv
   expect listed(tab).last() == "hop red end, The doormat 24"
   expect tab.texts(css(".footfalls small")).last() == "24 cm down · 2.9 s"
   expect tab.has_text(css(".account"), "The red end landed at 2.9 s")
+}
+
+// Plays a throw on a fresh page, until its card shows.
+fn played(house: House, throw: Throw) -> BrowserTab {
+  tab = open_game()
+  tab.click(house.title)
+  set_sliders(tab, throw.design.length, throw.design.stiffness, throw.arch, throw.flick)
+  _ = let_go(tab)
+  tab
+}
+
+test "the advice leaves out what the sliders can't give" {
+  set_time_limit(2m)
+  mix = "Try another mix of arch and flick."
+  (house, throw, advice) = each(
+    (House.cottage, throw_of(53, 10, 89, 4), "It needs more reach. Try a longer spring."),
+    (House.library, throw_of(60, 1, 75, 13), "It fell short and tripped. {mix}"),
+    (House.first_flight, throw_of(44, 1, 100, 100), "It arrived too fast. {mix}"),
+    (House.cellar, throw_of(51, 1, 89, 50), "It overstepped. Try a gentler flick."),
+    (House.library, throw_of(60, 5, 98, 0), "It overstepped. Try a softer spring."),
+    (House.library, throw_of(49, 1, 85, 0), "It overstepped. {mix}"),
+    (House.cellar, throw_of(60, 10, 99, 60), mix),
+    (House.first_flight, throw_of(32, 9, 83, 0), "It took off. Try a softer spring."),
+  )
+  expect played(house, throw).texts(css(".verdict .muted")) == [advice]
+}
+
+test "a full flick that stalls on the top step is told only to arch further" {
+  set_time_limit(2m)
+  tab = played(House.library, throw_of(46, 3, 16, 100))
+  expect tab.texts(css(".verdict h2")) == ["Stalled on the top step"]
+  expect tab.texts(css(".verdict .muted")) == ["Try arching it further."]
+}
+
+test "the longest spring stalls on a slipper after three strides, and is told only to be stiffer" {
+  set_time_limit(2m)
+  tab = played(House.bedtime, throw_of(60, 3, 74, 93))
+  expect tab.texts(css(".verdict h2")) == ["Stalled on the slipper on step 4"]
+  expect tab.texts(css(".verdict .muted")) == ["It needs more reach. Try a stiffer spring."]
+  expect tab.texts(css(".footfalls .stride")) == ["1", "2", "3"]
 }
 
 test "the blue end can hop too" {
