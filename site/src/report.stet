@@ -41,7 +41,7 @@ pub view VerdictCard(walk: Walk) {
   <div class="verdict" class.home={verdict is :home(_)} class.tumble={verdict is :tumble(_)}>
     <h2>{words.headline(verdict, game.stairs)}</h2>
     <p class="account">{words.account(walk)}</p>
-    if words.advice(walk, game.stairs) is some(advice) { <p class="muted">{advice}</p> }
+    if words.advice(walk, game.stairs, game.throw) is some(advice) { <p class="muted">{advice}</p> }
     <div class="row">
       if verdict is not :home(_) {
         <button class="primary" on.click={game.reset()}>"Try again"</button>

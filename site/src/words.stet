@@ -1,4 +1,5 @@
 // What the page says about a walk.
+import ./hand { Throw }
 import ./run { frames_a_second }
 import ./stairs { Staircase }
 import ./walk { Contact, Footfall, Verdict, Walk }
@@ -46,7 +47,25 @@ fn sequel(walk: Walk) -> Str {
 }
 
 // A rule of thumb, which can be wrong.
-pub fn advice(walk: Walk, stairs: Staircase) -> Str? {
+pub fn advice(walk: Walk, stairs: Staircase, throw: Throw) -> Str? {
+  // Every miss is given something to try.
+  claim (result is none) == (walk.verdict() is :home(_))
+  claim if result is some(said) {
+    any word in ["longer", "stiffer", "softer", "harder", "gentler", "further", "another mix"] {
+      said.contains("Try ") and said.contains(word)
+    }
+  }
+
+  // It never asks for a setting beyond the end of a slider.
+  claim if result is some(said) {
+    (if said.contains("longer") { throw.design.length < 60 })
+      and (if said.contains("stiffer") { throw.design.stiffness < 10 })
+      and (if said.contains("softer") { throw.design.stiffness > 1 })
+      and (if said.contains("harder") { throw.flick < 100 })
+      and (if said.contains("gentler") { throw.flick > 0 })
+      and (if said.contains("further") { throw.arch < 100 })
+  }
+
   Footfall { contact, gait } = walk.last_footfall()
   from_riser = contact.x - F64(stairs.treads()[contact.surface.step].left)
   match walk.verdict() {

@@ -4,7 +4,7 @@ import ./walk { Touch }
 const library = House.library.stairs()
 
 // Each touch has how far across it was. They come 90 frames apart.
-fn said(touches: [(Touch, Int)]) -> (Text, Text, Text) {
+fn walk_of(touches: [(Touch, Int)]) -> Walk {
   surfaces = library.surfaces()
   var walk = Walk(surfaces[0], -8.0)
   for i, (touch, x) in touches {
@@ -12,7 +12,14 @@ fn said(touches: [(Touch, Int)]) -> (Text, Text, Text) {
     walk.record(Contact { touch, surface, x: F64(x), frame: 90 * (i + 1) })
   }
 
-  (headline(walk.verdict(), library), account(walk), advice(walk, library) else "")
+  walk
+}
+
+// The throw is at the end of no slider.
+fn said(touches: [(Touch, Int)]) -> (Text, Text, Text) {
+  walk = walk_of(touches)
+  throw = House.library.hint()
+  (headline(walk.verdict(), library), account(walk), advice(walk, library, throw) else "")
 }
 
 test "a stall says which end landed last, and what came of it" {
