@@ -30,8 +30,6 @@ The brief doesn't settle these. A throw is given as its length, stiffness, arch 
 5. **May the spring pass through itself?** Only neighboring coils collide. In about 1 throw in 90 an
    end curls through the middle, nearly always after a tumble, as with Library 54, 6, 50, 91 at
    4.2 s. Stopping that takes more physics at every tick.
-6. **Should the advice know the sliders?** It goes by the contacts alone, so it can ask for a longer
-   spring than 60 coils, as with Library 60, 4, 51, 67, or a softer one than 1.
 
 ## Playing
 
@@ -54,6 +52,8 @@ play** lists the keys.
   bouncing, or settling lower on the same step, is still one footfall.
 - Each drop in the list is measured from the footfall before it, and the advice after a miss goes by
   the last footfall, whether that's a stride or a hop.
+- The advice leaves out each suggestion whose slider is already at that end, such as a longer spring
+  at 60 coils. If none is left, it says "Try another mix of arch and flick."
 - A stall or a tumble is called from the recorded contacts, and the page shows where it began.
 
 The brief leaves the rest open, so these are this page's own choices.
@@ -124,6 +124,13 @@ those are the real ones is only tested.
   recorded, and nor does a walk that's over.
 - Extra drag is chosen exactly when the five seconds are more than half gone, or an end was last
   seen on a slipper or the doormat. What drag does to the spring is only tested.
+
+**The card's words** (words.stet)
+
+- Every miss gets advice with something to try, and a win gets none.
+- The advice never says "longer" at 60 coils, "stiffer" at stiffness 10, "softer" at 1, "harder" at
+  flick 100, "gentler" at 0, or "further" at arch 100. That it leaves out nothing else, and that the
+  card passes it the throw that was made, are only tested.
 
 **The notebook** (notebook.stet)
 

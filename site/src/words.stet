@@ -1,6 +1,7 @@
 // What the page says about a walk.
-import ./hand { Throw }
+import ./hand { Percent, Throw }
 import ./run { frames_a_second }
+import ./spring { Length, Stiffness }
 import ./stairs { Staircase }
 import ./walk { Contact, Footfall, Verdict, Walk }
 
@@ -47,13 +48,17 @@ fn sequel(walk: Walk) -> Str {
 }
 
 // A rule of thumb, which can be wrong.
-pub fn advice(walk: Walk, stairs: Staircase, throw: Throw) -> Str? {
+pub fn advice(walk: Walk, stairs: Staircase, throw: Throw) -> Text? {
   // Every miss is given something to try.
   claim (result is none) == (walk.verdict() is :home(_))
   claim if result is some(said) {
-    any word in ["longer", "stiffer", "softer", "harder", "gentler", "further", "another mix"] {
-      said.contains("Try ") and said.contains(word)
-    }
+    said.contains("Try a longer")
+      or said.contains("Try a stiffer")
+      or said.contains("Try a softer")
+      or said.contains("Try flicking it harder")
+      or said.contains("Try a gentler")
+      or said.contains("Try arching it further")
+      or said.contains("Try another mix")
   }
 
   // It never asks for a setting beyond the end of a slider.
@@ -70,13 +75,50 @@ pub fn advice(walk: Walk, stairs: Staircase, throw: Throw) -> Str? {
   from_riser = contact.x - F64(stairs.treads()[contact.surface.step].left)
   match walk.verdict() {
     :home(_) => none
-    :stall(began) if began.frame == 0 => "Try arching it further, or flicking it harder."
+    :stall(began) if began.frame == 0 => suggest([:further, :harder], throw)
     :tumble(began) if began.touch == :crash(:fall) =>
-      "It took off. Try a gentler flick, or a softer spring."
-    _ if contact.surface.step == stairs.floor_step() => "It arrived too fast. Try a softer spring."
-    _ if gait == :start => "Try a longer spring, or another mix of arch and flick."
-    :stall(_) => "It needs more reach. Try a longer or a stiffer spring."
-    :tumble(_) if from_riser < short_landing => "It fell short and tripped. Try a longer spring."
-    :tumble(_) => "It overstepped. Try a softer spring, or a gentler flick."
+      "It took off. {suggest([:gentler, :softer], throw)}"
+    _ if contact.surface.step == stairs.floor_step() =>
+      "It arrived too fast. {suggest([:softer], throw)}"
+    _ if gait == :start => suggest([:longer, :another_mix], throw)
+    :stall(_) => "It needs more reach. {suggest([:longer, :stiffer], throw)}"
+    :tumble(_) if from_riser < short_landing =>
+      "It fell short and tripped. {suggest([:longer], throw)}"
+    :tumble(_) => "It overstepped. {suggest([:softer, :gentler], throw)}"
+  }
+}
+
+// A change to the throw that the advice can ask for.
+table Suggestion | words: Str {
+  longer         | "a longer spring"
+  stiffer        | "a stiffer spring"
+  softer         | "a softer spring"
+  harder         | "flicking it harder"
+  gentler        | "a gentler flick"
+  further        | "arching it further"
+  another_mix    | "another mix of arch and flick"
+}
+
+// Its slider has at least one more notch that way.
+fn Suggestion.can_be_followed(self, throw: Throw) -> Bool {
+  match self {
+    :longer => Length.of(throw.design.length + 1) is not none
+    :stiffer => Stiffness.of(throw.design.stiffness + 1) is not none
+    :softer => Stiffness.of(throw.design.stiffness - 1) is not none
+    :harder => Percent.of(throw.flick + 1) is not none
+    :gentler => Percent.of(throw.flick - 1) is not none
+    :further => Percent.of(throw.arch + 1) is not none
+    :another_mix => true
+  }
+}
+
+// A sentence that leaves out whatever the throw has already taken to its limit.
+fn suggest(suggestions: [Suggestion], throw: Throw) -> Text {
+  match suggestions.filter(it => it.can_be_followed(throw)) {
+    [] => "Try {Suggestion.another_mix.words}."
+    [only] => "Try {only.words}."
+    [:longer, :stiffer] => "Try a longer or a stiffer spring."
+    [first, second] => "Try {first.words}, or {second.words}."
+    else => panic("no advice has more than two suggestions")
   }
 }

@@ -1,4 +1,5 @@
 import ./houses { House }
+import ./run { throw_of }
 import ./walk { Touch }
 
 const library = House.library.stairs()
@@ -18,8 +19,11 @@ fn walk_of(touches: [(Touch, Int)]) -> Walk {
 // The throw is at the end of no slider.
 fn said(touches: [(Touch, Int)]) -> (Text, Text, Text) {
   walk = walk_of(touches)
-  throw = House.library.hint()
-  (headline(walk.verdict(), library), account(walk), advice(walk, library, throw) else "")
+  (headline(walk.verdict(), library), account(walk), told(touches, House.library.hint()))
+}
+
+fn told(touches: [(Touch, Int)], throw: Throw) -> Text {
+  advice(walk_of(touches), library, throw) else ""
 }
 
 test "a stall says which end landed last, and what came of it" {
@@ -72,6 +76,57 @@ test "a fall is told apart from a trip" {
       "After 1 stride, it left the stairs altogether, and fell until 3.0 s.",
       "It took off. Try a gentler flick, or a softer spring.",
     )
+}
+
+// Each slider is tried at both ends, and a notch short of them.
+test "a suggestion is left out just when its slider is at that end, and the rest keep their words" {
+  (length, stiffness) = (each(28, 29, 59, 60), each(1, 2, 9, 10))
+  (arch, flick) = (each(0, 1, 99, 100), each(0, 1, 99, 100))
+  throw = throw_of(length, stiffness, arch, flick)
+  mix = "Try another mix of arch and flick."
+
+  expect told([], throw) == match (arch, flick) {
+    (100, 100) => mix
+    (100, _) => "Try flicking it harder."
+    (_, 100) => "Try arching it further."
+    else => "Try arching it further, or flicking it harder."
+  }
+
+  expect told([(:landing(:head), 8), (:crash(:fall), 60)], throw) == match (flick, stiffness) {
+    (0, 1) => "It took off. {mix}"
+    (0, _) => "It took off. Try a softer spring."
+    (_, 1) => "It took off. Try a gentler flick."
+    else => "It took off. Try a gentler flick, or a softer spring."
+  }
+
+  expect told([(:landing(:head), 160)], throw) == match stiffness {
+    1 => "It arrived too fast. {mix}"
+    else => "It arrived too fast. Try a softer spring."
+  }
+
+  expect told([(:crash(:side), 8)], throw) == match length {
+    60 => mix
+    else => "Try a longer spring, or another mix of arch and flick."
+  }
+
+  expect told([(:landing(:head), 8)], throw) == match (length, stiffness) {
+    (60, 10) => "It needs more reach. {mix}"
+    (60, _) => "It needs more reach. Try a stiffer spring."
+    (_, 10) => "It needs more reach. Try a longer spring."
+    else => "It needs more reach. Try a longer or a stiffer spring."
+  }
+
+  expect told([(:landing(:head), 8), (:crash(:side), 23)], throw) == match length {
+    60 => "It fell short and tripped. {mix}"
+    else => "It fell short and tripped. Try a longer spring."
+  }
+
+  expect told([(:landing(:head), 20), (:crash(:side), 60)], throw) == match (stiffness, flick) {
+    (1, 0) => "It overstepped. {mix}"
+    (1, _) => "It overstepped. Try a gentler flick."
+    (_, 0) => "It overstepped. Try a softer spring."
+    else => "It overstepped. Try a softer spring, or a gentler flick."
+  }
 }
 
 test "getting home needs no advice" {
