@@ -49,3 +49,37 @@ test "a held L lets go once, and the spring gets home while the key is still dow
   wait(1s)
   expect tab.is_visible("Your tries (1)") and tab.count(css(".verdict")) == 1
 }
+
+// It goes by the list of commands, so it covers a shortcut that's added later.
+test "no shortcut acts when its key repeats, and each acts on a new press" {
+  set_time_limit(2m)
+  key = each(commands.map(it => it.keys))
+  tab = open_game()
+  tab.type("Arch", "20")
+  tab.key_down(key)
+
+  // After a walk, every shortcut has something to change.
+  _ = let_go(tab)
+  before = tab.screen()
+  for _ in 0..3 {
+    tab.key_repeat(key)
+    expect tab.screen() == before
+  }
+
+  tab.key_up(key)
+  tab.press(key)
+  expect tab.screen() != before
+}
+
+test "a held arrow key keeps moving a slider, or the replay's moment" {
+  set_time_limit(2m)
+  name = each("Length", "Stiffness", "Arch", "Flick", "Moment")
+  tab = open_game()
+  tab.type("Arch", "20")
+  if name == "Moment" { _ = let_go(tab) }
+  from = tab.value(name).to_int() else panic("it isn't a number")
+  tab.focus(name)
+  hold(tab, "left", 3)
+  tab.key_up("left")
+  expect tab.value(name) == "{from - 4}"
+}
