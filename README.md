@@ -40,7 +40,8 @@ Each footfall is marked on the stairs, in the color of the end that made it. A s
 badge with its number, and a hop has a hollow one that says "hop". The strip below charts the wave
 in the coils, with a tick for each footfall, and replays a finished walk. After a stall or a tumble,
 a flag marks where it began, and **Show where it began** replays that in slow motion. **How to
-play** lists the keys.
+play** lists the keys. Each of those acts once, when it goes down, however long it's held. A held
+arrow key keeps moving a slider or the replay's moment.
 
 ## The rules
 
@@ -155,6 +156,7 @@ those are the real ones is only tested.
 - That each staircase's hint gets home, and that a throw repeats exactly. Another browser might
   round differently, which could change a close call.
 - That only a finished walk becomes a try, once, and under the throw that was made.
+- That each shortcut acts on a new press, and never on a held key's repeats.
 - Where the steps, books and slippers lie, reading an arch and a flick from a drag, and what the
   page says, lists and draws. The tests read back some of the canvas's pixels, and not all of the
   picture. In eight sizes of window, they check that a miss's flag is whole and in sight.

@@ -17,6 +17,9 @@ var listener = shortcuts.Listener()
 pub fn press(event: KeyEvent) {
   if event.key == "Escape" { game.drop() }
   chosen = @listener.press(event, commands) else return
+
+  // A held key acts once. The listener still hears its repeats, to keep them from the browser.
+  if event.repeat { return }
   match chosen {
     :let_go => game.let_go()
     :reset => game.reset()

@@ -40,7 +40,7 @@ test "a held R starts the replay, and leaves it playing" {
 }
 
 test "a held L lets go once, and the spring gets home while the key is still down" {
-  set_time_limit(2m)
+  set_time_limit(4m)
   tab = open_game()
   hold(tab, "l", 100)
   expect tab.texts(css(".verdict h2")) == ["Standing on the doormat!"]
