@@ -120,6 +120,40 @@ test "the longest spring stalls on a slipper after three strides, and is told on
   expect tab.texts(css(".footfalls .stride")) == ["1", "2", "3"]
 }
 
+const too_late = "It ended up standing on the doormat, but that doesn't count after a tumble."
+
+test "a tumble that ends standing on the doormat says so, and is still a tumble" {
+  set_time_limit(2m)
+  tab = played(House.first_flight, throw_of(59, 9, 80, 51))
+  expect tab.texts(css(".verdict h2")) == ["Tumbled on step 4"]
+  expect tab.texts(css(".account"))
+    == ["After 3 strides, its side hit at 2.6 s with neither end down. {too_late}"]
+  expect tab.texts(css(".verdict .muted"))
+    == ["It overstepped. Try a softer spring, or a gentler flick."]
+  expect tab.count(css(".done")) == 0
+  tab.click("Your tries (1)")
+  expect tab.texts(css("tbody td"))
+    == ["1", "59", "9", "80", "51", "3", "Tumbled on step 4", "Set up"]
+}
+
+test "a fall that ends standing on the doormat says so too" {
+  set_time_limit(2m)
+  account = played(House.first_flight, throw_of(41, 10, 66, 41)).texts(css(".account"))[0]
+  expect account.contains("it left the stairs altogether") and account.ends_with(" s. {too_late}")
+}
+
+// The first ends standing on the bare floor, and the second touches the doormat but doesn't stand.
+test "another tumble, or a win, isn't told that standing doesn't count" {
+  set_time_limit(2m)
+  (house, throw, opening) = each(
+    (House.cellar, throw_of(51, 1, 89, 50), "After "),
+    (House.library, throw_of(49, 1, 85, 0), "After "),
+    (House.first_flight, throw_of(44, 5, 80, 45), "It took 6 strides"),
+  )
+  account = played(house, throw).texts(css(".account"))[0]
+  expect account.starts_with(opening) and not account.contains(too_late)
+}
+
 test "the blue end can hop too" {
   set_time_limit(2m)
   tab = open_game()
