@@ -25,6 +25,14 @@ pub fn headline(verdict: Verdict, stairs: Staircase) -> Text {
 
 // What the contacts show, for a walk that's over.
 pub fn account(walk: Walk) -> Text {
+  // It says that a tumble ended standing on the doormat exactly when the contacts show that.
+  spec last = walk.contacts[walk.contacts.size - 1]
+  spec has_crashed = any contact in walk.contacts { contact.touch is :crash(_) }
+  spec is_on_doormat = last.touch == :standing and last.surface.material == :doormat
+  claim (has_crashed and is_on_doormat) == result.ends_with(
+    " It ended up standing on the doormat, but that doesn't count after a tumble."
+  )
+
   strides = walk.strides().with_noun("stride", "strides")
   match walk.verdict() {
     :home(finish) => {
