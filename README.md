@@ -56,6 +56,8 @@ arrow key keeps moving a slider or the replay's moment.
 - The advice leaves out each suggestion whose slider is already at that end, such as a longer spring
   at 60 coils. If none is left, it says "Try another mix of arch and flick."
 - A stall or a tumble is called from the recorded contacts, and the page shows where it began.
+- When a tumble's last recorded contact is standing on the doormat, the card says so, and that it
+  doesn't count.
 
 The brief leaves the rest open, so these are this page's own choices.
 
@@ -128,6 +130,8 @@ those are the real ones is only tested.
 
 **The card's words** (words.stet)
 
+- The account ends with "It ended up standing on the doormat, but that doesn't count after a
+  tumble." exactly when a crash was recorded and the last contact is standing on the doormat.
 - Every miss gets advice with something to try, and a win gets none.
 - The advice never says "longer" at 60 coils, "stiffer" at stiffness 10, "softer" at 1, "harder" at
   flick 100, "gentler" at 0, or "further" at arch 100. That it leaves out nothing else, and that the

@@ -123,6 +123,11 @@ pub fn Walk.strides(self) -> Int { @footfalls.count(footfall => footfall.gait is
 
 pub fn Walk.last_footfall(self) -> Footfall { @footfalls[@footfalls.size - 1] }
 
+pub fn Walk.ends_standing_on_doormat(self) -> Bool {
+  finish = @contacts[@contacts.size - 1]
+  finish.touch == :standing and finish.surface.material == :doormat
+}
+
 fn Walk.has_mark_on(self, step: Int) -> Bool {
   @footfalls.any(it => it.contact.surface.step == step)
     or @trailings.any(it => it.surface.step == step)
@@ -206,8 +211,7 @@ pub fn Walk.verdict(self) -> Verdict {
     return :tumble(crash)
   }
 
-  finish = @contacts[@contacts.size - 1]
-  if finish.touch == :standing and finish.surface.material == :doormat { return :home(finish) }
+  if @ends_standing_on_doormat() { return :home(@contacts[@contacts.size - 1]) }
   :stall(@footing)
 }
 

@@ -39,14 +39,21 @@ pub fn account(walk: Walk) -> Text {
       arrival = walk.contacts.first_where(it => it.surface.material == :doormat) else finish
       "It took {strides}, and reached the doormat at {seconds(arrival.frame)}."
     }
-    :tumble(began) if began.touch == :crash(:fall) =>
-      "After {strides}, it left the stairs altogether, and fell until {seconds(began.frame)}."
-    :tumble(began) =>
-      "After {strides}, its side hit at {seconds(began.frame)} with neither end down."
+    :tumble(began) if walk.ends_standing_on_doormat() => "After {strides}, {mishap(began)}. "
+      + "It ended up standing on the doormat, but that doesn't count after a tumble."
+    :tumble(began) => "After {strides}, {mishap(began)}."
     :stall(began) if began.frame == 0 => "Neither end landed on anything lower."
     :stall(began) =>
       "The {end_color(began)} end landed at {seconds(began.frame)}, and {sequel(walk)}."
   }
+}
+
+fn mishap(crash: Contact) -> Text {
+  if crash.touch == :crash(:fall) {
+    return "it left the stairs altogether, and fell until {seconds(crash.frame)}"
+  }
+
+  "its side hit at {seconds(crash.frame)} with neither end down"
 }
 
 fn sequel(walk: Walk) -> Str {

@@ -129,6 +129,15 @@ test "a suggestion is left out just when its slider is at that end, and the rest
   }
 }
 
+test "a tumble's account goes on only if its last contact is standing on the doormat" {
+  tumble: List<(Touch, Int)> = [(:landing(:head), 8), (:crash(:side), 23), (:landing(:tail), 160)]
+  plain = "After 1 stride, its side hit at 3.0 s with neither end down."
+  expect said(tumble + [(:standing, 160)]).1
+    == "{plain} It ended up standing on the doormat, but that doesn't count after a tumble."
+  expect said(tumble).1 == plain
+  expect said(tumble + [(:standing, 200)]).1 == plain
+}
+
 test "getting home needs no advice" {
   expect said([(:landing(:head), 8), (:landing(:tail), 160), (:standing, 160)])
     == ("Standing on the doormat!", "It took 2 strides, and reached the doormat at 3.0 s.", "")
