@@ -128,3 +128,26 @@ test "wherever a miss begins, its flag is in sight in any window, far off and cl
     }
   }
 }
+
+// After two earlier misses, the card has the hint's link as well as the doormat's sentence. These
+// tumbles begin just below it, and the last has a headline of two lines.
+test "the tallest card doesn't hide the flag" {
+  set_time_limit(4m)
+  (house, throw) = each(
+    (House.first_flight, throw_of(59, 9, 80, 51)),
+    (House.moving_day, throw_of(52, 6, 74, 62)),
+    (House.moving_day, throw_of(54, 7, 92, 89)),
+  )
+  tab = open_game()
+  tab.click(house.title)
+  tab.type("Arch", "20")
+  for _ in 0..2 { _ = let_go(tab) }
+  run = miss(tab, house, throw)
+  expect tab.has_text(css(".account"), "It ended up standing on the doormat")
+  expect tab.is_visible("Set up a throw that works")
+  for (width, height) in windows {
+    tab.resize(width, height)
+    wait(200ms)
+    expect_flag_in_sight(tab, wide_view(tab, house, run), run)
+  }
+}
