@@ -48,7 +48,7 @@ fn place_label(foot: Vector, width: F64, camera: Camera, covers: [Rect], badges:
     x => x.clamp(foot.x + overhang - width, foot.x - overhang)
   )
   pole = flagpole * camera.scale
-  lifts = [pole, short_pole, 2.0 * pole, -short_pole - label_height]
+  lifts = [pole, short_pole, 2.0 * pole, -short_pole - label_height, -pole - label_height]
   places = lifts.flat_map(lift => lefts.map(x => Rect {
     x,
     y: foot.y - lift - label_height,
