@@ -12,25 +12,6 @@ Chromium.
     stet prove
     stet release        # writes the site to site/dist
 
-## Open questions
-
-The brief doesn't settle these. A throw is given as its length, stiffness, arch and flick.
-
-1. **Should an end that trails onto a skipped step be listed?** It's only marked on the stairs, as
-   with Bedtime 60, 3, 74, 93. If it were a footfall like the others, its drop would be negative,
-   and that end's next stride would be a hop.
-2. **Is a tilted touch a footfall?** An end that's more than about 25° from level, or has its center
-   past the nose, hasn't landed and gets no mark. In about 1 win in 7, an end's edge touches a step
-   that's left unmarked. Moving day 50, 5, 92, 89 begins with an 84 cm hop for that reason. Counting
-   such touches would change the strides.
-3. **Should a slow walk be given longer?** The extra drag and the five seconds stop about 1 throw in
-   700 that would have got home, such as Cottage 45, 3, 86, 30. Without them, a miss takes longer.
-4. **Is half a second long enough to be still?** About 1 throw in 800 ends with a pile at an edge
-   that would have crept off it. Cellar 45, 10, 63, 72 wins that way. Waiting would slow every walk.
-5. **May the spring pass through itself?** Only neighboring coils collide. In about 1 throw in 90 an
-   end curls through the middle, nearly always after a tumble, as with Library 54, 6, 50, 91 at
-   4.2 s. Stopping that takes more physics at every tick.
-
 ## Playing
 
 Choose a length and a stiffness. Drag the top of the spring to the right and let go with a flick, or
@@ -45,12 +26,22 @@ arrow key keeps moving a slider or the replay's moment.
 
 ## The rules
 
-- The number and the order of the coils never change.
+A throw is given here as its length, stiffness, arch and flick.
+
+- The number and the order of the coils never change. That's their order along the wire, so coils
+  that aren't neighbors may pass through each other, as with Library 54, 6, 50, 91 at 4.2 s.
 - A stride counts only when the opposite end lands on a lower surface.
 - A **hop** is the end that made the last footfall landing on a lower step, before any tumble. The
   floor and its doormat are one step. A hop is a footfall, but not a stride, so it has no number.
 - Until a tumble begins, each step that an end lands on is marked on the stairs. The same end
   bouncing, or settling lower on the same step, is still one footfall.
+- An end that trails onto a step that the other skipped makes neither a stride nor a hop. It has a
+  print and a plain dot on the stairs, and no line, tick or twang. Drops, hops and advice pass over
+  it. Bedtime 60, 3, 74, 93 does it on step 2.
+- An end has landed when it touches a surface within about 25° of level, with its center over the
+  same step. A touch that's more tilted, or has its center past the nose, is a **scrape**, which
+  isn't a footfall and has no mark. Moving day 50, 5, 92, 89 begins with an 84 cm hop for that
+  reason.
 - Each drop in the list is measured from the footfall before it, and the advice after a miss goes by
   the last footfall, whether that's a stride or a hop.
 - The advice leaves out each suggestion whose slider is already at that end, such as a longer spring
@@ -58,17 +49,17 @@ arrow key keeps moving a slider or the replay's moment.
 - A stall or a tumble is called from the recorded contacts, and the page shows where it began.
 - When a tumble's last recorded contact is standing on the doormat, the card says so, and that it
   doesn't count.
+- A walk is over when the spring has been still for half a second, to within 6 mm. That holds even
+  for a pile that would have crept off an edge, and Cellar 45, 10, 63, 72 wins that way.
+- A walk is also over when neither end has landed lower for five seconds. Halfway through those,
+  extra drag helps it to settle. That can stop a slow walk that would have got home, such as Cottage
+  45, 3, 86, 30.
 
 The brief leaves the rest open, so these are this page's own choices.
 
 - To touch is to come within 3 mm, however briefly. A touch between two frames belongs to the later
   one, which may show the spring already clear.
-- An end has landed when it touches a surface within about 25° of level, with its center over the
-  same step.
-- "Lower" means below every landing so far. A stride or a hop can skip a step. If the other end then
-  trails onto the step that was skipped, that's neither a stride nor a hop. It has a print and a
-  plain dot on the stairs, and no line, tick or twang. Drops, hops and advice pass over it. Bedtime
-  with 60, 3, 74 and 93 does it on step 2.
+- "Lower" means below every landing so far. A stride or a hop can skip a step.
 - A hop twangs, and leaves a faint picture of the spring, as a stride does.
 - A **tumble** begins at the first crash. That's the spring's side hitting the stairs with neither
   end down, or the spring coming down after a sixth of a second in the air. No stride counts after
@@ -79,8 +70,6 @@ The brief leaves the rest open, so these are this page's own choices.
   is.
 - Any other walk that doesn't end upright on the doormat is a **stall**, which began at its lowest
   landing.
-- A walk is over when the spring has been still for half a second, to within 6 mm, or neither end
-  has landed lower for five seconds. Halfway through those five, extra drag helps it to settle.
 - A spring that's upright when its five seconds run out is standing, even if it's still swaying.
 - Slippers and the doormat damp the whole spring while an end is on them. That's kinder than life.
 - Changing a slider or the staircase abandons a walk, and only finished walks count as tries. The
@@ -151,8 +140,7 @@ those are the real ones is only tested.
   have happened in its frame, in its order, and where it's marked. The witness's doubt is a degree
   at most, and 0.2 mm. lookout.tests tries posed springs on either side of each limit.
 - **The coils' order in space.** No coil's center passes its neighbor's, at every eighth of a frame
-  of generated throws, and at every percent of every spring's arch. Coils that aren't neighbors can
-  pass through each other.
+  of generated throws, and at every percent of every spring's arch.
 - **The rest of the physics.** At each frame of generated throws, no coil's edge has sunk more than
   a centimeter into the stairs. Between frames, the picture can cut the corner of a nose by a little
   more. When a pile is dropped on any corner, no part of its end gets 2 cm into the stairs.
@@ -182,6 +170,7 @@ It's all in site/src.
 | The physics | coil.stet, wire.stet, ground.stet, spring.stet, hand.stet |
 | Finding the contacts | lookout.stet |
 | One trip down | run.stet |
+| The card's words | words.stet |
 | The page's state | game.stet, with notebook.stet and gesture.stet |
 | The canvas | stage.stet, camera.stet, paint/ |
 | The sounds | sound.stet, speaker.stet |
