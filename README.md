@@ -1,8 +1,9 @@
 # Spring Down the Stairs
 
 Tip a coil spring off the top step, and see whether it walks, stalls or tumbles on its way to the
-doormat. There are six staircases, with uneven steps, books and slippers. The walk isn't animated by
-hand: each coil is simulated, and the gait comes from gravity and the wire.
+doormat. There are six staircases, with uneven steps, books and slippers, and a seventh that you
+build yourself. The walk isn't animated by hand: each coil is simulated, and the gait comes from
+gravity and the wire.
 
 It's a web page written in Stet. Stet's pages are experimental, and this one has been tried only in
 Chromium.
@@ -73,10 +74,43 @@ The brief leaves the rest open, so these are this page's own choices.
 - A spring that's upright when its five seconds run out is standing, even if it's still swaying.
 - Slippers and the doormat damp the whole spring while an end is on them. That's kinder than life.
 - Changing a slider or the staircase abandons a walk, and only finished walks count as tries. The
-  browser keeps the last 200 tries, and which staircases have been finished. After three misses on a
-  staircase, the page offers a throw that works.
+  browser keeps the last 200 tries, and which staircases have been finished. After three misses on one
+  of the six, the page offers a throw that works.
 - A saved try keeps the result that it had, even if a later version of the page would walk it
   differently.
+
+## Your stairs
+
+The seventh tab starts as a copy of First flight, and is played by the same rules. A win on Moving
+day leads to it. These always hold:
+
+- A try, a tick or a found throw is only ever shown for the exact layout that it was walked on.
+- Every layout is within the limits, whether it was edited, saved or linked.
+- A found throw gets home when the player lets it go.
+
+**Editing.** A layout has 2 to 12 steps between the top step and the floor. Each has a rise of 14 to
+28 cm, a tread of 22 to 28 cm, and nothing, a book, books or a slipper. The last rise is 14 to 28
+cm, and the doormat is 30 to 60 cm wide. Lengths are whole centimeters.
+
+- **Edit stairs** opens the editor, and the picture then stays on the whole staircase. Pick a step
+  by clicking it there, or by its number. **Add a step** puts a copy just below it, and **Remove
+  step** takes it out. **Start from** copies one of the six.
+- **Undo** takes back the last 50 edits, one at a time. One drag of a slider is one edit. The
+  browser keeps the layout and what can be undone, and its windows share them.
+- Any change of layout, in any window, abandons a walk on Your stairs and clears its marks and card.
+
+**Tries and ticks** go by the layout that's showing, and return when it does. The tries share the
+limit of 200 with the others. The browser remembers the 100 layouts most recently finished, even
+after their tries are dropped. Your stairs and the six never share tries or ticks.
+
+**Find a throw that works** is offered after three misses on a layout. It walks up to 100 throws
+unseen, always in the same order: the six hints, and then a spread of others. The first that gets
+home is put on the sliders, with the spring back on top. A search adds no try or tick. **Stop** ends
+it, and so does letting go, or changing the layout, the staircase or a slider. It then sets nothing.
+
+**Copy link** copies a link that holds the layout alone, or shows it if the browser won't copy.
+Opening it shows Your stairs with that layout, as one edit, and a reload doesn't apply it again. A
+link that can't be read, or that breaks a limit, changes nothing, and the page says so.
 
 ## What's proved
 
