@@ -63,7 +63,7 @@ view HouseTabs() {
   >
     view label(house) {
       {house.title}
-      if game.finished.has(house) {
+      if game.has_finished(:house(house)) {
         <span class="done" role="img" aria-label="finished"><Icon name={icons.check}/></span>
       }
     }

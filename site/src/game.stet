@@ -1,6 +1,7 @@
 // What the player has chosen, and how far the spring has got.
 import storage
 import ./coil { Coil }
+import ./course { Course }
 import ./gesture { Drag }
 import ./ground { Ground }
 import ./hand { Throw }
@@ -45,8 +46,7 @@ var replay: Replay? = none
 pub var shows_whole_staircase = false
 
 live saved = storage.slot("notebook", Notebook {})
-pub live finished = @saved.value.finished
-pub live tries = @saved.value.tries_on(@house)
+pub live tries = @saved.value.tries_on(:house(@house))
 
 pub live stairs = @house.stairs()
 live design = @throw.design
@@ -63,6 +63,8 @@ pub live is_replaying = @replay is not none
 // A walk is always of the throw that the sliders show, which is the one that its try will name.
 tested claim if @phase is :thrown(run) { run.throw == @throw }
 tested claim if @phase is :thrown(run) { 0.0 <= @playhead <= F64(run.last_frame()) }
+
+pub fn has_finished(course: Course) -> Bool { @saved.value.has_finished(course) }
 
 pub fn held_pose() -> Spring { @poses[@arched.round().to_int_clamped(0, 100)] }
 
@@ -188,7 +190,7 @@ fn play(seconds: F64) {
 }
 
 fn finish() {
-  entry = Try(@house, @throw, @walk else return)
+  entry = Try(:house(@house), @throw, @walk else return)
   @saved.change(notebook => notebook.add(entry))
   @shows_whole_staircase = true
 }

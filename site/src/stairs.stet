@@ -1,5 +1,6 @@
 // A staircase, and the surfaces that it gives a spring to land on. Lengths are in centimeters. The
 // nose of the top step is at (0, 0), the stairs go down to the right, and y points up.
+import json { Json }
 
 pub const top_step_width = 60
 pub const floor_width = 200
@@ -20,14 +21,18 @@ pub table Material | grip: F64 | softness: F64 {
 }
 
 pub type Clutter = nothing | book | books | slipper
+pub Clutter is Json
+
 pub type Rise = Int where least_rise <= it <= 28
 pub type Tread = Int where 22 <= it <= 28
 
 // `rise` is how far the step lies below the one before it.
 pub data Step { rise: Rise, tread: Tread, clutter: Clutter = :nothing }
+pub Step is Json
 
 // The doormat lies against the last riser, which is `last_rise` high.
 pub data Staircase { steps: List<Step>, last_rise: Rise, doormat_width: Int }
+pub Staircase is Json
 
 // A level stretch of the stairs' outline, which is solid below `height`. The top step is step 0,
 // and the floor is the one after the last.

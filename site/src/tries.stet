@@ -27,7 +27,7 @@ fn row_of(number: Int, entry: Try) -> Row {
 fn result_of(entry: Try) -> Text {
   place = if entry.step == 0 {
     "at the top"
-  } else if entry.step == entry.house.stairs().floor_step() {
+  } else if entry.step == entry.course.stairs().floor_step() {
     "at the bottom"
   } else {
     "on step {entry.step}"

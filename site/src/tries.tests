@@ -102,7 +102,34 @@ test "a notebook that's been damaged is treated as an empty one" {
 
 test "a try's result says what went wrong, and where" {
   house = House.first_flight
-  tumble = Try { house, throw: house.hint(), outcome: :tumble, step: 5, strides: 4 }
+  tumble = Try { course: :house(house), throw: house.hint(), outcome: :tumble, step: 5, strides: 4 }
   expect result_of(tumble) == "Tumbled on step 5"
   expect result_of(Try { ..tumble, outcome: :stall, step: 6 }) == "Stalled at the bottom"
+}
+
+// This is what the page saved before it had Your stairs.
+const old_notebook = `{"tries":[`
+  + `{"house":"first_flight","throw":{"design":{"length":44,"stiffness":5},"arch":80,"flick":45},`
+  + `"outcome":"home","step":6,"strides":6},`
+  + `{"house":"library","throw":{"design":{"length":44,"stiffness":5},"arch":20,"flick":45},`
+  + `"outcome":"stall","step":0,"strides":0}],"finished":["first_flight"]}`
+
+test "an older page's tries and ticks are kept, and more can be added to them" {
+  tab = open_game()
+  tab.store(:local, "notebook", old_notebook)
+  tab.reload()
+  expect tab.texts(css("[role=tab]:has(.done)")) == ["First flight"]
+  tab.click("Your tries (1)")
+  expect tab.texts(css("tbody td")) == ["1", "44", "5", "80", "45", "6", "Home", "Set up"]
+  tab.click("Close")
+
+  tab.click("Library")
+  tab.type("Arch", "10")
+  _ = let_go(tab)
+  tab.reload()
+  expect tab.is_visible("Your tries (1)") and tab.count(css(".done")) == 1
+  tab.click("Library")
+  tab.click("Your tries (2)")
+  expect tab.texts(css("tbody td"))[8..]
+    == ["1", "44", "5", "20", "45", "0", "Stalled at the top", "Set up"]
 }
