@@ -1,0 +1,44 @@
+// Each edit differs from the one before it.
+fn after_edits(count: Int) -> Draft {
+  var draft = Draft()
+  for i in 0..count { draft.apply(:doormat(30 + i % 31)) }
+  draft
+}
+
+test "the last fifty edits are undone one at a time, and no more" {
+  var draft = after_edits(60)
+  for left in reverse 10..60 {
+    draft.undo()
+    expect draft.layout == after_edits(left).layout
+  }
+
+  draft.undo()
+  expect draft == Draft { layout: after_edits(10).layout }
+}
+
+test "an edit that changes nothing leaves nothing to undo" {
+  var draft = Draft()
+  draft.apply(:replace(House.first_flight.stairs()))
+  draft.apply(:rise(1, 20))
+  expect draft == Draft()
+}
+
+test "a drag is one edit, or none if it ends where it began, even when Undo is full" {
+  start = after_edits(each(0, 50))
+  var draft = copy start, once = copy start, slide: Slide? = none
+  for rise in 21..=25 { slide = draft.slide(:rise(2, rise), slide) }
+  once.apply(:rise(2, 25))
+  expect draft == once
+
+  _ = draft.slide(:rise(2, 20), slide)
+  expect draft == start
+}
+
+test "a drag keeps an edit that another window makes in the middle of it" {
+  var draft = Draft()
+  slide = draft.slide(:rise(2, 21), none)
+  draft.apply(:clutter(4, :book))
+  _ = draft.slide(:rise(2, 22), slide)
+  expect draft.layout.steps[1].rise == 22 and draft.layout.steps[3].clutter == :book
+  expect draft.earlier.size == 3
+}
