@@ -5,7 +5,6 @@ import widgets/tooltips
 import ./controls { Controls }
 import ./game
 import ./help { HelpDialog }
-import ./houses { House }
 import ./keys
 import ./replay { Replay }
 import ./report { Footfalls, VerdictCard }
@@ -42,7 +41,7 @@ view Page() {
         </div>
         <Replay/>
         <aside>
-          <p class="blurb">{game.house.blurb}</p>
+          <p class="blurb">{game.course.blurb()}</p>
           <Controls/>
           <Footfalls/>
           <Extras/>
@@ -57,13 +56,13 @@ view HouseTabs() {
   <tabs.Tabs
     id="houses"
     aria-label="Staircases"
-    items={House.all}
-    selected={game.house}
+    items={game.courses}
+    selected={game.course}
     on.select={game.visit(value)}
   >
-    view label(house) {
-      {house.title}
-      if game.has_finished(:house(house)) {
+    view label(course) {
+      {course.title()}
+      if game.has_finished(course) {
         <span class="done" role="img" aria-label="finished"><Icon name={icons.check}/></span>
       }
     }

@@ -10,6 +10,7 @@ import ./notebook { Notebook, Try }
 import ./plane { Vector }
 import ./run { Run, frames_a_second }
 import ./spring { Spring }
+import ./workshop
 
 // The most that the hand arches the spring in a second, in percent.
 const arching_speed = 180.0
@@ -28,7 +29,8 @@ type Phase =
   | arching
   | thrown(Run)
 
-pub var house = House.first_flight
+// This only changes along with `reset`, so a walk is never shown or counted on another course.
+pub var course = Course.house(:first_flight)
 pub var throw = House.first_flight.hint()
 var phase = Phase.ready
 
@@ -46,9 +48,13 @@ var replay: Replay? = none
 pub var shows_whole_staircase = false
 
 live saved = storage.slot("notebook", Notebook {})
-pub live tries = @saved.value.tries_on(:house(@house))
+pub live tries = @saved.value.tries_on(@course)
 
-pub live stairs = @house.stairs()
+// What the tabs offer, in order.
+pub live courses: List<Course> = House.all.map(it => Course.house(it)) + [Course.own(workshop.layout)]
+pub live next_course: Course? = if @course is :house(house) { @courses[Int(house) + 1] } else { none }
+
+pub live stairs = @course.stairs()
 live design = @throw.design
 pub live poses = hand.arches(@design, Ground(@stairs))
 
@@ -60,11 +66,12 @@ pub live is_over = @run is some(run) and run.is_over
 
 pub live is_replaying = @replay is not none
 
-// A walk is always of the throw that the sliders show, which is the one that its try will name.
+// A walk is always of the throw and the stairs that are shown, which its try will name.
 tested claim if @phase is :thrown(run) { run.throw == @throw }
+tested claim if @phase is :thrown(run) { run.is_on(@stairs) }
 tested claim if @phase is :thrown(run) { 0.0 <= @playhead <= F64(run.last_frame()) }
 
-pub fn has_finished(course: Course) -> Bool { @saved.value.has_finished(course) }
+pub fn has_finished(offered: Course) -> Bool { @saved.value.has_finished(offered) }
 
 pub fn held_pose() -> Spring { @poses[@arched.round().to_int_clamped(0, 100)] }
 
@@ -83,10 +90,17 @@ pub fn reset() {
   @replay = none
 }
 
-pub fn visit(chosen: House) {
+pub fn visit(chosen: Course) {
   reset()
-  @house = chosen
+  @course = chosen
   @shows_whole_staircase = true
+}
+
+// A change of layout, in this window or another, is a move to a new course.
+task follow_layout {
+  restart on workshop.layout
+
+  if @course is :own(shown) and shown != workshop.layout { visit(:own(workshop.layout)) }
 }
 
 pub fn choose(chosen: Throw) {
@@ -190,7 +204,7 @@ fn play(seconds: F64) {
 }
 
 fn finish() {
-  entry = Try(:house(@house), @throw, @walk else return)
+  entry = Try(@course, @throw, @walk else return)
   @saved.change(notebook => notebook.add(entry))
   @shows_whole_staircase = true
 }

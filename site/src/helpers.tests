@@ -1,5 +1,8 @@
+import json
 import test_tabs { BrowserTab, TestColor, becomes_true, css, open_tab, wait }
 import ./camera { Camera }
+import ./draft { Draft }
+import ./layout { Layout }
 import ./plane { Vector, vector }
 
 // A low frame rate makes a whole walk quick to play.
@@ -9,6 +12,20 @@ pub fn open_game() -> BrowserTab {
   wait(200ms)
   tab
 }
+
+pub fn open_your_stairs() -> BrowserTab {
+  tab = open_game()
+  tab.click("Your stairs")
+  tab
+}
+
+// Saves a layout as another window would.
+pub fn save_layout(tab: BrowserTab, layout: Layout) {
+  tab.store(:local, "your_stairs", json.encode(Draft { layout }))
+  wait(200ms)
+}
+
+pub fn ticked(tab: BrowserTab) -> List<Text> { tab.texts(css("[role=tab]:has(.done)")) }
 
 pub fn set_sliders(tab: BrowserTab, length: Int, stiffness: Int, arch: Int, flick: Int) {
   tab.type("Length", "{length}")

@@ -91,5 +91,3 @@ pub fn House.hint(self) -> Throw {
 
   Throw { design, arch: 80, flick: 45 }
 }
-
-pub fn House.next(self) -> House? { House.all.get(Int(self) + 1) }

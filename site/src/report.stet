@@ -46,18 +46,18 @@ pub view VerdictCard(walk: Walk) {
       if verdict is not :home(_) {
         <button class="primary" on.click={game.reset()}>"Try again"</button>
         <button on.click={game.replay_up_to(verdict.contact().frame)}>"Show where it began"</button>
-      } else if game.house.next() is some(next) {
+      } else if game.next_course is some(next) {
         <button class="primary" on.click={game.visit(next)}>
-          "Next: {next.title}"<Icon name={icons.arrow_right}/>
+          "Next: {next.title()}"<Icon name={icons.arrow_right}/>
         </button>
       } else {
         <button on.click={game.reset()}>"Try another spring"</button>
       }
     </div>
     if verdict is not :home(_) and game.tries.count(it => it.outcome != :home) >= misses_for_hint {
-      <button class="link" on.click={game.choose(game.house.hint())}>
-        "Set up a throw that works"
-      </button>
+      if game.course is :house(house) {
+        <button class="link" on.click={game.choose(house.hint())}>"Set up a throw that works"</button>
+      }
     }
   </div>
 }

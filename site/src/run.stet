@@ -132,6 +132,8 @@ pub fn Run.new(stairs: Staircase, throw: Throw, poses: [Spring]) -> Run {
   Run { throw, frames: [spring], walk, is_over: false, ground, lookout: Lookout(top_step) }
 }
 
+pub fn Run.is_on(self, stairs: Staircase) -> Bool { @ground.surfaces == stairs.surfaces() }
+
 pub fn Run.last_frame(self) -> Int { @frames.size - 1 }
 
 // The coils at a moment that may lie between two frames.

@@ -37,7 +37,7 @@ fn scene_from(camera: Camera) -> Scene {
   Scene {
     camera,
     density: min(window.device_pixel_ratio, 2.0),
-    house: game.house,
+    course: game.course,
     coils: game.shown_coils(),
     guide: if can_grab() { guide.toward(game.poses, game.throw.arch) } else { none },
     marks: if game.run is some(run) { marks.left_by(run, game.shown_frame()) } else { Marks {} },

@@ -67,7 +67,7 @@ pub view TriesDialog(on.close) {
 
   <dialog.Dialog class="tries light" aria-label="Your tries" on.close={on.close()}>
     <header class="row">
-      <h2>"Your tries: {game.house.title}"</h2>
+      <h2>"Your tries: {game.course.title()}"</h2>
       <button class="end" on.click={on.close()}>"Close"</button>
     </header>
     <data_table.Table table={@table} label="Tries" empty="You haven't tried this staircase yet.">

@@ -1,5 +1,5 @@
 import test_tabs { css, wait }
-import ./helpers { let_go, open_game, set_sliders, sliders, verdict }
+import ./helpers { let_go, open_game, set_sliders, sliders, ticked, verdict }
 import ./houses { House }
 
 with test_tabs
@@ -118,7 +118,7 @@ test "an older page's tries and ticks are kept, and more can be added to them" {
   tab = open_game()
   tab.store(:local, "notebook", old_notebook)
   tab.reload()
-  expect tab.texts(css("[role=tab]:has(.done)")) == ["First flight"]
+  expect ticked(tab) == ["First flight"]
   tab.click("Your tries (1)")
   expect tab.texts(css("tbody td")) == ["1", "44", "5", "80", "45", "6", "Home", "Set up"]
   tab.click("Close")

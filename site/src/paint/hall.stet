@@ -2,7 +2,7 @@
 import ./brush { Pen, depth, disc, line, oval, panel, polygon }
 import ./clutter
 import ./staircase { beyond, far, near }
-import ../houses { House }
+import ../course { Course }
 import ../plane { Vector, vector }
 import ../stairs { Surface }
 
@@ -13,11 +13,12 @@ table Decor | wall: Str | stripe: Str | paneling: Str | door: Str {
   rose      | "#f7dfd3" | "#f2d3c5"   | "#4f6144"     | "#d99a2b"
   dusk      | "#d8d6ee" | "#cdcae7"   | "#373563"     | "#b8577c"
   sky       | "#d8e9ee" | "#cce1e8"   | "#6a4630"     | "#33619e"
+  mint      | "#dcefe4" | "#cfe7da"   | "#573a56"     | "#d9772f"
 }
 
-pub fn paint(pen: Pen, house: House) {
-  decor = Decor.all[Int(house) % Decor.all.size]
-  stairs = house.stairs()
+pub fn paint(pen: Pen, course: Course) {
+  decor = if course is :house(house) { Decor.all[Int(house)] } else { Decor.mint }
+  stairs = course.stairs()
   treads = stairs.treads()
   floor = treads[stairs.floor_step()]
   skirting = vector(F64(floor.left), F64(floor.height)) + depth * far

@@ -9,12 +9,12 @@ import ./hall
 import ./marks { Marks }
 import ../camera { Camera }
 import ../coil { Coil }
-import ../houses { House }
+import ../course { Course }
 
 pub data Scene {
   camera: Camera,
   density: F64,
-  house: House,
+  course: Course,
   coils: List<Coil>,
   guide: Guide?,
   marks: Marks,
@@ -25,7 +25,7 @@ pub data Scene {
 pub fn Scene.paint(self, pen: Pen) {
   @fit(pen.canvas)
   brush.look_through(pen, @camera, @density)
-  hall.paint(pen, @house)
+  hall.paint(pen, @course)
   if @guide is some(guide) { guide.paint(pen) }
   @marks.paint_traces(pen, @camera)
   coils.paint(pen, @coils)
