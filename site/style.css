@@ -114,8 +114,8 @@ aside {
 
 .blurb { margin: 0; font: italic 1.1rem / 1.3 var(--font-heading) }
 
-.controls { display: grid; gap: 0.75rem }
-.controls fieldset { display: grid; gap: 0.3rem; margin: 0; padding: 0; border: 0 }
+.controls, .editor { display: grid; gap: 0.75rem }
+:is(.controls, .editor) fieldset { display: grid; gap: 0.3rem; margin: 0; padding: 0; border: 0 }
 
 legend, .footfalls h2 {
   margin: 0 0 0.25rem;
@@ -132,6 +132,37 @@ legend, .footfalls h2 {
 
 .buttons { display: flex; gap: 0.5rem }
 .buttons .primary { flex: 1 }
+
+/* The editor */
+
+.tools { display: flex; flex-wrap: wrap; gap: 0.35rem }
+.tools > button { flex: auto }
+
+/* The padding leaves room for focus rings, which scrolling would cut off. */
+.editing aside { margin: -0.25rem; padding: 0.25rem; overflow-y: auto }
+.editing .blurb { display: none }
+.editing .footfalls { flex: none; min-height: 0 }
+.editing .editor { padding-bottom: 0.75rem; border-bottom: 1px solid var(--line) }
+.editor fieldset { min-width: 0 }
+.editor fieldset .tools { margin-top: 0.2rem }
+
+.choices { display: flex; gap: 2px }
+
+.choices label {
+  position: relative;
+  display: block;
+  flex: 1;
+  border-radius: 6px;
+  font-size: 0.85rem;
+  line-height: 2rem;
+  text-align: center;
+  white-space: nowrap;
+  background: #efe7d6;
+}
+
+.choices input { position: absolute; inset: 0; width: 100%; height: 100%; margin: 0; opacity: 0; cursor: pointer }
+.choices label:has(:checked) { font-weight: 700; color: #33291f; background: #ffd23e }
+.choices label:has(:focus-visible) { z-index: 1; outline: 2px solid var(--primary); outline-offset: 1px }
 
 /* Footfalls, and the verdict */
 
@@ -258,4 +289,11 @@ dialog h2 { margin: 0 }
   .house { display: flex; flex-direction: column; height: auto }
   .stage canvas { flex: none; height: min(24rem, 52dvh) }
   .buttons { order: -1 }
+
+  /* The editor comes just below the picture, which stays in sight as the rest scrolls under it. */
+  .editing .stage, .editing aside { display: contents }
+  .editing canvas { position: sticky; top: 0; z-index: 2; order: -2 }
+  .editing .editor { order: -1 }
+  .editing .verdict { margin-top: 0 }
+  :root:has(.editing) { scroll-padding-top: calc(min(24rem, 52dvh) + 0.5rem) }
 }

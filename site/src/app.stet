@@ -3,6 +3,7 @@ import icons { Icon }
 import widgets/tabs
 import widgets/tooltips
 import ./controls { Controls }
+import ./editor { Editor }
 import ./game
 import ./help { HelpDialog }
 import ./keys
@@ -32,7 +33,7 @@ view Page() {
       <HouseTabs/>
     </header>
     <main>
-      <tabs.Panel id="houses" class="house">
+      <tabs.Panel id="houses" class="house" class.editing={game.is_editing}>
         <div class="stage">
           <Stage/>
           <div role="status">
@@ -42,6 +43,7 @@ view Page() {
         <Replay/>
         <aside>
           <p class="blurb">{game.course.blurb()}</p>
+          if game.course is :own(_) { <Editor/> }
           <Controls/>
           <Footfalls/>
           <Extras/>

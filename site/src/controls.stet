@@ -51,10 +51,11 @@ pub view Controls() {
   </section>
 }
 
-view Slider(
+pub view Slider(
   name: Str,
   setting: Int,
   on.slide: Int,
+  on.release,
   unit: Str = "%",
   least: Int = 0,
   most: Int = 100,
@@ -70,6 +71,7 @@ view Slider(
       max={most}
       value={setting}
       on.input={on.slide(value)}
+      on.change={on.release()}
     />
   </div>
 }

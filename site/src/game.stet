@@ -47,12 +47,21 @@ var replay: Replay? = none
 
 pub var shows_whole_staircase = false
 
+// While the editor is open, the picture stays on the whole staircase.
+pub var is_editing = false
+
 live saved = storage.slot("notebook", Notebook {})
 pub live tries = @saved.value.tries_on(@course)
 
 // What the tabs offer, in order.
-pub live courses: List<Course> = House.all.map(it => Course.house(it)) + [Course.own(workshop.layout)]
-pub live next_course: Course? = if @course is :house(house) { @courses[Int(house) + 1] } else { none }
+pub live courses: List<Course> =
+  House.all.map(it => Course.house(it)) + [Course.own(workshop.layout)]
+
+pub live next_course: Course? = if @course is :house(house) {
+  @courses[Int(house) + 1]
+} else {
+  none
+}
 
 pub live stairs = @course.stairs()
 live design = @throw.design
@@ -93,6 +102,7 @@ pub fn reset() {
 pub fn visit(chosen: Course) {
   reset()
   @course = chosen
+  if chosen is :house(_) { @is_editing = false }
   @shows_whole_staircase = true
 }
 
@@ -109,6 +119,12 @@ pub fn choose(chosen: Throw) {
 }
 
 pub fn toggle_view() { @shows_whole_staircase = not @shows_whole_staircase }
+
+pub fn toggle_editor() {
+  drop()
+  @is_editing = not @is_editing
+  @shows_whole_staircase = true
+}
 
 pub fn let_go() {
   reset()

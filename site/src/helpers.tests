@@ -19,6 +19,27 @@ pub fn open_your_stairs() -> BrowserTab {
   tab
 }
 
+pub fn open_editor() -> BrowserTab {
+  tab = open_your_stairs()
+  tab.click("Edit stairs")
+  tab
+}
+
+// Each step and then the bottom, as the open editor shows them.
+pub fn layout_shown(tab: BrowserTab) -> List<Text> {
+  var shown = List<Text>()
+  for number in 1..=tab.count(css("[name=step]")) {
+    tab.click("Step {number}")
+    clutter = tab.texts(css("label:has([name=clutter]:checked)"))[0]
+    lengths = "{tab.value("Rise")} {tab.value("Tread")}"
+    shown.push(if clutter == "Nothing" { lengths } else { "{lengths} {clutter}" })
+  }
+
+  shown + ["{tab.value("Last rise")} {tab.value("Doormat")}"]
+}
+
+pub const first_layout: List<Text> = ["20 24", "20 24", "20 24", "20 24", "20 24", "20 44"]
+
 // Saves a layout as another window would.
 pub fn save_layout(tab: BrowserTab, layout: Layout) {
   tab.store(:local, "your_stairs", json.encode(Draft { layout }))
@@ -34,7 +55,7 @@ pub fn set_sliders(tab: BrowserTab, length: Int, stiffness: Int, arch: Int, flic
   tab.type("Flick", "{flick}")
 }
 
-pub fn sliders(tab: BrowserTab) -> List<Text> { tab.texts(css(".slider b")) }
+pub fn sliders(tab: BrowserTab) -> List<Text> { tab.texts(css(".controls .slider b")) }
 
 // Waits for the walk to end, and gives the headline.
 pub fn verdict(tab: BrowserTab) -> Text {

@@ -56,7 +56,9 @@ pub view VerdictCard(walk: Walk) {
     </div>
     if verdict is not :home(_) and game.tries.count(it => it.outcome != :home) >= misses_for_hint {
       if game.course is :house(house) {
-        <button class="link" on.click={game.choose(house.hint())}>"Set up a throw that works"</button>
+        <button class="link" on.click={game.choose(house.hint())}>
+          "Set up a throw that works"
+        </button>
       }
     }
   </div>

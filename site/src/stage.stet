@@ -16,7 +16,10 @@ const longest_gap_ms = 100.0
 var eye: Camera? = none
 
 fn camera_goal(size: Vector) -> Camera {
-  if game.shows_whole_staircase { return camera.whole(game.stairs, game.shown_coils(), size) }
+  if game.shows_whole_staircase or game.is_editing {
+    return camera.whole(game.stairs, game.shown_coils(), size)
+  }
+
   if game.run is none { return camera.close_on(vector(-6.0, 4.0), size) }
   coils = game.shown_coils()
   middle = vector(coils.sum(coil => coil.center.x), coils.sum(coil => coil.center.y))
@@ -71,6 +74,9 @@ pub view Stage() {
     aria-label="The spring on the stairs"
     on.mount={await animate(element)}
   ></canvas>
+
+  // These would be in the way of a click on a step.
+  if game.is_editing { return }
   if can_grab() and @eye is some(eye) { <div class="overlay"><Handle camera={eye}/></div> }
   <button class="small zoom" on.click={game.toggle_view()}>
     if game.shows_whole_staircase {

@@ -6,7 +6,11 @@ pub const top_step_width = 60
 pub const floor_width = 200
 pub const doormat_thickness = 2
 
-const least_rise = 14
+pub const least_rise = 14
+pub const most_rise = 28
+pub const least_tread = 22
+pub const most_tread = 28
+
 const book_width = 19
 pub const book_thickness = 3
 const slipper_heel_width = 15
@@ -23,8 +27,8 @@ pub table Material | grip: F64 | softness: F64 {
 pub type Clutter = nothing | book | books | slipper
 pub Clutter is Json
 
-pub type Rise = Int where least_rise <= it <= 28
-pub type Tread = Int where 22 <= it <= 28
+pub type Rise = Int where least_rise <= it <= most_rise
+pub type Tread = Int where least_tread <= it <= most_tread
 
 // `rise` is how far the step lies below the one before it.
 pub data Step { rise: Rise, tread: Tread, clutter: Clutter = :nothing }

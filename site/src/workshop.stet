@@ -1,6 +1,42 @@
-// The layout of Your stairs, which the browser keeps and its windows share.
+// The layout of Your stairs, which the browser keeps and its windows share, and the step that's
+// picked in this one.
 import storage
-import ./draft { Draft }
+import ./draft { Draft, Slide }
+import ./layout { Edit, fewest_steps, most_steps }
 
 live saved = storage.slot("your_stairs", Draft())
 pub live layout = @saved.value.layout
+pub live can_undo = not @saved.value.earlier.is_empty()
+pub live can_add = @layout.steps.size < most_steps
+pub live can_remove = @layout.steps.size > fewest_steps
+
+// If the step that was asked for has gone, the last one is picked.
+var asked_for = 1
+pub live picked = min(@asked_for, @layout.steps.size)
+
+var slide: Slide? = none
+
+pub fn pick(step: Int) { @asked_for = step }
+
+pub fn apply(change: Edit) { @saved.change(draft => draft.apply(change)) }
+
+pub fn undo() { @saved.change(draft => draft.undo()) }
+
+// A slider's moves are one edit, until it's let go.
+pub fn move_slider(change: Edit) {
+  so_far = @slide
+  @slide = @saved.change(draft => draft.slide(change, so_far))
+}
+
+pub fn release_slider() { @slide = none }
+
+pub fn add_step() {
+  copied = @picked
+  apply(:add(copied))
+  pick(copied + 1)
+}
+
+pub fn remove_step() {
+  apply(:remove(@picked))
+  pick(@picked)
+}
