@@ -140,6 +140,7 @@ legend, .footfalls h2 {
 
 /* The padding leaves room for focus rings, which scrolling would cut off. */
 .editing aside { margin: -0.25rem; padding: 0.25rem; overflow-y: auto }
+.editing canvas { cursor: pointer }
 .editing .blurb { display: none }
 .editing .footfalls { flex: none; min-height: 0 }
 .editing .editor { padding-bottom: 0.75rem; border-bottom: 1px solid var(--line) }

@@ -1,9 +1,14 @@
 import json
 import test_tabs { BrowserTab, css, role, wait }
+import ./camera
 import ./draft { Draft }
 import ./helpers {
-  first_layout, layout_shown, let_go, open_editor, open_game, open_your_stairs, set_sliders, ticked,
+  color_in_hall, first_layout, layout_shown, stage_size, let_go, open_editor, open_game,
+  open_your_stairs, set_sliders, ticked,
 }
+import ./houses { House }
+import ./layout { edited }
+import ./plane { vector }
 
 with test_tabs
 
@@ -110,6 +115,37 @@ test "the keyboard picks a step and edits it, and each press is one edit" {
   expect tab.is_checked("Step 3") and tab.value("Rise") == "18"
   tab.click("Undo")
   expect layout_shown(tab)[2] == "19 24"
+}
+
+test "a click or a key picks a step, and the picture highlights it and follows its edits" {
+  set_time_limit(2m)
+  tab = open_editor()
+  tab.resize(each(1280, 360), 700)
+  wait(3s)
+  stairs = House.first_flight.stairs()
+  wide = camera.whole(stairs, [], stage_size(tab))
+  middles = List.filled_by(5, i => vector(12.0 + 24.0 * F64(i), -19.6 - 20.0 * F64(i)))
+  yellow = (255, 210, 62)
+  for i in reverse 0..5 {
+    pixel = wide.to_pixels(middles[i])
+    tab.point_at(css("canvas"), pixel.x, pixel.y)
+    tab.pointer_down()
+    tab.pointer_up()
+    wait(200ms)
+    expect tab.is_checked("Step {i + 1}")
+    expect middles.filter(it => color_in_hall(tab, wide, it) == yellow) == [middles[i]]
+  }
+
+  // W would go close up, but the editor keeps all of the staircase in the picture.
+  tab.press_in("Step 1", "right")
+  tab.press("w")
+  tab.type("Rise", "28")
+  wait(3s)
+  taller = camera.whole(edited(stairs, :rise(2, 28)), [], stage_size(tab))
+  expect color_in_hall(tab, taller, vector(36.0, -47.6)) == yellow
+  tab.click("Done")
+  wait(3s)
+  expect color_in_hall(tab, taller, vector(36.0, -47.6)) != yellow
 }
 
 // The places are shares of the slider's width. Gives the width that it showed at each.

@@ -7,8 +7,10 @@ import ./game
 import ./handle { Handle }
 import ./paint/guide
 import ./paint/marks { Marks }
+import ./paint/picking
 import ./paint/scene { Scene }
 import ./plane { Vector, vector }
+import ./workshop
 
 // A hidden tab gets no frames, so a long gap counts as a short one.
 const longest_gap_ms = 100.0
@@ -41,6 +43,7 @@ fn scene_from(camera: Camera) -> Scene {
     camera,
     density: min(window.device_pixel_ratio, 2.0),
     course: game.course,
+    picked: if game.is_editing { workshop.picked } else { none },
     coils: game.shown_coils(),
     guide: if can_grab() { guide.toward(game.poses, game.throw.arch) } else { none },
     marks: if game.run is some(run) { marks.left_by(run, game.shown_frame()) } else { Marks {} },
@@ -68,11 +71,17 @@ fn animate(canvas: HTMLCanvasElement) {
   }
 }
 
+fn pick_step(pixel: Vector) {
+  camera = @eye else return
+  if picking.step_at(game.stairs, camera.to_hall(pixel)) is some(step) { workshop.pick(step) }
+}
+
 pub view Stage() {
   <canvas
     role="img"
     aria-label="The spring on the stairs"
     on.mount={await animate(element)}
+    on.click={if game.is_editing { pick_step(vector(event.x, event.y)) }}
   ></canvas>
 
   // These would be in the way of a click on a step.

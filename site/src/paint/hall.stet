@@ -1,6 +1,7 @@
 // The room around the stairs. Nothing here touches the spring.
 import ./brush { Pen, depth, disc, line, oval, panel, polygon }
 import ./clutter
+import ./picking
 import ./staircase { beyond, far, near }
 import ../course { Course }
 import ../plane { Vector, vector }
@@ -16,7 +17,7 @@ table Decor | wall: Str | stripe: Str | paneling: Str | door: Str {
   mint      | "#dcefe4" | "#cfe7da"   | "#573a56"     | "#d9772f"
 }
 
-pub fn paint(pen: Pen, course: Course) {
+pub fn paint(pen: Pen, course: Course, picked: Int?) {
   decor = if course is :house(house) { Decor.all[Int(house)] } else { Decor.mint }
   stairs = course.stairs()
   treads = stairs.treads()
@@ -28,6 +29,7 @@ pub fn paint(pen: Pen, course: Course) {
   paint_door(pen, skirting + vector(8.0, 0.0), decor)
   staircase.paint(pen, treads, decor.paneling)
   paint_moldings(pen, treads)
+  if picked is some(step) { picking.paint(pen, stairs, step) }
   paint_plant(pen, skirting + vector(100.0, -2.0))
   paint_cat(pen, vector(-47.0, 0.0) + depth * 10.0)
   clutter.paint(pen, stairs.surfaces(), treads)

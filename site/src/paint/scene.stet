@@ -15,6 +15,8 @@ pub data Scene {
   camera: Camera,
   density: F64,
   course: Course,
+  // The step that the editor is on.
+  picked: Int?,
   coils: List<Coil>,
   guide: Guide?,
   marks: Marks,
@@ -25,7 +27,7 @@ pub data Scene {
 pub fn Scene.paint(self, pen: Pen) {
   @fit(pen.canvas)
   brush.look_through(pen, @camera, @density)
-  hall.paint(pen, @course)
+  hall.paint(pen, @course, @picked)
   if @guide is some(guide) { guide.paint(pen) }
   @marks.paint_traces(pen, @camera)
   coils.paint(pen, @coils)
