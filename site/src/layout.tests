@@ -1,7 +1,42 @@
+import random
 import ./houses { House }
 
 pub fn layout_of(steps: List<Step>, last_rise: Rise, doormat_width: Int) -> Layout {
   Staircase { steps, last_rise, doormat_width }
+}
+
+// A layout whose first `upper` steps are alike, and so are its other `lower`. The pairs are a rise
+// and a tread.
+pub fn two_flights(upper: Int, first: (Int, Int), lower: Int, second: (Int, Int)) -> Layout {
+  steps = List.filled(upper, Step { rise: first.0, tread: first.1 })
+    + List.filled(lower, Step { rise: second.0, tread: second.1 })
+  layout_of(steps, second.0, 30)
+}
+
+// The shortest, the tallest, the widest, and those that bulge and sag the most.
+pub fn extremes() -> List<Layout> {
+  shallow = (14, 28)
+  steep = (28, 22)
+  [
+    two_flights(1, shallow, 1, shallow),
+    two_flights(1, steep, 1, steep),
+    two_flights(6, steep, 6, steep),
+    edited(two_flights(6, shallow, 6, shallow), :doormat(60)),
+    two_flights(6, shallow, 6, steep),
+    two_flights(6, steep, 6, shallow),
+    two_flights(6, (14, 22), 6, (14, 22)),
+  ]
+}
+
+// These are spread evenly over all the layouts.
+pub fn drawn_layout(seed: u64) -> Layout {
+  var rng = random.new(seed), steps = List<Step>()
+  for _ in 0..2 + rng.below(11) {
+    (rise, tread) = (14 + rng.below(15), 22 + rng.below(7))
+    steps.push(Step { rise, tread, clutter: Clutter.all[rng.below(4)] })
+  }
+
+  layout_of(steps, 14 + rng.below(15), 30 + rng.below(31))
 }
 
 test "each of the six is a layout" { expect Layout.of(each(House.all).stairs()) is not none }

@@ -2,7 +2,8 @@
 import ./brush { Pen, depth, disc, line, oval, panel, polygon }
 import ./clutter
 import ./picking
-import ./staircase { beyond, far, near }
+import ./staircase { beyond, far, height_along, near, rail_over }
+import ../camera { Camera }
 import ../course { Course }
 import ../plane { Vector, vector }
 import ../stairs { Surface }
@@ -17,17 +18,28 @@ table Decor | wall: Str | stripe: Str | paneling: Str | door: Str {
   mint      | "#dcefe4" | "#cfe7da"   | "#573a56"     | "#d9772f"
 }
 
-pub fn paint(pen: Pen, course: Course, picked: Int?) {
+const usual_picture_place = vector(88.0, 0.0)
+const picture_size = vector(30.0, 23.0)
+const door_size = vector(66.0, 134.0)
+
+// The bare wall that's left round the picture.
+const picture_margin = 6.0
+
+pub fn paint(pen: Pen, camera: Camera, course: Course, picked: Int?) {
   decor = if course is :house(house) { Decor.all[Int(house)] } else { Decor.mint }
   stairs = course.stairs()
   treads = stairs.treads()
-  floor = treads[stairs.floor_step()]
-  skirting = vector(F64(floor.left), F64(floor.height)) + depth * far
+  skirting = skirting_below(treads)
+  (left_edge, right_edge) = (camera.to_hall(vector(0.0, 0.0)).x, camera.to_hall(camera.size).x)
 
-  paint_wall(pen, decor, skirting.y)
-  paint_picture(pen, vector(88.0, 0.0), decor)
-  paint_door(pen, skirting + vector(8.0, 0.0), decor)
-  staircase.paint(pen, treads, decor.paneling)
+  paint_wall(pen, decor, skirting.y, left_edge, right_edge)
+  paint_picture(
+    pen,
+    if course is :own(_) { picture_place(treads) } else { usual_picture_place },
+    decor,
+  )
+  paint_door(pen, door_place(treads), decor)
+  staircase.paint(pen, treads, decor.paneling, left_edge)
   paint_moldings(pen, treads)
   if picked is some(step) { picking.paint(pen, stairs, step) }
   paint_plant(pen, skirting + vector(100.0, -2.0))
@@ -35,10 +47,32 @@ pub fn paint(pen: Pen, course: Course, picked: Int?) {
   clutter.paint(pen, stairs.surfaces(), treads)
 }
 
-fn paint_wall(pen: Pen, decor: Decor, floor: F64) {
+// Where the stairs, the floor and the wall all meet.
+fn skirting_below(treads: [Surface]) -> Vector {
+  floor = treads[treads.size - 1]
+  vector(F64(floor.left), F64(floor.height)) + depth * far
+}
+
+fn door_place(treads: [Surface]) -> Vector { skirting_below(treads) + vector(8.0, 0.0) }
+
+// The picture moves along until the rail passes below it. If the door is there, as it is at the
+// foot of a short staircase, the picture hangs beyond that, over the plant.
+fn picture_place(treads: [Surface]) -> Vector {
+  (rail, door) = (rail_over(treads), door_place(treads))
+  var place = usual_picture_place
+  while height_along(rail, place.x) > place.y - picture_margin { place.x += 1.0 }
+
+  is_clear = place.x + picture_size.x + picture_margin <= door.x
+    or place.y - picture_margin >= door.y + door_size.y
+  if is_clear { place } else { door + vector(door_size.x + 11.0, 68.0) }
+}
+
+fn paint_wall(pen: Pen, decor: Decor, floor: F64, left_edge: F64, right_edge: F64) {
   panel(pen, decor.wall, vector(-beyond, -beyond), 2.0 * beyond, 2.0 * beyond)
-  for i in -20..40 {
-    panel(pen, decor.stripe, vector(F64(i) * 16.0, -beyond), 6.0, 2.0 * beyond)
+  var stripe = (max(left_edge, -beyond) / 16.0).floor() * 16.0
+  while stripe < min(right_edge, beyond) {
+    panel(pen, decor.stripe, vector(stripe, -beyond), 6.0, 2.0 * beyond)
+    stripe += 16.0
   }
 
   panel(pen, "#fbf5e8", vector(0.0, floor - 1.0), beyond, 9.0)
@@ -47,8 +81,8 @@ fn paint_wall(pen: Pen, decor: Decor, floor: F64) {
 
 // A small landscape in a frame.
 fn paint_picture(pen: Pen, at: Vector, decor: Decor) {
-  panel(pen, "#00000018", at + vector(-0.8, -1.0), 30.0, 23.0)
-  panel(pen, "#b98a4a", at, 30.0, 23.0, rounding: 0.6)
+  panel(pen, "#00000018", at + vector(-0.8, -1.0), picture_size.x, picture_size.y)
+  panel(pen, "#b98a4a", at, picture_size.x, picture_size.y, rounding: 0.6)
   panel(pen, "#fbf5e8", at + vector(1.5, 1.5), 27.0, 20.0)
   panel(pen, "#bcdde6", at + vector(4.0, 4.0), 22.0, 15.0)
   disc(pen, "#f3c65e", at + vector(20.5, 14.5), 2.3)
@@ -60,7 +94,7 @@ fn paint_picture(pen: Pen, at: Vector, decor: Decor) {
 }
 
 fn paint_door(pen: Pen, at: Vector, decor: Decor) {
-  panel(pen, "#fbf5e8", at, 66.0, 134.0, rounding: 1.0)
+  panel(pen, "#fbf5e8", at, door_size.x, door_size.y, rounding: 1.0)
   panel(pen, decor.door, at + vector(4.0, 0.0), 58.0, 130.0)
   for x in [11.0, 36.0] {
     panel(pen, "#00000020", at + vector(x, 10.0), 19.0, 38.0, rounding: 1.0)

@@ -27,7 +27,7 @@ pub data Scene {
 pub fn Scene.paint(self, pen: Pen) {
   @fit(pen.canvas)
   brush.look_through(pen, @camera, @density)
-  hall.paint(pen, @course, @picked)
+  hall.paint(pen, @camera, @course, @picked)
   if @guide is some(guide) { guide.paint(pen) }
   @marks.paint_traces(pen, @camera)
   coils.paint(pen, @coils)

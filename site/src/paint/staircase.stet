@@ -8,14 +8,19 @@ pub const near = -15.0
 pub const far = 22.0
 
 // Further than any camera sees.
-pub const beyond = 900.0
+pub const beyond = 4000.0
 
 const board_thickness = 2.4
 const rail_height = 62.0
+
+// The rail bends if it would otherwise be this much too high or too low over some step.
+const rail_leeway = 12.0
+
 const cream = "#fbf5e8"
 
-pub fn paint(pen: Pen, treads: [Surface], paneling: Str) {
-  paint_banister(pen, treads[..treads.size - 1])
+// `left_edge` is how far to the left the picture goes.
+pub fn paint(pen: Pen, treads: [Surface], paneling: Str, left_edge: F64) {
+  paint_banister(pen, treads, left_edge)
   for i, tread in reverse treads {
     left = if i == 0 { -beyond } else { F64(tread.left) }
     right = if i == treads.size - 1 { beyond } else { F64(tread.right) }
@@ -46,28 +51,47 @@ fn paint_riser(pen: Pen, nose: Vector, foot: F64) {
   face(pen, "#8f5c2e", nose, nose - vector(0.0, board_thickness), near, far)
 }
 
-fn paint_banister(pen: Pen, treads: [Surface]) {
-  (top, bottom) = (treads[0], treads[treads.size - 1])
-  behind = depth * (far - 2.0)
-  rail_start = nose(top) + vector(-6.0, rail_height) + behind
-  rail_end = nose(bottom) + vector(-6.0, rail_height) + behind
-  for tread in treads {
-    foot = nose(tread) + vector(-6.0, 0.0) + behind
-    share = (foot.x - rail_start.x) / (rail_end.x - rail_start.x)
-    paint_baluster(pen, foot, rail_start.mix(rail_end, share).y)
+fn baluster_foot(tread: Surface) -> Vector { nose(tread) + vector(-6.0, 0.0) + depth * (far - 2.0) }
+
+// The handrail's two ends, and any bends between them.
+pub fn rail_over(treads: [Surface]) -> List<Vector> {
+  straighten(treads[..treads.size - 1].map(it => baluster_foot(it) + vector(0.0, rail_height)))
+}
+
+// Leaves out the points that a straight line passes near enough.
+fn straighten(points: [Vector]) -> List<Vector> {
+  ends = [points[0], points[points.size - 1]]
+  gaps = points.map(point => (height_along(ends, point.x) - point.y).abs())
+  widest = gaps.max() else panic("a rail has ends")
+  if widest <= rail_leeway { return ends }
+  bend = gaps.find(widest) else panic("the widest is one of them")
+  straighten(points[..bend + 1]) + straighten(points[bend..])[1..]
+}
+
+// Past either end of the rail, this goes on in a straight line.
+pub fn height_along(rail: [Vector], x: F64) -> F64 {
+  stretch = rail[1..rail.size - 1].count(bend => bend.x < x)
+  (from, to) = (rail[stretch], rail[stretch + 1])
+  from.mix(to, (x - from.x) / (to.x - from.x)).y
+}
+
+fn paint_banister(pen: Pen, treads: [Surface], left_edge: F64) {
+  rail = rail_over(treads)
+  (rail_start, rail_end) = (rail[0], rail[rail.size - 1])
+  for tread in treads[..treads.size - 1] {
+    foot = baluster_foot(tread)
+    paint_baluster(pen, foot, height_along(rail, foot.x))
   }
 
-  for i in 1..12 {
-    foot = rail_start - vector(24.0 * F64(i), rail_height)
+  var foot = baluster_foot(treads[0])
+  while foot.x > left_edge {
+    foot.x -= 24.0
     paint_baluster(pen, foot, rail_start.y)
   }
 
-  line(pen, "#7d4c26", 3.4, [rail_start - vector(beyond, 0.0), rail_start, rail_end])
-  line(pen, "#a9713c", 1.0, [
-    rail_start + vector(-beyond, 0.8),
-    rail_start + vector(0.4, 0.8),
-    rail_end + vector(0.4, 0.8),
-  ])
+  whole_rail = [rail_start - vector(beyond, 0.0)] + rail
+  line(pen, "#7d4c26", 3.4, whole_rail)
+  line(pen, "#a9713c", 1.0, whole_rail.map(point => point + vector(0.4, 0.8)))
   disc(pen, "#7d4c26", rail_end, 3.6)
   disc(pen, "#a9713c", rail_end + vector(0.8, 1.0), 1.6)
 }
