@@ -40,6 +40,7 @@ h1 { margin: 0; font-size: 1.65rem; white-space: nowrap }
 }
 
 .stage { position: relative }
+.picker { display: contents }
 
 .stage canvas {
   position: absolute;

@@ -71,19 +71,17 @@ fn animate(canvas: HTMLCanvasElement) {
   }
 }
 
-fn pick_step(pixel: Vector) {
-  camera = @eye else return
+fn pick_step(click: PointerEvent) {
+  (some(camera), some(canvas)) = (@eye, page.rect(".stage canvas")) else return
+  pixel = vector(click.client_x - canvas.x, click.client_y - canvas.y)
   if picking.step_at(game.stairs, camera.to_hall(pixel)) is some(step) { workshop.pick(step) }
 }
 
 pub view Stage() {
-  <canvas
-    role="img"
-    aria-label="The spring on the stairs"
-    on.mount={await animate(element)}
-    on.click={if game.is_editing { pick_step(vector(event.x, event.y)) }}
-  ></canvas>
-
+  // The editor's row of numbers does the same for the keyboard.
+  <div class="picker" role="presentation" on.click={if game.is_editing { pick_step(event) }}>
+    <canvas role="img" aria-label="The spring on the stairs" on.mount={await animate(element)}></canvas>
+  </div>
   // These would be in the way of a click on a step.
   if game.is_editing { return }
   if can_grab() and @eye is some(eye) { <div class="overlay"><Handle camera={eye}/></div> }
