@@ -94,7 +94,7 @@ h1 { margin: 0; font-size: 1.65rem; white-space: nowrap }
   background: #33291f;
 }
 
-.tip.ahead { inset: 2.2rem auto auto 7rem; max-width: 8rem; border-radius: 2px 10px 10px }
+.tip.ahead { inset: 2.9rem auto auto 7rem; max-width: 8rem; border-radius: 2px 10px 10px }
 
 @keyframes beckon {
   from { box-shadow: 0 0 0 0 #2f6fde99 }
@@ -140,7 +140,7 @@ legend, .footfalls h2 {
 .tools > button { flex: auto }
 
 /* The padding leaves room for focus rings, which scrolling would cut off. */
-.editing aside { margin: -0.25rem; padding: 0.25rem; overflow-y: auto }
+.editing aside { position: relative; margin: -0.25rem; padding: 0.25rem; overflow-y: auto }
 .editing canvas { cursor: pointer }
 .editing .blurb { display: none }
 .editing .footfalls { flex: none; min-height: 0 }
@@ -170,7 +170,7 @@ legend, .footfalls h2 {
 
 .footfalls { display: flex; flex-direction: column; min-height: 5rem }
 .footfalls p { margin: 0 }
-.footfalls ol { margin: 0; padding: 0; overflow-y: auto }
+.footfalls ol { position: relative; margin: 0; padding: 0; overflow-y: auto }
 
 .footfalls li {
   display: flex;

@@ -1,9 +1,11 @@
 // Reads the flag's label back from the canvas, and checks that a player can see all of it.
+import page { Rect }
 import test_tabs { BoundingBox, BrowserTab, css, wait }
 import ./camera { Camera }
 import ./hand { Throw }
-import ./helpers { let_go, open_game, set_sliders, stage_size }
+import ./helpers { let_go, open_game, open_your_stairs, save_layout, set_sliders, stage_size }
 import ./houses { House }
+import ./layout { two_flights }
 import ./plane { Vector, vector }
 import ./run { Run, finished, throw_of }
 
@@ -149,5 +151,47 @@ test "the tallest card doesn't hide the flag" {
     tab.resize(width, height)
     wait(200ms)
     expect_flag_in_sight(tab, wide_view(tab, house, run), run)
+  }
+}
+
+// The first bulges out under the card, and the second is so tall that it starts under the button.
+test "on Your stairs, the picture backs away to keep the flag in sight" {
+  set_time_limit(4m)
+  (layout, throw) = each(
+    (two_flights(6, (14, 28), 6, (28, 22)), throw_of(60, 8, 85, 60)),
+    (two_flights(6, (28, 22), 6, (28, 22)), throw_of(44, 5, 20, 45)),
+  )
+  tab = open_your_stairs()
+  save_layout(tab, layout)
+  set_sliders(tab, throw.design.length, throw.design.stiffness, throw.arch, throw.flick)
+  _ = let_go(tab)
+  run = finished(layout, throw)
+  for (width, height) in [(360, 700), (800, 360), (1130, 650)] {
+    tab.resize(width, height)
+    wait(3s)
+    canvas = tab.bounding_box(css("canvas"))
+    covers = tab.bounding_boxes(css(".verdict, .zoom")).map(it => Rect {
+      x: it.x - canvas.x,
+      y: it.y - canvas.y,
+      width: it.width,
+      height: it.height,
+    })
+
+    wide = camera.whole(layout, run.coils_at(F64(run.last_frame())), stage_size(tab))
+    expect_flag_in_sight(tab, wide.clear_of(covers, layout), run)
+  }
+}
+
+test "the tip on the spring is whole, and clear of the button, on the tallest layout" {
+  set_time_limit(2m)
+  tab = open_your_stairs()
+  save_layout(tab, two_flights(6, (28, 22), 6, (28, 22)))
+  for (width, height) in [(360, 700), (1280, 800)] {
+    tab.resize(width, height)
+    wait(3s)
+    (tip, canvas) = (tab.bounding_box(css(".tip")), tab.bounding_box(css("canvas")))
+    expect tip.x >= canvas.x
+      and tip.y >= canvas.y
+      and not tip.overlaps(tab.bounding_box(css(".zoom")))
   }
 }

@@ -3,8 +3,17 @@ import ./camera { Camera }
 import ./game
 import ./plane { Vector, vector }
 
-// With fewer pixels than this to the left of the spring, its tip goes on the right.
-const room_for_tip = 112.0
+// The tip takes this many pixels to the left of the spring and above it, and the view's button
+// takes this many in the corner.
+const room_for_tip = vector(112.0, 80.0)
+const room_for_button = vector(128.0, 44.0)
+
+// If it doesn't fit, it goes on the right.
+fn tip_fits(at: Vector) -> Bool {
+  corner = at - room_for_tip
+  corner.x >= 0.0
+    and corner.y >= (if corner.x < room_for_button.x { room_for_button.y } else { 0.0 })
+}
 
 fn pixel_of(event: PointerEvent) -> Vector { vector(event.client_x, event.client_y) }
 
@@ -25,7 +34,7 @@ pub view Handle(camera: Camera) {
     on.pointerup={game.flick(event.id, pixel_of(event), event.time_stamp)}
     on.pointercancel={if game.drag?.pointer == event.id { game.drop() }}
   >
-    <span class="tip" class.ahead={at.x < room_for_tip}>
+    <span class="tip" class.ahead={not tip_fits(at)}>
       if game.drag is some(drag) { "Arch {drag.arch()}%" } else { "Drag the top over, and flick" }
     </span>
   </div>

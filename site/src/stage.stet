@@ -19,7 +19,8 @@ var eye: Camera? = none
 
 fn camera_goal(size: Vector) -> Camera {
   if game.shows_whole_staircase or game.is_editing {
-    return camera.whole(game.stairs, game.shown_coils(), size)
+    wide = camera.whole(game.stairs, game.shown_coils(), size)
+    return if game.course is :own(_) { wide.clear_of(covers(), game.stairs) } else { wide }
   }
 
   if game.run is none { return camera.close_on(vector(-6.0, 4.0), size) }

@@ -49,12 +49,12 @@ fn place_label(foot: Vector, width: F64, camera: Camera, covers: [Rect], badges:
   )
   pole = flagpole * camera.scale
   lifts = [pole, short_pole, 2.0 * pole, -short_pole - label_height, -pole - label_height]
-  places = lifts.flat_map(lift => lefts.map(x => Rect {
-    x,
-    y: foot.y - lift - label_height,
-    width,
-    height: label_height,
-  }))
+
+  // A long staircase in a small picture has a whole row of badges to clear.
+  taller = List.filled_by(16, i => F64(i + 2) * short_pole)
+  places = (lifts + taller + taller.map(lift => -lift - label_height)).flat_map(
+    lift => lefts.map(x => Rect { x, y: foot.y - lift - label_height, width, height: label_height })
+  )
 
   places.min_by(place => {
     is_cut_off = place.y < 0.0 or place.y + label_height > camera.size.y
