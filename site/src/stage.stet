@@ -81,8 +81,13 @@ fn pick_step(click: PointerEvent) {
 pub view Stage() {
   // The editor's row of numbers does the same for the keyboard.
   <div class="picker" role="presentation" on.click={if game.is_editing { pick_step(event) }}>
-    <canvas role="img" aria-label="The spring on the stairs" on.mount={await animate(element)}></canvas>
+    <canvas
+      role="img"
+      aria-label="The spring on the stairs"
+      on.mount={await animate(element)}
+    ></canvas>
   </div>
+
   // These would be in the way of a click on a step.
   if game.is_editing { return }
   if can_grab() and @eye is some(eye) { <div class="overlay"><Handle camera={eye}/></div> }

@@ -16,7 +16,7 @@ fn square(middle: Vector, radius: F64) -> Rect {
   Rect { x: middle.x - radius, y: middle.y - radius, width: 2.0 * radius, height: 2.0 * radius }
 }
 
-// A walk strides to the middle of each step in turn, and stalls there.
+// A walk comes down on the middle of each step in turn, and stalls there. Every other one is a hop.
 fn expect_all_in_sight(layout: Layout) {
   contacts = layout.treads().map(surface => {
     x = if surface.step == 0 { -8.0 } else { F64(surface.left) + 12.0 }
@@ -28,7 +28,11 @@ fn expect_all_in_sight(layout: Layout) {
     covers: List<Rect> = if has_card { [button, card] } else { [button] }
     wide = camera.whole(layout, [], vector(width, height)).clear_of(covers, layout)
     for i, contact in contacts {
-      footfalls = contacts[1..i + 1].map(it => Footfall { contact: it, gait: :hop })
+      footfalls = contacts[1..i + 1].map(it => Footfall {
+        contact: it,
+        gait: if it.surface.step % 2 == 0 { :hop } else { :stride(1) },
+      })
+
       badges = Marks { footfalls }.badge_boxes(wide)
       foot = wide.to_pixels(vector(contact.x, F64(contact.surface.height)))
       label = place_label(foot, 188.0, wide, covers, badges)

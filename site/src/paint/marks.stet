@@ -8,7 +8,7 @@ import ../camera { Camera }
 import ../coil { Coil, radius }
 import ../plane { Vector, vector }
 import ../run { Run }
-import ../walk { Contact, Footfall, Verdict }
+import ../walk { Contact, Footfall, Gait, Verdict }
 
 const red = "#d8432f"
 const blue = "#2f6fde"
@@ -44,8 +44,8 @@ pub fn left_by(run: Run, frame: Int) -> Marks {
 // These go behind the spring.
 pub fn Marks.paint_traces(self, pen: Pen, camera: Camera) {
   badge_radius = badge_radius_for(camera)
-  for footfall in @footfalls { paint_footfall(pen, footfall, badge_radius) }
-  for contact in @trailings { paint_trailing(pen, contact, badge_radius) }
+  for contact in @footfalls.map(it => it.contact) + @trailings { paint_print(pen, contact) }
+  for badge in reverse @badges(badge_radius) { paint_badge(pen, badge, badge_radius) }
   for ghost in @ghosts { coils.paint_ghost(pen, ghost, 0.22) }
   pen.set_line_dash([0.1, 1.3])
   line(pen, red, 0.55, @tail_path)
@@ -56,12 +56,43 @@ pub fn Marks.paint_traces(self, pen: Pen, camera: Camera) {
 // The badges stop shrinking while their numbers can still be read.
 fn badge_radius_for(camera: Camera) -> F64 { max(3.4, 8.0 / camera.scale) }
 
+// It hangs on the paneling below a print. A trailing end's has no gait.
+data Badge { contact: Contact, gait: Gait?, center: Vector }
+
+// How much further a badge reaches to each side than up or down.
+fn stretch(gait: Gait?, size: F64) -> F64 {
+  if gait == :hop { size * 0.8 } else { 0.0 }
+}
+
+// From the lowest up. In a small picture they'd hide each other, so the higher of two that are too
+// close moves to the left, where there's always paneling.
+fn Marks.badges(self, size: F64) -> List<Badge> {
+  var badges = @footfalls.filter(it => it.gait != :start).map(it => badge_for(it.contact, it.gait))
+  badges += @trailings.map(it => badge_for(it, none))
+  badges.sort_by(it => it.center.y)
+  for i in 0..badges.size {
+    for lower in copy badges[..i] {
+      (rise, apart) = (badges[i].center.y - lower.center.y, 2.0 * size)
+      if rise >= apart { continue }
+      gap = (apart * apart - rise * rise).sqrt()
+        + stretch(lower.gait, size)
+        + stretch(badges[i].gait, size)
+      badges[i].center.x = min(badges[i].center.x, lower.center.x - gap)
+    }
+  }
+
+  badges
+}
+
+fn badge_for(contact: Contact, gait: Gait?) -> Badge {
+  Badge { contact, gait, center: spot(contact) + vector(0.0, depth.y * near - 9.0) }
+}
+
 // A square over the middle of each badge and dot, in pixels.
 pub fn Marks.badge_boxes(self, camera: Camera) -> List<Rect> {
   radius_in_pixels = badge_radius_for(camera) * camera.scale
-  contacts = @footfalls.filter(it => it.gait != :start).map(it => it.contact) + @trailings
-  contacts.map(contact => {
-    corner = camera.to_pixels(badge_center(contact)) - vector(radius_in_pixels, radius_in_pixels)
+  @badges(badge_radius_for(camera)).map(badge => {
+    corner = camera.to_pixels(badge.center) - vector(radius_in_pixels, radius_in_pixels)
     Rect { x: corner.x, y: corner.y, width: 2.0 * radius_in_pixels, height: 2.0 * radius_in_pixels }
   })
 }
@@ -76,29 +107,20 @@ fn paint_print(pen: Pen, landing: Contact) {
   oval(pen, "{color_of(landing)}70", spot(landing), radius + 0.6, (radius + 0.6) * depth.y)
 }
 
-// A print on the surface, with a badge on the paneling below it.
-fn paint_footfall(pen: Pen, footfall: Footfall, badge_radius: F64) {
-  Footfall { contact, gait } = footfall
-  color = color_of(contact)
-  paint_print(pen, contact)
-  if gait == :start { return }
-
-  badge = badge_center(contact)
-  line(pen, color, 0.4, [spot(contact), badge])
-  if gait is :stride(number) {
-    paint_stride_badge(pen, color, number, badge, badge_radius)
-  } else {
-    paint_hop_badge(pen, color, badge, badge_radius)
+fn paint_badge(pen: Pen, badge: Badge, size: F64) {
+  color = color_of(badge.contact)
+  line(pen, color, 0.4, [spot(badge.contact), badge.center])
+  match badge.gait {
+    some(:stride(number)) => paint_stride_badge(pen, color, number, badge.center, size)
+    some(_) => paint_hop_badge(pen, color, badge.center, size)
+    none => paint_dot(pen, color, badge.center, size)
   }
 }
 
-// It's neither a stride nor a hop, so it has a plain dot in place of a badge.
-fn paint_trailing(pen: Pen, contact: Contact, badge_radius: F64) {
-  paint_print(pen, contact)
-  dot = badge_center(contact)
-  line(pen, color_of(contact), 0.4, [spot(contact), dot])
-  disc(pen, "#ffffff", dot, badge_radius * 0.6)
-  disc(pen, color_of(contact), dot, badge_radius * 0.45)
+// A trailing end made neither a stride nor a hop, so it has a plain dot.
+fn paint_dot(pen: Pen, color: Str, center: Vector, size: F64) {
+  disc(pen, "#ffffff", center, size * 0.6)
+  disc(pen, color, center, size * 0.45)
 }
 
 fn paint_stride_badge(pen: Pen, color: Str, number: Int, center: Vector, size: F64) {
@@ -109,10 +131,8 @@ fn paint_stride_badge(pen: Pen, color: Str, number: Int, center: Vector, size: F
 
 // It's long and hollow where a stride's is round and solid, so they differ even when they're small.
 fn paint_hop_badge(pen: Pen, color: Str, center: Vector, size: F64) {
-  ends = [center - vector(size * 0.8, 0.0), center + vector(size * 0.8, 0.0)]
+  ends = [-1.0, 1.0].map(side => center + vector(side * stretch(:hop, size), 0.0))
   line(pen, color, size * 2.1, ends)
   line(pen, "#ffffff", size * 1.6, ends)
   lettering(pen, color, "hop", center, size * 1.2)
 }
-
-fn badge_center(contact: Contact) -> Vector { spot(contact) + vector(0.0, depth.y * near - 9.0) }
