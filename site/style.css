@@ -102,7 +102,7 @@ h1 { margin: 0; font-size: 1.65rem; white-space: nowrap }
 }
 
 @media (prefers-reduced-motion) {
-  .handle::before, .verdict { animation: none !important }
+  .handle::before, .verdict, .search-card { animation: none !important }
 }
 
 aside {
@@ -210,7 +210,7 @@ legend, .footfalls h2 {
 .hop.red { color: #d8432f }
 .hop.blue { color: #2f6fde }
 
-.verdict {
+.verdict, .search-card {
   --tone: #8a5a00;
   position: absolute;
   top: 1rem;
@@ -229,7 +229,12 @@ legend, .footfalls h2 {
 .verdict.home { --tone: #2f6b33 }
 .verdict.tumble { --tone: #8e2470 }
 .verdict h2 { margin: 0; font-size: 1.35rem; color: var(--tone) }
-.verdict p { margin: 0 }
+.verdict p, .search-card p { margin: 0 }
+
+.news { font-weight: 600 }
+.searching { display: flex; align-items: center; gap: 0.6rem; width: 100% }
+.searching span { flex: none; font-variant-numeric: tabular-nums }
+.searching progress { flex: 1; min-width: 0 }
 
 @keyframes arrive {
   from { opacity: 0; translate: 0 -0.5rem }
@@ -281,7 +286,7 @@ dialog h2 { margin: 0 }
   /* In a narrower picture the card would hide the flag's foot, so it goes underneath. */
   .stage { display: flex; flex-direction: column }
   .stage canvas { position: static; flex: 1 0 0; min-height: 0 }
-  .verdict { position: static; width: auto; margin-top: 0.75rem }
+  .verdict, .search-card { position: static; width: auto; margin-top: 0.75rem }
 }
 
 @media (max-width: 56rem) {
@@ -296,6 +301,6 @@ dialog h2 { margin: 0 }
   .editing .stage, .editing aside { display: contents }
   .editing canvas { position: sticky; top: 0; z-index: 2; order: -2 }
   .editing .editor { order: -1 }
-  .editing .verdict { margin-top: 0 }
+  .editing :is(.verdict, .search-card) { margin-top: 0 }
   :root:has(.editing) { scroll-padding-top: calc(min(24rem, 52dvh) + 0.5rem) }
 }

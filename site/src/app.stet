@@ -4,11 +4,12 @@ import widgets/tabs
 import widgets/tooltips
 import ./controls { Controls }
 import ./editor { Editor }
+import ./finder
 import ./game
 import ./help { HelpDialog }
 import ./keys
 import ./replay { Replay }
-import ./report { Footfalls, VerdictCard }
+import ./report { Footfalls, SearchNews, VerdictCard }
 import ./sound
 import ./speaker { BrowserSpeaker, Speaker }
 import ./stage { Stage }
@@ -37,7 +38,11 @@ view Page() {
         <div class="stage">
           <Stage/>
           <div role="status">
-            if game.is_over and game.walk is some(walk) { <VerdictCard walk={walk}/> }
+            if game.is_over and game.walk is some(walk) {
+              <VerdictCard walk={walk}/>
+            } else if finder.progress != :idle {
+              <div class="search-card"><SearchNews/></div>
+            }
           </div>
         </div>
         <Replay/>

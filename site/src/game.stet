@@ -2,6 +2,7 @@
 import storage
 import ./coil { Coil }
 import ./course { Course }
+import ./finder
 import ./gesture { Drag }
 import ./ground { Ground }
 import ./hand { Throw }
@@ -100,6 +101,7 @@ pub fn reset() {
 }
 
 pub fn visit(chosen: Course) {
+  finder.stop()
   reset()
   @course = chosen
   if chosen is :house(_) { @is_editing = false }
@@ -114,6 +116,7 @@ task follow_layout {
 }
 
 pub fn choose(chosen: Throw) {
+  finder.stop()
   reset()
   @throw = chosen
 }
@@ -132,6 +135,7 @@ pub fn let_go() {
 }
 
 fn begin_throw() {
+  finder.stop()
   @phase = :arching
   @shows_whole_staircase = false
 }

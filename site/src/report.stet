@@ -1,6 +1,8 @@
 // The list of footfalls, and the card that gives the verdict.
 import icons { Icon }
+import ./finder
 import ./game
+import ./search
 import ./walk { Footfall, Walk }
 import ./words
 
@@ -54,12 +56,48 @@ pub view VerdictCard(walk: Walk) {
         <button on.click={game.reset()}>"Try another spring"</button>
       }
     </div>
-    if verdict is not :home(_) and game.tries.count(it => it.outcome != :home) >= misses_for_hint {
-      if game.course is :house(house) {
-        <button class="link" on.click={game.choose(house.hint())}>
-          "Set up a throw that works"
-        </button>
-      }
+    if finder.progress != :idle {
+      <SearchNews/>
+    } else if verdict is not :home(_)
+        and game.tries.count(it => it.outcome != :home) >= misses_for_hint {
+      <Hint/>
     }
   </div>
+}
+
+view Hint() {
+  if game.course is :house(house) {
+    <button class="link" on.click={game.choose(house.hint())}>"Set up a throw that works"</button>
+  } else {
+    <button
+      class="link"
+      on.click={
+        finder.start()
+        Window.focus("stop-search")
+      }
+    >
+      "Find a throw that works"
+    </button>
+  }
+}
+
+pub view SearchNews() {
+  total = search.throws.size
+
+  match finder.progress {
+    :idle => return
+    :walking(done) => {
+      <div class="searching">
+        // A screen reader would read the whole card again at each new number.
+        <span aria-hidden="true">"Trying {done + 1} of {total}"</span>
+        <progress aria-label="Throws tried" max={total} value={done}></progress>
+        <button class="small" id="stop-search" on.click={finder.stop()}>"Stop"</button>
+      </div>
+    }
+    :found => <p class="news">
+      "Found a throw that gets home. It's on the sliders, so press Let go."
+    </p>
+    :none_got_home => <p class="news">"None of {total} throws got home."</p>
+    :unavailable => <p class="news">"The search couldn't start. Check your connection."</p>
+  }
 }

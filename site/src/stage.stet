@@ -31,10 +31,10 @@ fn camera_goal(size: Vector) -> Camera {
 
 fn can_grab() -> Bool { game.is_ready or game.drag is not none }
 
-// The verdict's card and the button for the view lie over the canvas, wherever the styles put them.
+// The cards and the button for the view lie over the canvas, wherever the styles put them.
 fn covers() -> List<Rect> {
   canvas = page.rect(".stage canvas") else return []
-  [".verdict", ".zoom"]
+  [".verdict", ".search-card", ".zoom"]
     .filter_map(selector => page.rect(selector))
     .map(it => Rect { ..it, x: it.x - canvas.x, y: it.y - canvas.y })
 }
