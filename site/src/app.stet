@@ -1,6 +1,7 @@
 // The page: a staircase to pick, the stage, and the controls beside it.
 import icons { Icon }
 import widgets/tabs
+import widgets/toasts
 import widgets/tooltips
 import ./controls { Controls }
 import ./editor { Editor }
@@ -10,12 +11,13 @@ import ./help { HelpDialog }
 import ./keys
 import ./replay { Replay }
 import ./report { Footfalls, SearchNews, VerdictCard }
+import ./sharing { BrowserCopier, Copier }
 import ./sound
 import ./speaker { BrowserSpeaker, Speaker }
 import ./stage { Stage }
 import ./tries { TriesDialog }
 
-with Speaker = BrowserSpeaker {}
+with Speaker = BrowserSpeaker {}, Copier = BrowserCopier {}
 
 view Page() {
   <div
@@ -55,11 +57,21 @@ view Page() {
         </aside>
       </tabs.Panel>
     </main>
+    <toasts.ToastList/>
     <tooltips.Tooltips/>
   </div>
 }
 
 view HouseTabs() {
+  live is_on_last = game.course is :own(_)
+
+  // On a phone the row scrolls, and a link or the card can lead to a tab that's past its end.
+  task show_last_tab {
+    run while @is_on_last
+
+    Window.scroll("houses", 10_000, 0)
+  }
+
   <tabs.Tabs
     id="houses"
     aria-label="Staircases"

@@ -5,6 +5,7 @@ import ./controls { Slider }
 import ./game
 import ./houses { House }
 import ./layout { narrowest_doormat, widest_doormat }
+import ./sharing { CopyButton, UncopiedLink }
 import ./stairs { Clutter, least_rise, least_tread, most_rise, most_tread }
 import ./workshop
 
@@ -34,7 +35,9 @@ pub view Editor() {
       <button class="small" disabled={not workshop.can_undo} on.click={workshop.undo()}>
         <Icon name={icons.undo_2}/>"Undo"
       </button>
+      <CopyButton/>
     </div>
+    <UncopiedLink/>
     if game.is_editing {
       <PickedStep/>
       <Bottom/>

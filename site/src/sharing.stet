@@ -1,0 +1,78 @@
+// Copying a link to Your stairs, and opening one.
+import browser
+import icons { Icon }
+import router
+import widgets/toasts
+import ./game
+import ./layout { Layout }
+import ./link
+import ./workshop
+
+// The clipboard is behind a port of our own, so that a test can refuse.
+pub port Copier {
+  write(text: Str) within 1m -> copied | refused
+}
+
+pub data BrowserCopier {}
+
+pub BrowserCopier is Copier {
+  fn write(self, text: Str) -> Copier.write {
+    if await Clipboard.write(text) { :copied } else { :refused }
+  }
+}
+
+// A link that the browser wouldn't copy, and the layout that it holds.
+var uncopied: (Layout, Text)? = none
+
+fn link_to(layout: Layout) -> Text {
+  "{window.origin}{router.url.cut('#').0.cut('?').0}#{link.write(layout)}"
+}
+
+task open_link {
+  restart on router.fragment()
+
+  if router.fragment().is_empty() { return }
+  if link.read(router.fragment()) is some(layout) {
+    workshop.apply(:replace(layout))
+    game.visit(:own(workshop.layout))
+  } else {
+    toasts.show("That link isn't a staircase.", kind: :error, duration: 0s)
+  }
+
+  // Otherwise a reload would open it again.
+  router.replace(Href.on_this_site(router.url.cut('#').0) else "/")
+}
+
+action copy_link() {
+  restart if running
+
+  layout = workshop.layout
+  address = link_to(layout)
+  if await Copier.write(address) is :copied {
+    @uncopied = none
+    toasts.show("Link copied.", kind: :success)
+  } else {
+    @uncopied = (layout, address)
+  }
+}
+
+pub view CopyButton() {
+  <button class="small" on.click={copy_link()}><Icon name={icons.link}/>"Copy link"</button>
+}
+
+// It goes when the layout changes, since it would then be a link to some other staircase.
+pub view UncopiedLink() {
+  if @uncopied is some((layout, address)) and layout == workshop.layout {
+    <label>
+      "This browser wouldn't copy the link, so here it is."
+      <input
+        readonly
+        value={address}
+        on.mount={
+          element.focus()
+          element.select()
+        }
+      />
+    </label>
+  }
+}
