@@ -64,6 +64,14 @@ test "How to play says what a hop is" {
   expect tab.has_text(css(".help"), "A hop is the end that made the last footfall")
 }
 
+test "How to play describes Your stairs" {
+  tab = open_tab("/")
+  tab.click("How to play")
+  for words in ["Edit stairs", "Undo", "one exact layout", "Find a throw that works", "Copy link"] {
+    expect tab.has_text(css(".help"), words)
+  }
+}
+
 test "the page fits a phone" {
   tab = open_game()
   tab.resize(360, 700)

@@ -35,6 +35,18 @@ pub view HelpDialog(on.close) {
       "the blue one at the top. When a walk is over, drag along it to go back to any moment."
     </p>
     <p>"With a bold enough throw, some springs will take the stairs two at a time."</p>
+    <h3>"Your stairs"</h3>
+    <p>
+      "The last tab is a staircase of your own. Press "<b>"Edit stairs"</b>", and pick a step in the "
+      "picture or by its number. Change its rise, its tread and what's on it, or add and remove "
+      "steps. "<b>"Undo"</b>" takes back the last 50 edits."
+    </p>
+    <p>
+      "Tries and the tick belong to one exact layout. Change anything and they start afresh, and "
+      "change it back and they return. After three misses, "<b>"Find a throw that works"</b>
+      " tries up to 100 throws for you, though some layouts beat them all. "<b>"Copy link"</b>
+      " gives you a link to the layout, to send to a friend."
+    </p>
     <shortcuts.Sheet commands={keys.commands}/>
   </dialog.Dialog>
 }
