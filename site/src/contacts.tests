@@ -1,10 +1,12 @@
 // Checks the recorded contacts of whole walks against the witness, at every tick of the motion.
 import ./hand { Throw }
 import ./houses { House }
+import ./layout { drawn_layout }
 import ./run { advance_by_ticks, finished, lively_throw, started, throw_of }
 import ./spring { Spring, ticks_a_second }
 import ./walk { Contact, End, Touch }
 import ./witness { Certainty, Place, Witness, is_upright_on }
+import ./stairs { Staircase }
 
 const ticks_in_a_fall = ticks_a_second / 6
 const touches: List<Touch> = [:landing(:head), :landing(:tail), :crash(:side), :crash(:fall)]
@@ -120,9 +122,9 @@ fn expect_true_finish(witness: Witness, spring: Spring, contacts: [Contact]) {
   }
 }
 
-fn expect_true_contacts(house: House, throw: Throw) {
-  var run = started(house.stairs(), throw)
-  var audit = Audit { witness: Witness(house.stairs()) }
+fn expect_true_contacts(stairs: Staircase, throw: Throw) {
+  var run = started(stairs, throw)
+  var audit = Audit { witness: Witness(stairs) }
   while not run.is_over {
     ticks = advance_by_ticks(edit run)
     audit.check_frame(ticks, run.last_frame(), run.walk.contacts)
@@ -137,7 +139,7 @@ fn expect_true_contacts(house: House, throw: Throw) {
 
 test "whatever the throw, the recorded contacts are the real ones" (house: House, throw: Throw) {
   set_time_limit(5m)
-  expect_true_contacts(house, throw)
+  expect_true_contacts(house.stairs(), throw)
 }
 
 test "whatever the lively throw, the recorded contacts are the real ones" (
@@ -145,12 +147,12 @@ test "whatever the lively throw, the recorded contacts are the real ones" (
   seed: u64,
 ) {
   set_time_limit(5m)
-  expect_true_contacts(house, lively_throw(seed))
+  expect_true_contacts(house.stairs(), lively_throw(seed))
 }
 
 // Each of these was once said to have left the stairs altogether.
 test "an end that's tipping over the nose of a step isn't falling" {
-  expect_true_contacts(:moving_day, throw_of(28, 1, 47, 69))
+  expect_true_contacts(House.moving_day.stairs(), throw_of(28, 1, 47, 69))
   expect finished(House.cellar.stairs(), throw_of(59, 4, 93, 33)).walk.verdict() is :home(_)
   expect finished(House.cottage.stairs(), throw_of(55, 8, 85, 1)).walk.verdict() is :tumble(began)
     and began.touch == :crash(:side)
@@ -163,9 +165,17 @@ test "a touch that's over before the next frame still counts" {
     (House.first_flight, throw_of(51, 2, 88, 69)),
     (House.bedtime, throw_of(32, 9, 81, 69)),
   )
-  expect_true_contacts(house, throw)
+  expect_true_contacts(house.stairs(), throw)
 }
 
 test "a fall that ends by grazing a nose is recorded there" {
-  expect_true_contacts(:cellar, throw_of(28, 9, 92, 56))
+  expect_true_contacts(House.cellar.stairs(), throw_of(28, 9, 92, 56))
+}
+
+test "whatever the layout, the recorded contacts are the real ones" (
+  layout_seed: u64,
+  throw_seed: u64,
+) {
+  set_time_limit(5m)
+  expect_true_contacts(drawn_layout(layout_seed), lively_throw(throw_seed))
 }

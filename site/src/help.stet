@@ -37,7 +37,9 @@ pub view HelpDialog(on.close) {
     <p>"With a bold enough throw, some springs will take the stairs two at a time."</p>
     <h3>"Your stairs"</h3>
     <p>
-      "The last tab is a staircase of your own. Press "<b>"Edit stairs"</b>", and pick a step in the "
+      "The last tab is a staircase of your own. Press "
+      <b>"Edit stairs"</b>
+      ", and pick a step in the "
       "picture or by its number. Change its rise, its tread and what's on it, or add and remove "
       "steps. "<b>"Undo"</b>" takes back the last 50 edits."
     </p>

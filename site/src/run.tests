@@ -1,5 +1,6 @@
 import random
 import ./houses { House }
+import ./layout { drawn_layout }
 import ./plane { Vector }
 import ./spring { Design }
 
@@ -122,12 +123,17 @@ test "an end that lands hard across the nose of a step doesn't go through it" {
 
 test "whatever the throw, the picture agrees with the rules" (house: House, throw: Throw) {
   set_time_limit(5m)
-  expect_true_picture(house, throw)
+  expect_true_picture(house.stairs(), throw)
 }
 
 test "whatever the lively throw, the picture agrees with the rules" (house: House, seed: u64) {
   set_time_limit(5m)
-  expect_true_picture(house, lively_throw(seed))
+  expect_true_picture(house.stairs(), lively_throw(seed))
+}
+
+test "whatever the layout, the picture agrees with the rules" (layout_seed: u64, throw_seed: u64) {
+  set_time_limit(5m)
+  expect_true_picture(drawn_layout(layout_seed), lively_throw(throw_seed))
 }
 
 test "the coils stay in order while the hand arches any spring" {
@@ -151,9 +157,9 @@ test "a moment between two frames shows each coil that share of the way along" {
   expect run.coils_at(F64(run.last_frame())).map(it => it.center) == last.coils.map(it => it.center)
 }
 
-fn expect_true_picture(house: House, throw: Throw) {
-  run = finished(house.stairs(), throw)
-  surfaces = house.stairs().surfaces()
+fn expect_true_picture(stairs: Staircase, throw: Throw) {
+  run = finished(stairs, throw)
+  surfaces = stairs.surfaces()
   for spring in run.frames {
     expect_in_order(spring.coils)
     for coil in spring.coils { expect_above(coil, surfaces) }
