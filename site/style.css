@@ -25,6 +25,8 @@ body { background: var(--paper) }
   height: 4.75rem;
 }
 
+.page > header [role="tablist"] { flex: none }
+
 hgroup { display: block; margin: 0 auto 0 0 }
 hgroup p { margin: 0 }
 h1 { margin: 0; font-size: 1.65rem; white-space: nowrap }

@@ -4,7 +4,7 @@ import ./camera
 import ./draft { Draft }
 import ./helpers {
   color_in_hall, first_layout, layout_shown, stage_size, let_go, open_editor, open_game,
-  open_your_stairs, set_sliders, ticked,
+  open_your_stairs, set_sliders, ticked, verdict,
 }
 import ./houses { House }
 import ./layout { edited }
@@ -237,6 +237,24 @@ test "the whole picture stays in sight beside each control, on a phone too" {
     for it in [picture, box] { expect it.y >= 0.0 and it.y + it.height <= F64(height) + 1.0 }
     expect not picture.overlaps(box) and not tab.overflows_horizontally(css("html"))
   }
+}
+
+test "on a phone, a card arrives in sight, and doesn't move the picture by scrolling behind it" {
+  set_time_limit(2m)
+  tab = open_editor()
+  tab.resize(360, 700)
+  tab.type("Arch", "20")
+  tab.focus("How to play")
+  tab.press("l")
+  _ = verdict(tab)
+  wait(1s)
+  expect not tab.bounding_box(css(".verdict")).overlaps(tab.bounding_box(css("canvas")))
+
+  tab.focus("Your tries (1)")
+  wait(3s)
+  expect tab.bounding_box(css(".verdict")).overlaps(tab.bounding_box(css("canvas")))
+  wide = camera.whole(House.first_flight.stairs(), [], stage_size(tab))
+  expect color_in_hall(tab, wide, vector(12.0, -19.6)) == (255, 210, 62)
 }
 
 test "pressing things at random in the editor breaks nothing" {

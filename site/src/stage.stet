@@ -32,10 +32,12 @@ fn camera_goal(size: Vector) -> Camera {
 fn can_grab() -> Bool { game.is_ready or game.drag is not none }
 
 // The cards and the button for the view lie over the canvas, wherever the styles put them.
+// A card that's as wide as the canvas lies below it, even when it has been scrolled behind it.
 fn covers() -> List<Rect> {
   canvas = page.rect(".stage canvas") else return []
   [".verdict", ".search-card", ".zoom"]
     .filter_map(selector => page.rect(selector))
+    .filter(it => it.width < canvas.width - 1.0)
     .map(it => Rect { ..it, x: it.x - canvas.x, y: it.y - canvas.y })
 }
 
