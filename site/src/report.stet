@@ -45,7 +45,12 @@ pub view VerdictCard(walk: Walk) {
     if game.is_editing { Window.scroll_into_view("verdict") }
   }
 
-  <div id="verdict" class="verdict" class.home={verdict is :home(_)} class.tumble={verdict is :tumble(_)}>
+  <div
+    id="verdict"
+    class="verdict"
+    class.home={verdict is :home(_)}
+    class.tumble={verdict is :tumble(_)}
+  >
     <h2>{words.headline(verdict, game.stairs)}</h2>
     <p class="account">{words.account(walk)}</p>
     if words.advice(walk, game.stairs, game.throw) is some(advice) { <p class="muted">{advice}</p> }
