@@ -112,6 +112,24 @@ it, and so does letting go, or changing the layout, the staircase or a slider. I
 Opening it shows Your stairs with that layout, as one edit, and a reload doesn't apply it again. A
 link that can't be read, or that breaks a limit, changes nothing, and the page says so.
 
+These are the page's own choices.
+
+- Opening the editor or picking a step changes nothing. You can let go while it's open, by the
+  button or the key, since the picture is then for picking steps.
+- A step that's added is then the picked one. Each press of an arrow key on a slider is one edit.
+- Whatever leaves the layout as it was isn't an edit, such as a drag that ends where it began, or a
+  link to the layout that's showing.
+- Finishing a layout again makes it the most recent. One that's no longer among the 100 has no tick,
+  even if its winning try is still listed.
+- A search goes on after **Try again** or **Back to the top**, and still shows its progress. After
+  the hints, its throws all have an arch of 50 or more.
+- A link ends like `#stairs=20.24-18.26.slipper-20.44`. That's each step's rise, tread and clutter,
+  and then the last rise and the doormat. Anything else after a `#` isn't a staircase.
+- If the saved layout, or one that Undo holds, can't be read or breaks a limit, Your stairs starts
+  again as First flight.
+- The handrail bends to follow uneven steps, and the camera backs away to keep every step clear of
+  the card. In a small picture, a badge moves left if it would hide another.
+
 ## What's proved
 
 These hold for every input, unless the code panics. That it doesn't panic is only tested.
@@ -163,16 +181,30 @@ those are the real ones is only tested.
 **The notebook** (notebook.stet)
 
 - A try has its walk's outcome, its count of strides, and the step where it ended or went wrong.
-- Adding a try keeps the last 200, in order. It ticks its staircase if it got home, and changes no
-  other tick.
+- Adding a try keeps the last 200, in order. It ticks its staircase or its exact layout if it got
+  home, and ticks nothing else. A tick on one of the six is never lost, and the ticked layouts are
+  the last 100 to be finished.
+- The tries that are looked up for a staircase or a layout are all of those kept under exactly that
+  one, and no others.
+
+**Your stairs** (layout.stet, draft.stet)
+
+- Every layout is within the limits. They're part of its type, which is checked when a saved or a
+  linked one is read.
+- Each edit changes just what it names. Adding puts a copy just below the step, and adding or
+  removing is refused only at its limit, or for a step that isn't there.
+- The layouts from before the last 50 edits are kept in order, and Undo brings back the latest.
+- A slider's move takes the place of its drag's earlier moves, unless another edit came between.
+  Telling where a drag ends is only tested.
 
 ## What's only tested
 
-- **Finding the contacts.** On generated throws, contacts.tests follows every tick of the motion
-  with a second opinion, witness.tests, which has geometry of its own. Each landing, side hit, fall
-  and upright finish that the witness is sure of has to be recorded. Each one that's recorded has to
-  have happened in its frame, in its order, and where it's marked. The witness's doubt is a degree
-  at most, and 0.2 mm. lookout.tests tries posed springs on either side of each limit.
+- **Finding the contacts.** On generated throws and layouts, contacts.tests follows every tick of
+  the motion with a second opinion, witness.tests, which has geometry of its own. Each landing, side
+  hit, fall and upright finish that the witness is sure of has to be recorded. Each one that's
+  recorded has to have happened in its frame, in its order, and where it's marked. The witness's
+  doubt is a degree at most, and 0.2 mm. lookout.tests tries posed springs on either side of each
+  limit.
 - **The coils' order in space.** No coil's center passes its neighbor's, at every eighth of a frame
   of generated throws, and at every percent of every spring's arch.
 - **The rest of the physics.** At each frame of generated throws, no coil's edge has sunk more than
@@ -181,7 +213,15 @@ those are the real ones is only tested.
   Nothing limits how far a nose gets in between the other coils, which has been seen to reach 2 cm.
 - That each staircase's hint gets home, and that a throw repeats exactly. Another browser might
   round differently, which could change a close call.
-- That only a finished walk becomes a try, once, and under the throw that was made.
+- That only a finished walk becomes a try, once, and under the throw and the layout that were
+  walked. That a change of layout, in this window or another, abandons a walk.
+- The search: its order, each way of stopping it, and that the throw it finds gets home. It runs the
+  same code as a player's walk, in a worker. The tests only simulate that worker, and the message
+  for one that won't load isn't tested.
+- That a link gives back its layout, on drawn layouts, and that one that's cut short is refused.
+- That tries and ticks that were saved before there was a seventh tab are still read.
+- That the rail, the picture on the wall, the badges and the flag are clear of each other, on drawn
+  layouts and the most extreme ones.
 - That each shortcut acts on a new press, and never on a held key's repeats.
 - Where the steps, books and slippers lie, reading an arch and a flick from a drag, and what the
   page says, lists and draws. The tests read back some of the canvas's pixels, and not all of the
@@ -200,7 +240,10 @@ It's all in site/src.
 | Part | Files |
 |-|-|
 | The referee | walk.stet |
-| The stairs | stairs.stet, houses.stet |
+| The stairs | stairs.stet, houses.stet, course.stet |
+| Your stairs | layout.stet and draft.stet, kept by workshop.stet, and shown by editor.stet |
+| Finding a throw | search.stet, run by finder.stet |
+| Links | link.stet, sharing.stet |
 | The physics | coil.stet, wire.stet, ground.stet, spring.stet, hand.stet |
 | Finding the contacts | lookout.stet |
 | One trip down | run.stet |
@@ -210,6 +253,7 @@ It's all in site/src.
 | The sounds | sound.stet, speaker.stet |
 | The other views | app.stet, and the files that it imports |
 
-The page uses Stet's look, tabs, dialogs, tooltips, shortcuts, icons and data table. It leaves out
-extra/zoomable and extra/gestures, which pan and zoom a picture by hand. Here the camera follows the
-spring, and the only drag is the throw.
+The page uses Stet's look, tabs, dialogs, menus, toasts, tooltips, shortcuts, icons and data table.
+It leaves out extra/zoomable and extra/gestures, which pan and zoom a picture by hand. Here the
+camera follows the spring, and the only drag in the picture is the throw. It also leaves out
+extra/undo, whose history lives in one window's memory. This one is saved, and shared by windows.
