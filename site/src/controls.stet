@@ -51,6 +51,7 @@ pub view Controls() {
   </section>
 }
 
+// `on.release` ends a key's press or a drag. A drag that ends where it began sends no change.
 pub view Slider(
   name: Str,
   setting: Int,
@@ -72,6 +73,7 @@ pub view Slider(
       value={setting}
       on.input={on.slide(value)}
       on.change={on.release()}
+      on.pointerup={on.release()}
     />
   </div>
 }
