@@ -74,8 +74,8 @@ The brief leaves the rest open, so these are this page's own choices.
 - A spring that's upright when its five seconds run out is standing, even if it's still swaying.
 - Slippers and the doormat damp the whole spring while an end is on them. That's kinder than life.
 - Changing a slider or the staircase abandons a walk, and only finished walks count as tries. The
-  browser keeps the last 200 tries, and which staircases have been finished. After three misses on one
-  of the six, the page offers a throw that works.
+  browser keeps the last 200 tries, and which staircases have been finished. After three misses on
+  one of the six, the page offers a throw that works.
 - A saved try keeps the result that it had, even if a later version of the page would walk it
   differently.
 
