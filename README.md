@@ -79,6 +79,31 @@ The brief leaves the rest open, so these are this page's own choices.
 - A saved try keeps the result that it had, even if a later version of the page would walk it
   differently.
 
+## The shadow
+
+The last finished walk leaves a gray **shadow** in the picture, behind the spring and the current
+walk's marks. It has the paths of the two ends, a ring where each stride or hop landed, and a cross
+where a stall or a tumble began. These always hold:
+
+- A shadow's rings and cross are just where that walk's own footfalls and flag were.
+- A shadow changes nothing about any walk, verdict, try or tick.
+
+A finished walk becomes the shadow when its own marks leave the picture, so the next walk is seen
+together with it. An abandoned walk never does, and the old shadow stays. A replay doesn't wind a
+shadow back, and it shows with the editor open too. Each of the seven tabs has its own. A reload
+forgets them all, and windows don't share them.
+
+While there's a shadow, a line by the Footfalls list gives its throw and its card's headline. Beside
+that, **Show last walk** hides and shows the shadow in the picture, and the line stays. It's one
+setting for all the tabs, and is on whenever the page is loaded. A hidden shadow is still replaced
+by later walks.
+
+These are the page's own choices.
+
+- On Your stairs, the shadow and its line show only on the exact layout that was walked, as a try
+  does. On another, its rings would hang in the air. An edit puts them away, and they return with
+  that layout, unless a later walk on Your stairs has taken their place.
+
 ## Your stairs
 
 The seventh tab starts as a copy of First flight, and is played by the same rules. A win on Moving
