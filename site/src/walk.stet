@@ -1,5 +1,6 @@
 // The referee. It sees only a spring's recorded contacts with the stairs, and from those it finds
 // the footfalls, counts the strides and calls the result.
+import ./plane { Vector, vector }
 import ./stairs { Surface }
 
 // The head is the end that starts on top, and the tail is the one that starts on the step.
@@ -20,6 +21,9 @@ pub type Touch =
 
 // `x` is how far across the contact was, and `frame` is when it happened.
 pub data Contact { touch: Touch, surface: Surface, x: F64, frame: Int }
+
+// Where it's marked in the picture.
+pub fn Contact.spot(self) -> Vector { vector(@x, F64(@surface.height)) }
 
 // How an end came to make a footfall.
 pub type Gait =

@@ -26,8 +26,7 @@ pub fn paint(pen: Pen, verdict: Verdict, camera: Camera, covers: [Rect], badges:
     :tumble(_) => ("The tumble began here", "#8e2470")
   }
 
-  began = verdict.contact()
-  foot = vector(began.x, F64(began.surface.height))
+  foot = verdict.contact().spot()
   label = place_label(camera.to_pixels(foot), F64(text.size) * 8.0 + 20.0, camera, covers, badges)
   pixel = 1.0 / camera.scale
   corner = camera.to_hall(vector(label.x, label.y + label.height))

@@ -85,7 +85,7 @@ fn Marks.badges(self, size: F64) -> List<Badge> {
 }
 
 fn badge_for(contact: Contact, gait: Gait?) -> Badge {
-  Badge { contact, gait, center: spot(contact) + vector(0.0, depth.y * near - 9.0) }
+  Badge { contact, gait, center: contact.spot() + vector(0.0, depth.y * near - 9.0) }
 }
 
 // A square over the middle of each badge and dot, in pixels.
@@ -97,19 +97,17 @@ pub fn Marks.badge_boxes(self, camera: Camera) -> List<Rect> {
   })
 }
 
-fn spot(contact: Contact) -> Vector { vector(contact.x, F64(contact.surface.height)) }
-
 fn color_of(landing: Contact) -> Str {
   if landing.touch == :landing(:head) { blue } else { red }
 }
 
 fn paint_print(pen: Pen, landing: Contact) {
-  oval(pen, "{color_of(landing)}70", spot(landing), radius + 0.6, (radius + 0.6) * depth.y)
+  oval(pen, "{color_of(landing)}70", landing.spot(), radius + 0.6, (radius + 0.6) * depth.y)
 }
 
 fn paint_badge(pen: Pen, badge: Badge, size: F64) {
   color = color_of(badge.contact)
-  line(pen, color, 0.4, [spot(badge.contact), badge.center])
+  line(pen, color, 0.4, [badge.contact.spot(), badge.center])
   match badge.gait {
     some(:stride(number)) => paint_stride_badge(pen, color, number, badge.center, size)
     some(_) => paint_hop_badge(pen, color, badge.center, size)
