@@ -170,6 +170,8 @@ legend, .footfalls h2 {
 
 /* Footfalls, and the verdict */
 
+.last-walk p { margin: 0; font-size: 0.85rem; line-height: 1.3 }
+
 .footfalls { display: flex; flex-direction: column; min-height: 5rem }
 .footfalls p { margin: 0 }
 .footfalls ol { position: relative; margin: 0; padding: 0; overflow-y: auto }

@@ -10,6 +10,7 @@ import ./houses { House }
 import ./notebook { Notebook, Try }
 import ./plane { Vector }
 import ./run { Run, frames_a_second }
+import ./shadow { Shadows }
 import ./spring { Spring }
 import ./workshop
 
@@ -51,6 +52,9 @@ pub var shows_whole_staircase = false
 // While the editor is open, the picture stays on the whole staircase.
 pub var is_editing = false
 
+var shadows = Shadows()
+pub live last_walk = @shadows.on(@course)
+
 live saved = storage.slot("notebook", Notebook {})
 pub live tries = @saved.value.tries_on(@course)
 
@@ -91,9 +95,13 @@ pub fn shown_coils() -> List<Coil> {
   if @run is some(run) { run.coils_at(@playhead) } else { held_pose().coils }
 }
 
-// Puts the spring back on the top step.
+// Puts the spring back on the top step. This is the only way that a walk leaves the picture.
 pub fn reset() {
-  if @phase is :thrown(_) { @shows_whole_staircase = false }
+  if @phase is :thrown(run) {
+    @shadows.keep(run, @course)
+    @shows_whole_staircase = false
+  }
+
   @phase = :ready
   @arched = 0.0
   @playhead = 0.0

@@ -11,6 +11,9 @@ const misses_for_hint = 3
 pub view Footfalls() {
   live footfalls = game.walk?.footfalls else []
 
+  if game.last_walk is some(shadow) {
+    <div class="last-walk"><p>{words.last_walk(shadow)}</p></div>
+  }
   <section class="footfalls">
     <h2>"Footfalls"</h2>
     if @footfalls.size < 2 {

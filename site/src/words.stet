@@ -1,6 +1,7 @@
 // What the page says about a walk.
 import ./hand { Percent, Throw }
 import ./run { frames_a_second }
+import ./shadow { Shadow }
 import ./spring { Length, Stiffness }
 import ./stairs { Staircase }
 import ./walk { Contact, Footfall, Verdict, Walk }
@@ -21,6 +22,12 @@ pub fn headline(verdict: Verdict, stairs: Staircase) -> Text {
     :stall(began) => "Stalled on {stairs.name_of(began.surface)}"
     :tumble(began) => "Tumbled on {stairs.name_of(began.surface)}"
   }
+}
+
+pub fn last_walk(shadow: Shadow) -> Text {
+  Throw { design, arch, flick } = shadow.throw
+  "Last walk: {design.length} coils, stiffness {design.stiffness}, arch {arch}%, flick {flick}%. "
+    + headline(shadow.verdict, shadow.course.stairs())
 }
 
 // What the contacts show, for a walk that's over.
