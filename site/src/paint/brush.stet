@@ -56,6 +56,14 @@ pub fn disc(pen: Pen, color: Str, center: Vector, radius: F64) {
   oval(pen, color, center, radius, radius)
 }
 
+pub fn ring(pen: Pen, color: Str, width: F64, center: Vector, radius: F64) {
+  pen.begin_path()
+  pen.arc(center.x, center.y, radius, 0, tau)
+  pen.stroke_style = color
+  pen.line_width = width
+  pen.stroke()
+}
+
 // The face that's swept out by the edge from `from` to `to`, between two depths.
 pub fn face(pen: Pen, color: Str, from: Vector, to: Vector, near: F64, far: F64) {
   polygon(pen, color, [

@@ -7,9 +7,11 @@ import ./flag
 import ./guide { Guide }
 import ./hall
 import ./marks { Marks }
+import ./shading
 import ../camera { Camera }
 import ../coil { Coil }
 import ../course { Course }
+import ../shadow { Shadow }
 
 pub data Scene {
   camera: Camera,
@@ -20,6 +22,7 @@ pub data Scene {
   coils: List<Coil>,
   guide: Guide?,
   marks: Marks,
+  shadow: Shadow?,
   // Where the page's own parts lie over the picture, in pixels.
   covers: List<Rect>,
 }
@@ -28,6 +31,7 @@ pub fn Scene.paint(self, pen: Pen) {
   @fit(pen.canvas)
   brush.look_through(pen, @camera, @density)
   hall.paint(pen, @camera, @course, @picked)
+  if @shadow is some(shadow) { shading.paint(pen, shadow, @camera) }
   if @guide is some(guide) { guide.paint(pen) }
   @marks.paint_traces(pen, @camera)
   coils.paint(pen, @coils)
