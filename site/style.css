@@ -170,7 +170,8 @@ legend, .footfalls h2 {
 
 /* Footfalls, and the verdict */
 
-.last-walk p { margin: 0; font-size: 0.85rem; line-height: 1.3 }
+.last-walk { display: grid; grid-template-columns: 1fr 5.6rem; align-items: center; gap: 0.5rem }
+.last-walk :is(p, label) { margin: 0; font-size: 0.85rem; line-height: 1.3 }
 
 .footfalls { display: flex; flex-direction: column; min-height: 5rem }
 .footfalls p { margin: 0 }

@@ -10,7 +10,7 @@ import ./game
 import ./help { HelpDialog }
 import ./keys
 import ./replay { Replay }
-import ./report { Footfalls, SearchNews, VerdictCard }
+import ./report { Footfalls, LastWalk, SearchNews, VerdictCard }
 import ./sharing { BrowserCopier, Copier }
 import ./sound
 import ./speaker { BrowserSpeaker, Speaker }
@@ -52,6 +52,7 @@ view Page() {
           <p class="blurb">{game.course.blurb()}</p>
           if game.course is :own(_) { <Editor/> }
           <Controls/>
+          <LastWalk/>
           <Footfalls/>
           <Extras/>
         </aside>

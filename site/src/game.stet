@@ -54,6 +54,7 @@ pub var is_editing = false
 
 var shadows = Shadows()
 pub live last_walk = @shadows.on(@course)
+pub var shows_last_walk = true
 
 live saved = storage.slot("notebook", Notebook {})
 pub live tries = @saved.value.tries_on(@course)
@@ -130,6 +131,8 @@ pub fn choose(chosen: Throw) {
 }
 
 pub fn toggle_view() { @shows_whole_staircase = not @shows_whole_staircase }
+
+pub fn toggle_last_walk() { @shows_last_walk = not @shows_last_walk }
 
 pub fn toggle_editor() {
   drop()

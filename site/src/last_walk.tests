@@ -84,6 +84,30 @@ test "a finished walk becomes the shadow however its marks leave the picture" {
   expect line(tab) == stall
 }
 
+test "Show last walk is one setting for all the tabs, and is on after a reload" {
+  set_time_limit(2m)
+  tab = open_game()
+  expect not tab.is_visible("Show last walk")
+  stall_at_the_top(tab)
+  tab.click("Try again")
+  expect tab.is_checked("Show last walk")
+  tab.click("Show last walk")
+
+  // The keys still work from the checkbox, and a click on it leaves a walk alone.
+  tab.press("l")
+  for _ in 0..2 { tab.click("Show last walk") }
+  expect verdict(tab) == "Stalled on the top step"
+
+  tab.click("Cellar")
+  stall_at_the_top(tab)
+  tab.click("Try again")
+  expect not tab.is_checked("Show last walk")
+  tab.reload()
+  stall_at_the_top(tab)
+  tab.click("Try again")
+  expect tab.is_checked("Show last walk")
+}
+
 test "windows don't share a shadow, and another's edit puts it away until that's undone" {
   set_time_limit(2m)
   (first, second) = (open_editor(), open_editor())

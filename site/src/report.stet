@@ -8,12 +8,21 @@ import ./words
 
 const misses_for_hint = 3
 
+pub view LastWalk() {
+  shadow = game.last_walk else return
+
+  <div class="last-walk">
+    <p>{words.last_walk(shadow)}</p>
+    <label>
+      <input type="checkbox" checked={game.shows_last_walk} on.change={game.toggle_last_walk()}/>
+      "Show last walk"
+    </label>
+  </div>
+}
+
 pub view Footfalls() {
   live footfalls = game.walk?.footfalls else []
 
-  if game.last_walk is some(shadow) {
-    <div class="last-walk"><p>{words.last_walk(shadow)}</p></div>
-  }
   <section class="footfalls">
     <h2>"Footfalls"</h2>
     if @footfalls.size < 2 {

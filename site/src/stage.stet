@@ -50,7 +50,7 @@ fn scene_from(camera: Camera) -> Scene {
     coils: game.shown_coils(),
     guide: if can_grab() { guide.toward(game.poses, game.throw.arch) } else { none },
     marks: if game.run is some(run) { marks.left_by(run, game.shown_frame()) } else { Marks {} },
-    shadow: game.last_walk,
+    shadow: if game.shows_last_walk { game.last_walk } else { none },
     covers: if game.is_over { covers() } else { [] },
   }
 }

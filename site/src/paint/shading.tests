@@ -117,6 +117,29 @@ test "the shadow shows with the editor open, but only on the layout that was wal
   expect marked(tab, first_flight, run) == ([], [])
 }
 
+test "Show last walk hides the shadow, which is still replaced, and its cross shows round the spring" {
+  set_time_limit(4m)
+  tab = open_game()
+  tab.resize(each(1280, 360), 800)
+  home = play(tab, first_flight, throw_of(44, 5, 80, 45))
+  tab.type("Flick", "46")
+  tab.click("Show last walk")
+  expect marked(tab, first_flight, home) == ([], [])
+  expect tab.is_visible(
+    "Last walk: 44 coils, stiffness 5, arch 80%, flick 45%. Standing on the doormat!"
+  )
+
+  stall = play(tab, first_flight, throw_of(44, 5, 20, 45))
+  tab.click("Try again")
+  expect marked(tab, first_flight, stall) == ([], [])
+  expect tab.is_visible(
+    "Last walk: 44 coils, stiffness 5, arch 20%, flick 45%. Stalled on the top step"
+  )
+  tab.click("Show last walk")
+  expect marked(tab, first_flight, stall) == ([], [0])
+  expect marked(tab, first_flight, home).0.is_empty()
+}
+
 test "the path of each end is gray" {
   set_time_limit(2m)
   tab = open_game()
