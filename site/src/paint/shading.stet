@@ -6,7 +6,7 @@ import ../coil { radius }
 import ../plane { Vector, vector }
 import ../shadow { Shadow }
 
-const ink = "#484848"
+const ink = "#404040"
 const path_ink = "#808080"
 
 // A pale edge keeps the gray clear against the paneling, the door and the doormat.
@@ -20,8 +20,8 @@ pub fn paint(pen: Pen, shadow: Shadow, camera: Camera) {
     line(pen, color, thickness, shadow.head_path)
   }
 
-  // The marks stop shrinking while they can still be made out.
-  size = max(3.0, 5.0 * pixel)
+  // However small the picture is, a ring stands out above and below a print in the same place.
+  size = max(3.0, 6.5 * pixel)
   width = max(0.6, 2.0 * pixel)
   for (color, thickness) in [(edge, width + 2.0 * pixel), (ink, width)] {
     for center in shadow.rings { ring(pen, color, thickness, center, size) }
@@ -32,7 +32,7 @@ pub fn paint(pen: Pen, shadow: Shadow, camera: Camera) {
 // It reaches past a ring in the same place, and past a spring that's standing on it.
 fn paint_cross(pen: Pen, color: Str, width: F64, center: Vector, ring_size: F64) {
   for side in [-1.0, 1.0] {
-    arm = vector(side * max(radius + 2.5, 1.8 * ring_size), 1.8 * ring_size)
+    arm = vector(side * max(radius + 2.5, 1.6 * ring_size), 1.6 * ring_size)
     line(pen, color, width, [center - arm, center + arm])
   }
 }

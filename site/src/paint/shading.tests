@@ -26,13 +26,13 @@ fn count_inked(tab: BrowserTab, view_of: Camera, contact: Contact, offsets: [Vec
 
 // The current walk's prints and paths may lie over part of a ring.
 fn has_ring(tab: BrowserTab, view_of: Camera, contact: Contact) -> Bool {
-  size = max(3.0, 5.0 / view_of.scale)
+  size = max(3.0, 6.5 / view_of.scale)
   around = List.filled_by(16, i => F64(i) * tau / 16.0).map(it => vector(it.cos(), it.sin()) * size)
   count_inked(tab, view_of, contact, around) >= 8
 }
 
 fn has_cross(tab: BrowserTab, view_of: Camera, contact: Contact) -> Bool {
-  (across, up) = (9.4, 0.95 * max(5.4, 9.0 / view_of.scale))
+  (across, up) = (0.95 * max(9.9, 10.4 / view_of.scale), 0.95 * max(4.8, 10.4 / view_of.scale))
   tips = [vector(across, up), vector(-across, up), vector(across, -up), vector(-across, -up)]
   count_inked(tab, view_of, contact, tips) == 4
 }
