@@ -142,7 +142,7 @@ legend, .footfalls h2 {
 .tools > button { flex: auto }
 
 /* The padding leaves room for focus rings, which scrolling would cut off. */
-.editing aside { position: relative; margin: -0.25rem; padding: 0.25rem; overflow-y: auto }
+.editing aside, aside:has(.last-walk) { position: relative; margin: -0.25rem; padding: 0.25rem; overflow-y: auto }
 .editing canvas { cursor: pointer }
 .editing .blurb { display: none }
 .editing .footfalls { flex: none; min-height: 0 }

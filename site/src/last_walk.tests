@@ -1,6 +1,6 @@
 // Which walk is the shadow, as its line tells.
 import test_tabs { BrowserTab, css, wait }
-import ./helpers { let_go, open_editor, open_game, set_sliders, ticked, verdict }
+import ./helpers { let_go, open_editor, open_game, open_your_stairs, set_sliders, ticked, verdict }
 
 with test_tabs
 
@@ -135,4 +135,21 @@ test "a shadow changes nothing about a walk, its card, or what's saved" {
   }
 
   expect shadowed.is_visible("Your tries (3)") and ticked(shadowed) == ["First flight"]
+}
+
+test "the line and its checkbox fit a phone, and push nothing off the end of a short window" {
+  set_time_limit(2m)
+  tab = open_your_stairs()
+  stall_at_the_top(tab)
+  tab.click("Try again")
+  for (width, height) in [(360, 700), (900, 600), (1130, 640)] {
+    tab.resize(width, height)
+    for control in ["Let go", "How to play"] { tab.focus(control) }
+    wait(200ms)
+    (text, label) =
+      (tab.bounding_box(css(".last-walk p")), tab.bounding_box(css(".last-walk label")))
+    expect text.x + text.width <= label.x and not tab.overflows_horizontally(css("html"))
+    (footer, page) = (tab.bounding_box(css("aside > footer")), tab.bounding_box(css(".page")))
+    expect footer.y + footer.height <= page.y + page.height
+  }
 }
