@@ -72,6 +72,14 @@ test "How to play describes Your stairs" {
   }
 }
 
+test "How to play describes the shadow" {
+  tab = open_tab("/")
+  tab.click("How to play")
+  for words in ["gray shadow", "a ring where", "a cross where", "Show last walk"] {
+    expect tab.has_text(css(".help"), words)
+  }
+}
+
 test "the page fits a phone" {
   tab = open_game()
   tab.resize(360, 700)

@@ -35,6 +35,17 @@ pub view HelpDialog(on.close) {
       "the blue one at the top. When a walk is over, drag along it to go back to any moment."
     </p>
     <p>"With a bold enough throw, some springs will take the stairs two at a time."</p>
+    <h3>"The shadow"</h3>
+    <p>
+      "When a finished walk's marks go, it leaves a gray shadow to compare the next one with. That "
+      "has the paths of the two ends, a ring where each stride or hop landed, and a cross where a "
+      "stall or a tumble began. A line above the footfalls gives its throw and how it ended, and "
+      <b>"Show last walk"</b>" hides and shows it."
+    </p>
+    <p>
+      "Each tab has its own shadow, until the page is reloaded. On Your stairs, it shows only on "
+      "the layout that it was walked on."
+    </p>
     <h3>"Your stairs"</h3>
     <p>
       "The last tab is a staircase of your own. Press "
