@@ -13,6 +13,12 @@ Chromium.
     stet prove
     stet release        # writes the site to site/dist
 
+## An open question
+
+What should an edit of Your stairs do to its shadow? The ticket doesn't say. For now the shadow and
+its line show only on the exact layout that was walked, so they can't be used to compare a walk with
+one from before an edit.
+
 ## Playing
 
 Choose a length and a stiffness. Drag the top of the spring to the right and let go with a flick, or
@@ -103,6 +109,10 @@ These are the page's own choices.
 - On Your stairs, the shadow and its line show only on the exact layout that was walked, as a try
   does. On another, its rings would hang in the air. An edit puts them away, and they return with
   that layout, unless a later walk on Your stairs has taken their place.
+- The camera takes no notice of the shadow. After **Try again** it's close up, as ever, and **Whole
+  staircase** shows the rest. The path of a spring that flew far past the doormat can leave the
+  picture.
+- The cross is wider than the spring, so that its arms show when the spring is standing on it.
 
 ## Your stairs
 
@@ -212,6 +222,16 @@ those are the real ones is only tested.
 - The tries that are looked up for a staircase or a layout are all of those kept under exactly that
   one, and no others.
 
+**The shadow** (shadow.stet). These are about what's kept. Painting it is only tested.
+
+- A shadow has a ring at the contact of each stride and hop, and no others. It has a cross exactly
+  when its walk stalled or tumbled, at the contact where that began. Its throw, its verdict and the
+  paths of its ends are that walk's own. One function turns a contact into a place, for a ring, a
+  cross, a print and the flag, and that's only tested.
+- Keeping a finished walk replaces its own tab's shadow, and no other's. Keeping an abandoned one
+  changes nothing.
+- A shadow is only looked up under the staircase, or the exact layout, that it was kept under.
+
 **Your stairs** (layout.stet, draft.stet)
 
 - Every layout is within the limits. They're part of its type, which is checked when a saved or a
@@ -240,6 +260,10 @@ those are the real ones is only tested.
   round differently, which could change a close call.
 - That only a finished walk becomes a try, once, and under the throw and the layout that were
   walked. That a change of layout, in this window or another, abandons a walk.
+- That a walk is kept as the shadow when its marks go, under the stairs that it was on, and that
+  this changes no walk, card, try or tick. That a reload forgets the shadows, and that windows don't
+  share them. What the line says, and what the checkbox does. The rings and the cross are read back
+  from the canvas, some of them at a phone's size too.
 - The search: its order, each way of stopping it, and that the throw it finds gets home. It runs the
   same code as a player's walk, in a worker. The tests only simulate that worker, and the message
   for one that won't load isn't tested.
@@ -272,6 +296,7 @@ It's all in site/src.
 | The physics | coil.stet, wire.stet, ground.stet, spring.stet, hand.stet |
 | Finding the contacts | lookout.stet |
 | One trip down | run.stet |
+| The shadow | shadow.stet, kept by game.stet, and painted by paint/shading.stet |
 | The card's words | words.stet |
 | The page's state | game.stet, with notebook.stet and gesture.stet |
 | The canvas | stage.stet, camera.stet, paint/ |
