@@ -167,7 +167,9 @@ These are the page's own choices.
 
 ## What's proved
 
-These hold for every input, unless the code panics. That it doesn't panic is only tested.
+These hold for every input, unless the code panics. They're about the rules, and not the page that
+uses them. That the page gives the rules the right walk or edit, that it saves and shows their
+answers, and that nothing panics, are only tested.
 
 **The coils** (spring.stet, run.stet)
 
@@ -185,13 +187,11 @@ those are the real ones is only tested.
   footfall.
 - Every contact is with a surface of the chosen staircase, and everything on a later step is lower
   than everything on an earlier one. So a hop is always on a later step, and no stride goes back up.
-- Until the first crash, a landing's step has a footfall if it's lower than every earlier landing,
-  or on a later step than all of them. Any other landing before that crash is kept as a trailing
-  one, exactly when its step has no mark yet. So every step that's landed on has one or the other.
+- Until the first crash, every step that an end lands on gets a mark. That's a footfall, or a
+  trailing end's dot if the spring had already landed on a later step.
 - A walk is called a tumble exactly when a crash was recorded, and that began at the first one. It's
-  called home exactly when there was no crash and its last contact is standing on the doormat, and
-  the win holds that contact. Otherwise it's a stall, which began at the first of its lowest
-  landings.
+  called home exactly when there was no crash and its last contact is standing on the doormat.
+  Otherwise it's a stall, which began at the first of its lowest landings.
 
 **A walk's time** (run.stet)
 
@@ -210,27 +210,26 @@ those are the real ones is only tested.
   tumble." exactly when a crash was recorded and the last contact is standing on the doormat.
 - Every miss gets advice with something to try, and a win gets none.
 - The advice never says "longer" at 60 coils, "stiffer" at stiffness 10, "softer" at 1, "harder" at
-  flick 100, "gentler" at 0, or "further" at arch 100. That it leaves out nothing else, and that the
-  card passes it the throw that was made, are only tested.
+  flick 100, "gentler" at 0, or "further" at arch 100. That it leaves out nothing else is only
+  tested.
 
 **The notebook** (notebook.stet)
 
 - A try has its walk's outcome, its count of strides, and the step where it ended or went wrong.
 - Adding a try keeps the last 200, in order. It ticks its staircase or its exact layout if it got
-  home, and ticks nothing else. A tick on one of the six is never lost, and the ticked layouts are
-  the last 100 to be finished.
-- The tries that are looked up for a staircase or a layout are all of those kept under exactly that
-  one, and no others.
+  home, and ticks nothing else. It never takes a tick from one of the six, and the ticked layouts
+  are the last 100 to be finished. But if what's saved can't be read, every try and tick is gone.
+- A staircase or a layout lists each of its own tries, and none of another's. Their order and their
+  count are only tested.
 
-**The shadow** (shadow.stet). These are about what's kept. Painting it is only tested.
+**The shadow** (shadow.stet)
 
-- A shadow has a ring at the contact of each stride and hop, and no others. It has a cross exactly
-  when its walk stalled or tumbled, at the contact where that began. Its throw, its verdict and the
-  paths of its ends are that walk's own. One function turns a contact into a place, for a ring, a
-  cross, a print and the flag, and that's only tested.
-- Keeping a finished walk replaces its own tab's shadow, and no other's. Keeping an abandoned one
-  changes nothing.
-- A shadow is only looked up under the staircase, or the exact layout, that it was kept under.
+- A shadow has a ring for each stride and hop, and no others. It has a cross exactly when its walk
+  stalled or tumbled, for the contact where that began. Where they fall in the picture is only
+  tested.
+- Its throw, its verdict and the paths of its ends are that walk's own.
+- A finished walk replaces its own tab's shadow, and no other's. An abandoned one changes none.
+- A shadow belongs to one staircase, or one exact layout, and is never given for another.
 
 **Your stairs** (layout.stet, draft.stet)
 
@@ -238,9 +237,12 @@ those are the real ones is only tested.
   linked one is read.
 - Each edit changes just what it names. Adding puts a copy just below the step, and adding or
   removing is refused only at its limit, or for a step that isn't there.
-- The layouts from before the last 50 edits are kept in order, and Undo brings back the latest.
-- A slider's move takes the place of its drag's earlier moves, unless another edit came between.
-  Telling where a drag ends is only tested.
+- Undo takes back the last 50 edits, one at a time, starting with the latest.
+- One drag of a slider is one edit, unless another edit comes in the middle of it.
+
+Telling one drag from the next isn't proved, and can go wrong on a touch screen. If a drag is
+interrupted, or its finger is still down, the next slider to move erases that drag's edit, and Undo
+can't bring it back. REVIEWS.md has the steps.
 
 ## What's only tested
 
