@@ -13,12 +13,6 @@ Chromium.
     stet prove
     stet release        # writes the site to site/dist
 
-## An open question
-
-What should an edit of Your stairs do to its shadow? The ticket doesn't say. For now the shadow and
-its line show only on the exact layout that was walked, so they can't be used to compare a walk with
-one from before an edit.
-
 ## Playing
 
 Choose a length and a stiffness. Drag the top of the spring to the right and let go with a flick, or
@@ -99,6 +93,10 @@ together with it. An abandoned walk never does, and the old shadow stays. A repl
 shadow back, and it shows with the editor open too. Each of the seven tabs has its own. A reload
 forgets them all, and windows don't share them.
 
+On Your stairs, the shadow and its line show only on the exact layout that was walked, as a try
+does. An edit puts them away, and they return with that layout, unless a later walk on Your stairs
+has taken their place.
+
 While there's a shadow, a line by the Footfalls list gives its throw and its card's headline. Beside
 that, **Show last walk** hides and shows the shadow in the picture, and the line stays. It's one
 setting for all the tabs, and is on whenever the page is loaded. A hidden shadow is still replaced
@@ -106,9 +104,6 @@ by later walks.
 
 These are the page's own choices.
 
-- On Your stairs, the shadow and its line show only on the exact layout that was walked, as a try
-  does. On another, its rings would hang in the air. An edit puts them away, and they return with
-  that layout, unless a later walk on Your stairs has taken their place.
 - The camera takes no notice of the shadow. After **Try again** it's close up, as ever, and **Whole
   staircase** shows the rest. The path of a spring that flew far past the doormat can leave the
   picture.
