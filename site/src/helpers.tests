@@ -1,5 +1,5 @@
 import json
-import test_tabs { BrowserTab, TestColor, becomes_true, css, open_tab, wait }
+import test_tabs { BrowserTab, TestColor, becomes_true, css, open_blank_tab, open_tab, wait }
 import ./camera { Camera }
 import ./draft { Draft }
 import ./layout { Layout }
@@ -8,6 +8,16 @@ import ./plane { Vector, vector }
 // A low frame rate makes a whole walk quick to play.
 pub fn open_game() -> BrowserTab {
   tab = open_tab("/")
+  tab.set_frame_rate(10)
+  wait(200ms)
+  tab
+}
+
+pub fn open_touch_screen(width: Int, height: Int) -> BrowserTab {
+  tab = open_blank_tab()
+  tab.add_touch_screen()
+  tab.resize(width, height)
+  tab.visit("/")
   tab.set_frame_rate(10)
   wait(200ms)
   tab
@@ -53,6 +63,24 @@ pub fn set_sliders(tab: BrowserTab, length: Int, stiffness: Int, arch: Int, flic
   tab.type("Stiffness", "{stiffness}")
   tab.type("Arch", "{arch}")
   tab.type("Flick", "{flick}")
+}
+
+// The pixel of a slider where its thumb is at a setting.
+pub fn thumb_at(tab: BrowserTab, name: Str, setting: Int) -> Vector {
+  [least, most] = ["min", "max"].filter_map(end => tab.attribute(name, end)?.to_float())
+    else panic("it isn't a slider")
+  box = tab.bounding_box(name)
+  vector(8.0 + (box.width - 16.0) * (F64(setting) - least) / (most - least), box.height / 2.0)
+}
+
+pub fn touch_thumb(tab: BrowserTab, name: Str, finger: Int = 1) {
+  at = thumb_at(tab, name, tab.value(name).to_int() else panic("it isn't a number"))
+  tab.finger_down(name, at.x, at.y, finger: finger)
+}
+
+pub fn move_thumb(tab: BrowserTab, name: Str, setting: Int, finger: Int = 1) {
+  at = thumb_at(tab, name, setting)
+  tab.finger_move(name, at.x, at.y, finger: finger)
 }
 
 pub fn sliders(tab: BrowserTab) -> List<Text> { tab.texts(css(".controls .slider b")) }
