@@ -44,6 +44,9 @@ pub data Slide { before: Draft, after: Draft }
 // One move of a slider. It takes the place of the drag's earlier moves, unless another window has
 // made an edit since, which would then be lost.
 pub fn Draft.slide(edit self, change: Edit, so_far: Slide?) -> Slide {
+  // Whatever is known of earlier moves, it changes only what it names, and takes nothing back.
+  claim @layout == edited(old @layout, change)
+
   claim result.before
     == (if so_far is some(it) and it.after == old self { it.before } else { old self })
   claim result.after == self and @layout == edited(result.before.layout, change)

@@ -1,4 +1,5 @@
 // Which of a player's moves in the editor make one edit, as Undo shows.
+import random
 import test_tabs { BrowserTab, css }
 import ./helpers { move_thumb, open_touch_screen, thumb_at, touch_thumb }
 
@@ -49,4 +50,66 @@ test "a second finger on another slider keeps the first one's edit" {
   tab.finger_down("Tread", end.x, end.y, finger: 2)
   for finger in each([1, 2], [2, 1]) { tab.finger_up(finger: finger) }
   expect history(tab) == ["28 28 20 44", "28 24 20 44", "20 24 20 44"]
+}
+
+const names: List<Text> = ["Rise", "Tread", "Last rise", "Doormat"]
+const first_lengths: List<Int> = [20, 24, 20, 44]
+
+// Each slider is dragged among three settings, so that a drag often ends where it began.
+const settings: List<List<Int>> = [[14, 20, 28], [22, 24, 28], [14, 20, 28], [30, 44, 60]]
+
+data Dragged { number: Int, slider: Int, setting: Int }
+
+// What `history` should give, if each of these is one edit of its own slider and no other.
+fn history_after(drags: [Dragged]) -> List<Text> {
+  var now = copy first_lengths
+  var shown: List<Text> = [now.map(it => "{it}").join(" ")]
+  for drag in drags {
+    if now[drag.slider] == drag.setting { continue }
+    now[drag.slider] = drag.setting
+    shown.insert(0, now.map(it => "{it}").join(" "))
+  }
+
+  shown
+}
+
+test "however fingers come, move, lift and are interrupted, each drag is one edit of its slider" {
+  set_time_limit(4m)
+  var dice = random.new(each(1, 2, 3, 4))
+  tab = open_touch_screen(768, 1024)
+  tab.click("Your stairs")
+  tab.click("Edit stairs")
+
+  // Each slider has a finger of its own. While that's down, this has the number of its drag.
+  var held: List<Int?> = [none, none, none, none]
+  var drags = List<Dragged>()
+  for turn in 0..40 {
+    slider = dice.below(4)
+    (name, finger) = (names[slider], slider + 1)
+    match (held[slider], dice.below(8)) {
+      (none, _) => {
+        touch_thumb(tab, name, finger: finger)
+        held[slider] = turn
+      }
+      (_, 0) => {
+        tab.cancel_touch()
+        held.fill(none)
+      }
+      (_, 1 | 2) => {
+        tab.finger_up(finger: finger)
+        held[slider] = none
+      }
+      (some(number), _) => {
+        setting = settings[slider].filter(it => "{it}" != tab.value(name))[dice.below(2)]
+        move_thumb(tab, name, setting, finger: finger)
+        drags.retain(it => it.number != number)
+        drags.push(Dragged { number, slider, setting })
+      }
+    }
+
+    expect lengths(tab) == history_after(drags)[0]
+  }
+
+  if held.any(it => it is not none) { tab.cancel_touch() }
+  expect history(tab) == history_after(drags)
 }
