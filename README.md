@@ -116,6 +116,7 @@ day leads to it. These always hold:
 
 - A try, a tick or a found throw is only ever shown for the exact layout that it was walked on.
 - Every layout is within the limits, whether it was edited, saved or linked.
+- A slider changes only what it names, and never takes back another edit.
 - A found throw gets home when the player lets it go.
 
 **Editing.** A layout has 2 to 12 steps between the top step and the floor. Each has a rise of 14 to
@@ -125,8 +126,10 @@ cm, and the doormat is 30 to 60 cm wide. Lengths are whole centimeters.
 - **Edit stairs** opens the editor, and the picture then stays on the whole staircase. Pick a step
   by clicking it there, or by its number. **Add a step** puts a copy just below it, and **Remove
   step** takes it out. **Start from** copies one of the six.
-- **Undo** takes back the last 50 edits, one at a time. One drag of a slider is one edit. The
-  browser keeps the layout and what can be undone, and its windows share them.
+- **Undo** takes back the last 50 edits, one at a time. The browser keeps the layout and what can be
+  undone, and its windows share them.
+- One drag of a slider is one edit. An interrupted drag keeps its value, and the next is another
+  edit. When two sliders are moved at once, both keep their values.
 - Any change of layout, in any window, abandons a walk on Your stairs and clears its marks and card.
 
 **Tries and ticks** go by the layout that's showing, and return when it does. The tries share the
@@ -147,6 +150,7 @@ These are the page's own choices.
 - Opening the editor or picking a step changes nothing. You can let go while it's open, by the
   button or the key, since the picture is then for picking steps.
 - A step that's added is then the picked one. Each press of an arrow key on a slider is one edit.
+- Two drags at once are two edits, and Undo first takes back the one that moved last.
 - Whatever leaves the layout as it was isn't an edit, such as a drag that ends where it began, or a
   link to the layout that's showing.
 - Finishing a layout again makes it the most recent. One that's no longer among the 100 has no tick,
@@ -233,11 +237,9 @@ those are the real ones is only tested.
 - Each edit changes just what it names. Adding puts a copy just below the step, and adding or
   removing is refused only at its limit, or for a step that isn't there.
 - Undo takes back the last 50 edits, one at a time, starting with the latest.
-- One drag of a slider is one edit, unless another edit comes in the middle of it.
-
-Telling one drag from the next isn't proved, and can go wrong on a touch screen. If a drag is
-interrupted, or its finger is still down, the next slider to move erases that drag's edit, and Undo
-can't bring it back. REVIEWS.md has the steps.
+- A move of a slider changes just what it names in the layout as it then is, whatever came before.
+- One drag of a slider is one edit, unless another edit or drag overlaps it. Telling one drag from
+  the next is only tested, and so is what Undo holds after two that overlap.
 
 ## What's only tested
 

@@ -51,7 +51,8 @@ pub view Controls() {
   </section>
 }
 
-// `on.release` ends a key's press or a drag. A drag that ends where it began sends no change.
+// `on.release` ends a key's press or a drag. A drag sends no change if it's interrupted or ends where
+// it began, and nothing at all if its slider is taken away, so a new one ends the last.
 pub view Slider(
   name: Str,
   setting: Int,
@@ -73,7 +74,9 @@ pub view Slider(
       value={setting}
       on.input={on.slide(value)}
       on.change={on.release()}
+      on.pointerdown={on.release()}
       on.pointerup={on.release()}
+      on.pointercancel={on.release()}
     />
   </div>
 }

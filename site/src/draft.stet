@@ -1,7 +1,7 @@
 // The layout that's being built, and the ones that Undo can bring back.
 import json { Json }
 import ./houses { House }
-import ./layout { Edit, Layout, edited }
+import ./layout { Edit, Layout, Part, edited }
 
 const most_undone = 50
 
@@ -38,29 +38,51 @@ pub fn Draft.undo(edit self) {
   if @earlier.pop() is some(previous) { @layout = previous }
 }
 
-// The draft as it was before a drag of a slider, and as that drag has left it so far.
-pub data Slide { before: Draft, after: Draft }
+// A drag of a slider, by the move that it made last.
+pub data Stroke { change: Edit, is_held: Bool = true }
 
-// One move of a slider. It takes the place of the drag's earlier moves, unless another window has
-// made an edit since, which would then be lost.
+fn Stroke.holds(self, part: Part?) -> Bool { @is_held and @change.part() == part }
+
+// A drag and any others that have overlapped it, with the one that moved last at the end. It has
+// the draft as it was before them, and as they've left it so far.
+pub data Slide { before: Draft, strokes: List<Stroke>, after: Draft }
+
+// Ends the drag of one part, and gives none if that leaves nothing held.
+pub fn Slide.release(take self, part: Part) -> Slide? {
+  strokes = @strokes.map(it => Stroke { ..it, is_held: it.is_held and not it.holds(part) })
+  if strokes.any(it => it.is_held) { Slide { ..self, strokes } } else { none }
+}
+
+// One move of a slider. In what can be undone, it takes the place of its drag's earlier moves,
+// unless some other kind of edit has come since, or one from another window.
 pub fn Draft.slide(edit self, change: Edit, so_far: Slide?) -> Slide {
   // Whatever is known of earlier moves, it changes only what it names, and takes nothing back.
   claim @layout == edited(old @layout, change)
 
-  claim result.before
-    == (if so_far is some(it) and it.after == old self { it.before } else { old self })
-  claim result.after == self and @layout == edited(result.before.layout, change)
+  spec going_on = if so_far?.after == old self { so_far } else { none }
+  claim result.before == (going_on?.before else old self) and result.after == self
 
-  // However long the drag, it's one edit at most.
-  claim if @layout == result.before.layout {
-    @earlier == result.before.earlier
-  } else {
+  // However long a drag, it's one edit at most, if no other has overlapped it.
+  spec is_alone = going_on is not some(it) or it.strokes.all(other => other.holds(change.part()))
+  claim if is_alone {
     all_earlier = result.before.earlier + [result.before.layout]
-    @earlier == all_earlier[max(0, all_earlier.size - 50)..]
+    result.strokes == [Stroke { change }]
+      and if @layout == result.before.layout {
+        @earlier == result.before.earlier
+      } else {
+        @earlier == all_earlier[max(0, all_earlier.size - 50)..]
+      }
   }
 
-  if so_far is some(slide) and slide.after == self { self = slide.before }
+  next = edited(@layout, change)
+  var others = List<Stroke>()
+  if so_far is some(slide) and slide.after == self {
+    self = slide.before
+    others = slide.strokes.filter(it => not it.holds(change.part()))
+  }
+
   before = copy self
-  @apply(change)
-  Slide { before, after: self }
+  for other in others { @apply(other.change) }
+  @apply(:replace(next))
+  Slide { before, strokes: others + [Stroke { change }], after: self }
 }

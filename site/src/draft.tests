@@ -42,3 +42,23 @@ test "a drag keeps an edit that another window makes in the middle of it" {
   expect draft.layout.steps[1].rise == 22 and draft.layout.steps[3].clutter == :book
   expect draft.earlier.size == 3
 }
+
+test "two drags at once are two edits, however often they take turns, even when Undo is full" {
+  start = after_edits(each(0, 50))
+  var draft = copy start, twice = copy start, slide: Slide? = none
+  for i in 0..60 {
+    slide = draft.slide(:rise(1, 14 + i % 15), slide)
+    slide = draft.slide(:tread(1, 22 + i % 7), slide)
+  }
+
+  twice.apply(:rise(1, 28))
+  twice.apply(:tread(1, 25))
+  expect draft == twice
+}
+
+test "a drag that goes on after another step is picked leaves the first step's edit alone" {
+  var draft = Draft()
+  slide = draft.slide(:rise(1, 28), none)
+  _ = draft.slide(:rise(2, 14), slide)
+  expect draft.layout.steps[..2].map(it => it.rise) == [28, 14] and draft.earlier.size == 2
+}

@@ -4,7 +4,7 @@ import widgets/menus
 import ./controls { Slider }
 import ./game
 import ./houses { House }
-import ./layout { narrowest_doormat, widest_doormat }
+import ./layout { Part, narrowest_doormat, widest_doormat }
 import ./sharing { CopyButton, UncopiedLink }
 import ./stairs { Clutter, least_rise, least_tread, most_rise, most_tread }
 import ./workshop
@@ -67,6 +67,7 @@ view PickedStep() {
     </div>
     <Centimeters
       name="Rise"
+      part={:rise(number)}
       setting={step.rise}
       least={least_rise}
       most={most_rise}
@@ -74,6 +75,7 @@ view PickedStep() {
     />
     <Centimeters
       name="Tread"
+      part={:tread(number)}
       setting={step.tread}
       least={least_tread}
       most={most_tread}
@@ -116,6 +118,7 @@ view Bottom() {
     <legend>"The bottom"</legend>
     <Centimeters
       name="Last rise"
+      part={:last_rise}
       setting={workshop.layout.last_rise}
       least={least_rise}
       most={most_rise}
@@ -123,6 +126,7 @@ view Bottom() {
     />
     <Centimeters
       name="Doormat"
+      part={:doormat}
       setting={workshop.layout.doormat_width}
       least={narrowest_doormat}
       most={widest_doormat}
@@ -131,7 +135,7 @@ view Bottom() {
   </fieldset>
 }
 
-view Centimeters(name: Str, setting: Int, least: Int, most: Int, on.slide: Int) {
+view Centimeters(name: Str, part: Part, setting: Int, least: Int, most: Int, on.slide: Int) {
   <Slider
     name={name}
     setting={setting}
@@ -139,6 +143,6 @@ view Centimeters(name: Str, setting: Int, least: Int, most: Int, on.slide: Int) 
     least={least}
     most={most}
     on.slide={on.slide(value)}
-    on.release={workshop.release_slider()}
+    on.release={workshop.release(part)}
   />
 }

@@ -25,6 +25,20 @@ pub type Edit =
   | doormat(DoormatWidth)
   | replace(Layout)
 
+// What one of the editor's controls sets.
+pub type Part = rise(step: Int) | tread(step: Int) | clutter(step: Int) | last_rise | doormat
+
+pub fn Edit.part(self) -> Part? {
+  match self {
+    :rise(step, _) => :rise(step)
+    :tread(step, _) => :tread(step)
+    :clutter(step, _) => :clutter(step)
+    :last_rise(_) => :last_rise
+    :doormat(_) => :doormat
+    :add(_) | :remove(_) | :replace(_) => none
+  }
+}
+
 // The limits again, in the ticket's own numbers.
 pub proof fn is_within_limits(layout: Layout) {
   claim 2 <= layout.steps.size <= 12

@@ -2,7 +2,7 @@
 // picked in this one.
 import storage
 import ./draft { Draft, Slide }
-import ./layout { Edit, fewest_steps, most_steps }
+import ./layout { Edit, Part, fewest_steps, most_steps }
 
 live saved = storage.slot("your_stairs", Draft())
 pub live layout = @saved.value.layout
@@ -28,7 +28,7 @@ pub fn move_slider(change: Edit) {
   @slide = @saved.change(draft => draft.slide(change, so_far))
 }
 
-pub fn release_slider() { @slide = none }
+pub fn release(part: Part) { @slide = @slide?.release(part) }
 
 pub fn add_step() {
   copied = @picked
