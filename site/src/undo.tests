@@ -1,7 +1,7 @@
 // Which of a player's moves in the editor make one edit, as Undo shows.
 import random
 import test_tabs { BrowserTab, css }
-import ./helpers { move_thumb, open_touch_screen, thumb_at, touch_thumb }
+import ./helpers { move_thumb, open_editor, open_touch_screen, thumb_at, touch_thumb }
 
 with test_tabs
 
@@ -112,4 +112,33 @@ test "however fingers come, move, lift and are interrupted, each drag is one edi
 
   if held.any(it => it is not none) { tab.cancel_touch() }
   expect history(tab) == history_after(drags)
+}
+
+// Holds a key down on the doormat's slider until it's that wide. It has to move at each repeat.
+fn hold_until(tab: BrowserTab, key: Str, width: Int) {
+  from = tab.value("Doormat").to_int() else panic("it isn't a number")
+  for moves in 1..=(width - from).abs() {
+    if moves == 1 { tab.key_down(key) } else { tab.key_repeat(key) }
+    expect lengths(tab).ends_with(" {if width > from { from + moves } else { from - moves }}")
+  }
+}
+
+test "two held keys are two edits, so Undo still reaches the layout from before a link" {
+  set_time_limit(2m)
+  tab = open_editor()
+  tab.type("Rise", "28")
+  tab.visit("/#stairs=20.24-18.26.slipper-20.30")
+  tab.focus("Doormat")
+  for (key, width) in [("right", 60), ("left", 30)] {
+    hold_until(tab, key, width)
+    tab.key_up(key)
+  }
+
+  expect history(tab) == ["20 24 20 30", "20 24 20 60", "20 24 20 30", "28 24 20 44", "20 24 20 44"]
+}
+
+test "three presses of a key are three edits" {
+  tab = open_editor()
+  for _ in 0..3 { tab.press_in("Doormat", "right") }
+  expect history(tab) == ["20 24 20 47", "20 24 20 46", "20 24 20 45", "20 24 20 44"]
 }
