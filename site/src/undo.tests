@@ -142,3 +142,73 @@ test "three presses of a key are three edits" {
   for _ in 0..3 { tab.press_in("Doormat", "right") }
   expect history(tab) == ["20 24 20 47", "20 24 20 46", "20 24 20 45", "20 24 20 44"]
 }
+
+// The picked step and the bottom, with what's on the step.
+fn all_shown(tab: BrowserTab) -> Text {
+  "{lengths(tab)} {tab.texts(css("label:has([name=clutter]:checked)"))[0]}"
+}
+
+// Between them, these go through a range and back, from the first layout.
+const key_pairs: List<(Text, Text)> = [("right", "left"), ("up", "down"), ("pageup", "pagedown")]
+
+// It goes by the editor's fields, so it covers one that's added later. Picking a step is no edit.
+test "on any of the editor's fields, a key is one edit however long it's held" {
+  set_time_limit(4m)
+  (onward, back) = each(key_pairs)
+  tab = open_editor()
+  for group in 1..=tab.count(css(".editor fieldset")) {
+    row = ".editor fieldset:nth-of-type({group}) > :nth-child"
+    for child in 1..=tab.count(css("{row}(n)")) {
+      field = css("{row}({child}) :is([type=range], :checked:not([name=step]))")
+      if tab.count(field) == 0 { continue }
+      tab.focus(field)
+      var shown: List<Text> = [all_shown(tab)]
+      for (key, repeats) in [(onward, 2), (back, 1)] {
+        tab.key_down(key)
+        for _ in 0..repeats { tab.key_repeat(key) }
+        tab.key_up(key)
+        if all_shown(tab) != shown[0] { shown.insert(0, all_shown(tab)) }
+      }
+
+      // The page keys do nothing to a row of choices.
+      expect shown.size == 3 or onward == "pageup" and tab.attribute(field, "type") == "radio"
+      for earlier in shown[1..] {
+        tab.click("Undo")
+        expect all_shown(tab) == earlier
+      }
+
+      expect tab.is_disabled("Undo")
+    }
+  }
+}
+
+type Meanwhile = shift | other_arrow | focus_leaves | editor_closes
+
+test "a held key's edit ends when another arrow takes over or the focus leaves, and not for Shift" {
+  set_time_limit(2m)
+  meanwhile = each(Meanwhile.all)
+  tab = open_editor()
+  tab.focus("Doormat")
+  hold_until(tab, "right", 47)
+  match meanwhile {
+    :shift => tab.press("shift")
+    :other_arrow => {
+      tab.key_down("up")
+      tab.key_up("right")
+    }
+    :focus_leaves => tab.focus("Done")
+    :editor_closes => for button in ["Done", "Edit stairs"] { tab.click(button) }
+  }
+
+  tab.focus("Doormat")
+  while tab.value("Doormat") != "50" {
+    tab.key_repeat(if meanwhile == :other_arrow { "up" } else { "right" })
+  }
+
+  expect history(tab)
+    == if meanwhile == :shift {
+      ["20 24 20 50", "20 24 20 44"]
+    } else {
+      ["20 24 20 50", "20 24 20 47", "20 24 20 44"]
+    }
+}
