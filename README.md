@@ -130,6 +130,8 @@ cm, and the doormat is 30 to 60 cm wide. Lengths are whole centimeters.
   undone, and its windows share them.
 - One drag of a slider is one edit. An interrupted drag keeps its value, and the next is another
   edit. When two sliders are moved at once, both keep their values.
+- A held key on a slider is one edit, until it comes up or the focus leaves the slider. The slider
+  and the picture move with each repeat. Separate presses are separate edits.
 - Any change of layout, in any window, abandons a walk on Your stairs and clears its marks and card.
 
 **Tries and ticks** go by the layout that's showing, and return when it does. The tries share the
@@ -149,7 +151,8 @@ These are the page's own choices.
 
 - Opening the editor or picking a step changes nothing. You can let go while it's open, by the
   button or the key, since the picture is then for picking steps.
-- A step that's added is then the picked one. Each press of an arrow key on a slider is one edit.
+- A step that's added is then the picked one.
+- A held arrow key is one edit on the choice of what's on a step, too.
 - Two drags at once are two edits, and Undo first takes back the one that moved last.
 - Whatever leaves the layout as it was isn't an edit, such as a drag that ends where it began, or a
   link to the layout that's showing.
@@ -238,8 +241,8 @@ those are the real ones is only tested.
   removing is refused only at its limit, or for a step that isn't there.
 - Undo takes back the last 50 edits, one at a time, starting with the latest.
 - A move of a slider changes just what it names in the layout as it then is, whatever came before.
-- One drag of a slider is one edit, unless another edit or drag overlaps it. Telling one drag from
-  the next is only tested, and so is what Undo holds after two that overlap.
+- One drag of a slider, or one held key, is one edit, unless another edit or drag overlaps it.
+  Telling one from the next is only tested, and so is what Undo holds after two that overlap.
 
 ## What's only tested
 
@@ -289,7 +292,7 @@ It's all in site/src.
 |-|-|
 | The referee | walk.stet |
 | The stairs | stairs.stet, houses.stet, course.stet |
-| Your stairs | layout.stet and draft.stet, kept by workshop.stet, and shown by editor.stet |
+| Your stairs | layout.stet and draft.stet, kept by workshop.stet, and shown by editor.stet with hold.stet |
 | Finding a throw | search.stet, run by finder.stet |
 | Links | link.stet, sharing.stet |
 | The physics | coil.stet, wire.stet, ground.stet, spring.stet, hand.stet |

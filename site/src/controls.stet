@@ -51,13 +51,10 @@ pub view Controls() {
   </section>
 }
 
-// `on.release` ends a key's press or a drag. A drag sends no change if it's interrupted or ends where
-// it began, and nothing at all if its slider is taken away, so a new one ends the last.
 pub view Slider(
   name: Str,
   setting: Int,
   on.slide: Int,
-  on.release,
   unit: Str = "%",
   least: Int = 0,
   most: Int = 100,
@@ -73,10 +70,6 @@ pub view Slider(
       max={most}
       value={setting}
       on.input={on.slide(value)}
-      on.change={on.release()}
-      on.pointerdown={on.release()}
-      on.pointerup={on.release()}
-      on.pointercancel={on.release()}
     />
   </div>
 }

@@ -38,7 +38,7 @@ pub fn Draft.undo(edit self) {
   if @earlier.pop() is some(previous) { @layout = previous }
 }
 
-// A drag of a slider, by the move that it made last.
+// A drag of a slider, by the move that it made last. A held key counts as a drag.
 pub data Stroke { change: Edit, is_held: Bool = true }
 
 fn Stroke.holds(self, part: Part?) -> Bool { @is_held and @change.part() == part }

@@ -3,6 +3,7 @@ import icons { Icon }
 import widgets/menus
 import ./controls { Slider }
 import ./game
+import ./hold { Hold }
 import ./houses { House }
 import ./layout { Part, narrowest_doormat, widest_doormat }
 import ./sharing { CopyButton, UncopiedLink }
@@ -71,7 +72,7 @@ view PickedStep() {
       setting={step.rise}
       least={least_rise}
       most={most_rise}
-      on.slide={workshop.move_slider(:rise(number, value))}
+      on.slide={workshop.move(:rise(number, value))}
     />
     <Centimeters
       name="Tread"
@@ -79,21 +80,23 @@ view PickedStep() {
       setting={step.tread}
       least={least_tread}
       most={most_tread}
-      on.slide={workshop.move_slider(:tread(number, value))}
+      on.slide={workshop.move(:tread(number, value))}
     />
-    <div class="choices" role="radiogroup" aria-label="What's on the step">
-      for clutter in Clutter.all {
-        <label>
-          <input
-            type="radio"
-            name="clutter"
-            checked={clutter == step.clutter}
-            on.change={workshop.apply(:clutter(number, clutter))}
-          />
-          {label_of(clutter)}
-        </label>
-      }
-    </div>
+    <Hold on.release={workshop.release(:clutter(number))}>
+      <div class="choices" role="radiogroup" aria-label="What's on the step">
+        for clutter in Clutter.all {
+          <label>
+            <input
+              type="radio"
+              name="clutter"
+              checked={clutter == step.clutter}
+              on.change={workshop.move(:clutter(number, clutter))}
+            />
+            {label_of(clutter)}
+          </label>
+        }
+      </div>
+    </Hold>
     <div class="tools">
       <button class="small" disabled={not workshop.can_add} on.click={workshop.add_step()}>
         "Add a step"
@@ -122,7 +125,7 @@ view Bottom() {
       setting={workshop.layout.last_rise}
       least={least_rise}
       most={most_rise}
-      on.slide={workshop.move_slider(:last_rise(value))}
+      on.slide={workshop.move(:last_rise(value))}
     />
     <Centimeters
       name="Doormat"
@@ -130,19 +133,20 @@ view Bottom() {
       setting={workshop.layout.doormat_width}
       least={narrowest_doormat}
       most={widest_doormat}
-      on.slide={workshop.move_slider(:doormat(value))}
+      on.slide={workshop.move(:doormat(value))}
     />
   </fieldset>
 }
 
 view Centimeters(name: Str, part: Part, setting: Int, least: Int, most: Int, on.slide: Int) {
-  <Slider
-    name={name}
-    setting={setting}
-    unit=" cm"
-    least={least}
-    most={most}
-    on.slide={on.slide(value)}
-    on.release={workshop.release(part)}
-  />
+  <Hold on.release={workshop.release(part)}>
+    <Slider
+      name={name}
+      setting={setting}
+      unit=" cm"
+      least={least}
+      most={most}
+      on.slide={on.slide(value)}
+    />
+  </Hold>
 }

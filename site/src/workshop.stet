@@ -22,8 +22,8 @@ pub fn apply(change: Edit) { @saved.change(draft => draft.apply(change)) }
 
 pub fn undo() { @saved.change(draft => draft.undo()) }
 
-// A slider's moves are one edit, until it's let go.
-pub fn move_slider(change: Edit) {
+// A field's moves are one edit, until its part is released.
+pub fn move(change: Edit) {
   so_far = @slide
   @slide = @saved.change(draft => draft.slide(change, so_far))
 }
