@@ -126,3 +126,75 @@ test "whatever the camera does, only the pointer's own movement makes the throw"
   widest = camera.whole(House.cellar.stairs(), [], stage_size(tab)).scale
   expect (pull / closest / 0.36).round() <= percent <= (pull / widest / 0.36).round()
 }
+
+fn move_to(tab: BrowserTab, arch: F64, by_touch: Bool) {
+  at = pixel(tab, 0.36 * arch)
+  if by_touch { tab.finger_move(css(".overlay"), at.x, at.y) } else { point(tab, 0.36 * arch) }
+}
+
+fn take_hold(tab: BrowserTab, by_touch: Bool) {
+  at = pixel(tab, 0.0)
+  if by_touch { return tab.finger_down(css(".overlay"), at.x, at.y) }
+  point(tab, 0.0)
+  tab.pointer_down()
+}
+
+// Goes from one arch to another at an even speed.
+fn swipe(tab: BrowserTab, from: F64, to: F64, time: Duration, by_touch: Bool) {
+  for i in 1..=4 {
+    wait(time / 4)
+    move_to(tab, from + (to - from) * F64(i) / 4.0, by_touch)
+  }
+}
+
+// Gives the arch and the flick that are then on the sliders.
+fn lift(tab: BrowserTab, by_touch: Bool) -> (Int, Int) {
+  if by_touch { tab.finger_up() } else { tab.pointer_up() }
+  [arch, flick] =
+    ["Arch", "Flick"].filter_map(name => tab.value(name).to_int()) else panic("they aren't numbers")
+  (arch, flick)
+}
+
+test "a swipe throws the arch that the tip shows, and a quicker one has a harder flick" {
+  set_time_limit(4m)
+  (pause, by_touch) = (each(300ms, 0ms), each(false, true))
+  tab = open_game()
+  var flicks = List<Int>()
+  for time in [600ms, 300ms, 160ms, 80ms] {
+    tab.type("Arch", "20")
+    wait(1s)
+    take_hold(tab, by_touch)
+    wait(pause)
+    swipe(tab, 0.0, 80.0, time, by_touch)
+    expect tab.is_visible("Arch 80%")
+    (arch, flick) = lift(tab, by_touch)
+    expect arch == 80 and flick > (flicks.last() else 0)
+    flicks.push(flick)
+  }
+
+  _ = verdict(tab)
+  tab.click("Your tries (1)")
+  expect tab.texts(css("tbody td:nth-child(4)")) == ["80"]
+}
+
+test "a flick that carries on to the right adds to the arch, up to 100" {
+  set_time_limit(2m)
+  (held_at, let_go_at, thrown) = each((75.0, 75.0, 75), (60.0, 90.0, 90), (60.0, 180.0, 100))
+  tab = open_game()
+  drag_over(tab, 0.36 * held_at)
+  swipe(tab, held_at, let_go_at, 80ms, false)
+  expect tab.is_visible("Arch {thrown}%")
+  (arch, flick) = lift(tab, false)
+  expect arch == thrown and (flick > 0) == (let_go_at > held_at)
+}
+
+test "letting go at an arch of 5 makes no walk and no try" {
+  tab = open_game()
+  take_hold(tab, false)
+  swipe(tab, 0.0, 5.0, 80ms, false)
+  expect tab.is_visible("Arch 5%")
+  tab.pointer_up()
+  wait(2s)
+  expect sliders(tab) == untouched and tab.is_disabled("Back to the top")
+  expect tab.is_visible("Your tries (0)")
+}
