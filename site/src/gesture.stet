@@ -42,6 +42,9 @@ pub fn Drag.arch(self) -> Percent { @arch_at(@latest().point) }
 // The arch and the flick of a drag that has ended, unless it was called off. The arch is taken from
 // where the flick began, or every good flick would overshoot to a full arch.
 pub fn Drag.outcome(self) -> (Percent, Percent)? {
+  // However the pointer got there, the arch is the one that the tip shows. Under 10 is no throw.
+  claim if result is some((arch, _)) { arch == @arch() >= 10 } else { @arch() < 10 }
+
   if @arch() < least_arch { return none }
   end = @latest()
   window = ((end.time - @samples[0].time) / 2.0).clamp(1.0, flick_window)

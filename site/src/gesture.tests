@@ -34,3 +34,21 @@ test "a click, a drag to the left and a drag that's taken back throw nothing" {
   expect outcome_of([(200, -30, 5)]) is none
   expect outcome_of([(200, 35, 5), (400, 7, 5)]) is none
 }
+
+test "the arch goes by how far right a drag ends, whatever its path and its speed" (
+  path: List<(u8, i8, i8)>,
+  last_gap: u8,
+  right: i8,
+) {
+  var moves = List<(Int, Int, Int)>(), time = 0
+  for (gap, x, y) in path {
+    time += gap
+    moves.push((time, Int(x), Int(y)))
+  }
+
+  moves.push((time + last_gap, 5 + Int(right), 5))
+
+  // A full arch is 36 cm, so 3 cm is 8% and 4 cm is 11%.
+  arch = outcome_of(moves).map(it => Int(it.0))
+  expect arch == if right < 4 { none } else { some(min(100, (100 * Int(right) + 18) / 36)) }
+}
