@@ -18,6 +18,10 @@ Chromium.
 Choose a length and a stiffness. Drag the top of the spring to the right and let go with a flick, or
 set the Arch and Flick sliders and press **Let go**. The aim is to finish standing on the doormat.
 
+A throw by hand has the arch that the tip shows at the place where it's let go, however fast the
+pointer got there. So a flick that carries on to the right adds to the arch, up to 100. Letting go
+under 10% just puts the spring back.
+
 Each footfall is marked on the stairs, in the color of the end that made it. A stride has a solid
 badge with its number, and a hop has a hollow one that says "hop". The strip below charts the wave
 in the coils, with a tick for each footfall, and replays a finished walk. After a stall or a tumble,
@@ -177,6 +181,11 @@ answers, and that nothing panics, are only tested.
 
 - In every frame, and at every moment between frames, the spring has exactly the chosen number of
   coils, numbered in order from its tail. This is about their numbers, and not their places.
+
+**A throw by hand** (gesture.stet)
+
+- A drag that's let go throws the arch that it shows, or nothing exactly when that's under 10.
+  Working that arch out from the pointer, and putting it on the tip, are only tested.
 
 **The referee** (walk.stet, stairs.stet, run.stet). These start from the recorded contacts. That
 those are the real ones is only tested.

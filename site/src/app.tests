@@ -64,6 +64,14 @@ test "How to play says what a hop is" {
   expect tab.has_text(css(".help"), "A hop is the end that made the last footfall")
 }
 
+test "How to play says which arch a throw by hand has" {
+  tab = open_tab("/")
+  tab.click("How to play")
+  for words in ["the arch that the tip shows where you let go", "adds to the arch, up to 100%"] {
+    expect tab.has_text(css(".help"), words)
+  }
+}
+
 test "How to play describes Your stairs" {
   tab = open_tab("/")
   tab.click("How to play")

@@ -33,14 +33,11 @@ fn sample_of(pixel: Vector, time: F64, scale: F64) -> Sample {
 
 fn Drag.latest(self) -> Sample { @samples[@samples.size - 1] }
 
-fn Drag.arch_at(self, point: Vector) -> Percent {
-  percent((point.x - @samples[0].point.x) / full_drag)
+pub fn Drag.arch(self) -> Percent {
+  percent((@latest().point.x - @samples[0].point.x) / full_drag)
 }
 
-pub fn Drag.arch(self) -> Percent { @arch_at(@latest().point) }
-
-// The arch and the flick of a drag that has ended, unless it was called off. The arch is taken from
-// where the flick began, or every good flick would overshoot to a full arch.
+// The arch and the flick of a drag that has ended, unless it was called off.
 pub fn Drag.outcome(self) -> (Percent, Percent)? {
   // However the pointer got there, the arch is the one that the tip shows. Under 10 is no throw.
   claim if result is some((arch, _)) { arch == @arch() >= 10 } else { @arch() < 10 }
@@ -54,7 +51,7 @@ pub fn Drag.outcome(self) -> (Percent, Percent)? {
   swipe = end.point - from.point
   is_onward = swipe.x - swipe.y > 0.0
   speed = if is_onward { swipe.length() / window * 1000.0 } else { 0.0 }
-  (if is_onward { @arch_at(from.point) } else { @arch() }, percent(speed / full_flick))
+  (@arch(), percent(speed / full_flick))
 }
 
 fn percent(share: F64) -> Percent { (share * 100.0).round().to_int_clamped(0, 100) }

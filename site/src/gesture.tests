@@ -12,13 +12,13 @@ test "a drag that pauses before it ends has no flick" {
   expect outcome_of([(300, 32, 20), (800, 32, 20)]) == some((75, 0))
 }
 
-test "a flick's speed is read from its last 90 ms, and its arch from where it began" {
+test "a flick's speed is read from its last 90 ms, and its arch from where it ends" {
   // 15 cm in 90 ms is 167 cm a second, of a full 390.
-  expect outcome_of([(300, 32, 20), (950, 36, 15), (1000, 41, 8)]) == some((75, 43))
+  expect outcome_of([(300, 32, 20), (950, 36, 15), (1000, 41, 8)]) == some((100, 43))
 }
 
-test "one quick swipe is half arch and half flick" {
-  expect outcome_of([(50, 23, 5), (100, 41, 5)]) == some((50, 92))
+test "a quick swipe's flick is read from its second half" {
+  expect outcome_of([(50, 23, 5), (100, 41, 5)]) == some((100, 92))
 }
 
 test "a wild drag is no more than a full arch and a full flick" {

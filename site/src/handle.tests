@@ -30,11 +30,11 @@ test "arching the top over and flicking it throws the spring, and sets the slide
   tab = open_game()
   tab.type("Arch", "20")
   tab.type("Flick", "0")
-  drag_over(tab, 28.8)
-  expect tab.is_visible("Arch 80%")
+  drag_over(tab, 28.8 - 15.8)
 
   // 15.8 cm in the last 90 ms is 45% of a full flick.
-  point(tab, 28.8 + 15.8)
+  point(tab, 28.8)
+  expect tab.is_visible("Arch 80%")
   tab.pointer_up()
   expect sliders(tab)[2..] == ["80%", "45%"]
   expect verdict(tab) == "Standing on the doormat!"

@@ -14,6 +14,10 @@ pub view HelpDialog(on.close) {
       "with a flick. Or set the arch and the flick by their sliders, and press Let go. The same "
       "throw always walks the same way, so try changing one thing at a time."
     </p>
+    <p>
+      "A throw by hand has the arch that the tip shows where you let go, so a flick that carries "
+      "on to the right adds to the arch, up to 100%. Letting go under 10% puts the spring back."
+    </p>
     <ul>
       <li><b>"A stride"</b>" counts when the opposite end lands on a lower surface."</li>
       <li>
