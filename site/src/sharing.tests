@@ -73,9 +73,9 @@ test "a link that isn't a staircase says so, and changes nothing" {
   expect not tab.is_visible(refusal)
 }
 
-data Refusing {}
+pub data Refusing {}
 
-Refusing is Copier {
+pub Refusing is Copier {
   fn write(self, _text: Str) -> Copier.write { :refused }
 }
 
