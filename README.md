@@ -29,6 +29,12 @@ a flag marks where it began, and **Show where it began** replays that in slow mo
 play** lists the keys. Each of those acts once, when it goes down, however long it's held. A held
 arrow key keeps moving a slider or the replay's moment.
 
+Using a slider never moves it on the screen by more than 2 pixels, however the page is scrolled.
+Changing one clears the card and the marks. On a phone or a tablet, where the card is just below the
+picture, it leaves an empty frame until the next throw, another tab, or the editor opening or
+closing. If a card arrives while a finger rests on a slider, the page scrolls to keep that slider
+where it is.
+
 ## The rules
 
 A throw is given here as its length, stiffness, arch and flick.
@@ -147,9 +153,10 @@ unseen, always in the same order: the six hints, and then a spread of others. Th
 home is put on the sliders, with the spring back on top. A search adds no try or tick. **Stop** ends
 it, and so does letting go, or changing the layout, the staircase or a slider. It then sets nothing.
 
-**Copy link** copies a link that holds the layout alone, or shows it if the browser won't copy.
-Opening it shows Your stairs with that layout, as one edit, and a reload doesn't apply it again. A
-link that can't be read, or that breaks a limit, changes nothing, and the page says so.
+**Copy link** copies a link that holds the layout alone. If the browser won't copy, it shows the
+link until the next edit. Opening it shows Your stairs with that layout, as one edit, and a reload
+doesn't apply it again. A link that can't be read, or that breaks a limit, changes nothing, and the
+page says so.
 
 These are the page's own choices.
 
@@ -282,6 +289,8 @@ those are the real ones is only tested.
 - That tries and ticks that were saved before there was a seventh tab are still read.
 - That the rail, the picture on the wall, the badges and the flag are clear of each other, on drawn
   layouts and the most extreme ones.
+- That a slider stays where it is while it's used, in six sizes of window. Touches are Chromium's
+  emulation, and no real phone has been tried.
 - That each shortcut acts on a new press, and never on a held key's repeats.
 - Where the steps, books and slippers lie, reading an arch and a flick from a drag, and what the
   page says, lists and draws. The tests read back some of the canvas's pixels, and not all of the
@@ -311,6 +320,7 @@ It's all in site/src.
 | The card's words | words.stet |
 | The page's state | game.stet, with notebook.stet and gesture.stet |
 | The canvas | stage.stet, camera.stet, paint/ |
+| Keeping the sliders still | room.stet |
 | The sounds | sound.stet, speaker.stet |
 | The other views | app.stet, and the files that it imports |
 

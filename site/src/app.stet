@@ -1,4 +1,5 @@
 // The page: a staircase to pick, the stage, and the controls beside it.
+import browser
 import icons { Icon }
 import widgets/tabs
 import widgets/toasts
@@ -11,6 +12,7 @@ import ./help { HelpDialog }
 import ./keys
 import ./replay { Replay }
 import ./report { Footfalls, LastWalk, SearchNews, VerdictCard }
+import ./room
 import ./sharing { BrowserCopier, Copier }
 import ./sound
 import ./speaker { BrowserSpeaker, Speaker }
@@ -22,11 +24,17 @@ with Speaker = BrowserSpeaker {}, Copier = BrowserCopier {}
 view Page() {
   <div
     class="page light"
+    style.--scrolled="{room.kept.page_scroll}px"
     on.keydown={
       sound.wake()
       keys.press(event)
     }
-    on.pointerup={sound.wake()}
+    on.pointerdown={room.press(event)}
+    on.pointerup={
+      sound.wake()
+      room.lift(event)
+    }
+    on.pointercancel={room.lift(event)}
   >
     <header>
       <hgroup>
@@ -39,16 +47,10 @@ view Page() {
       <tabs.Panel id="houses" class="house" class.editing={game.is_editing}>
         <div class="stage">
           <Stage/>
-          <div role="status">
-            if game.is_over and game.walk is some(walk) {
-              <VerdictCard walk={walk}/>
-            } else if finder.progress != :idle {
-              <div class="search-card"><SearchNews/></div>
-            }
-          </div>
+          <Cards/>
         </div>
         <Replay/>
-        <aside>
+        <aside style.--scrolled="{room.kept.aside_scroll}px">
           <p class="blurb">{game.course.blurb()}</p>
           if game.course is :own(_) { <Editor/> }
           <Controls/>
@@ -60,6 +62,23 @@ view Page() {
     </main>
     <toasts.ToastList/>
     <tooltips.Tooltips/>
+  </div>
+}
+
+view Cards() {
+  <div
+    class="cards"
+    role="status"
+    style.--kept="{room.kept.card}px"
+    on.mount={room.watch_cards(element)}
+  >
+    if game.is_over and game.walk is some(walk) {
+      <VerdictCard walk={walk}/>
+    } else if finder.progress != :idle {
+      <div class="search-card"><SearchNews/></div>
+    } else if room.kept.card > 0.0 {
+      <p class="vacancy" aria-hidden="true">"How the next walk ends will be shown here."</p>
+    }
   </div>
 }
 

@@ -2,6 +2,7 @@
 import icons { Icon }
 import ./game
 import ./hand { Throw }
+import ./room
 import ./spring { Design, fewest_coils, most_coils, stiffest }
 
 fn change_design(design: Design) { game.choose(Throw { ..game.throw, design }) }
@@ -69,7 +70,10 @@ pub view Slider(
       min={least}
       max={most}
       value={setting}
-      on.input={on.slide(value)}
+      on.input={
+        room.keep()
+        on.slide(value)
+      }
     />
   </div>
 }

@@ -2,6 +2,7 @@
 import icons { Icon }
 import ./finder
 import ./game
+import ./room
 import ./search
 import ./walk { Footfall, Walk }
 import ./words
@@ -54,7 +55,7 @@ pub view VerdictCard(walk: Walk) {
 
   // On a phone the open editor pins the picture, and the card could arrive behind it.
   task come_into_sight {
-    if game.is_editing { Window.scroll_into_view("verdict") }
+    if game.is_editing and not room.is_gripped() { Window.scroll_into_view("verdict") }
   }
 
   <div

@@ -125,3 +125,19 @@ test "a card that arrives doesn't move a slider that a finger is resting on" {
   tab.finger_up()
   expect_at(tab, "Stiffness", place)
 }
+
+test "the card's room is given back for a new walk, another tab or the editor" {
+  set_time_limit(2m)
+  tab = open_touch_screen(375, 667)
+  tab.click("Your stairs")
+  tab.type("Arch", "20")
+  _ = let_go(tab)
+  card = tab.bounding_box(css(".cards"))
+  tab.type("Arch", "21")
+  expect tab.bounding_box(css(".cards")).height == card.height and tab.is_visible(css(".vacancy"))
+  tab.click(each("Let go", "Library", "Edit stairs"))
+  wait(200ms)
+  expect tab.count(css(".vacancy, .verdict")) == 0
+  (picture, strip) = (tab.bounding_box(css("canvas")), tab.bounding_box(css(".replay")))
+  expect tab.is_visible("Done") or strip.y - picture.y - picture.height < 20.0
+}

@@ -6,6 +6,7 @@ import widgets/toasts
 import ./game
 import ./layout { Layout }
 import ./link
+import ./room
 import ./workshop
 
 // The clipboard is behind a port of our own, so that a test can refuse.
@@ -23,6 +24,13 @@ pub BrowserCopier is Copier {
 
 // A link that the browser wouldn't copy, and the layout that it holds.
 var uncopied: (Layout, Text)? = none
+
+// If it came back with its layout, it would move a slider in mid-drag, and take its focus.
+task forget_link {
+  restart on workshop.layout
+
+  @uncopied = none
+}
 
 fn link_to(layout: Layout) -> Text {
   "{window.origin}{router.url.cut('#').0.cut('?').0}#{link.write(layout)}"
@@ -63,7 +71,7 @@ pub view CopyButton() {
 // It goes when the layout changes, since it would then be a link to some other staircase.
 pub view UncopiedLink() {
   if @uncopied is some((layout, address)) and layout == workshop.layout {
-    <label>
+    <label class="uncopied">
       "This browser wouldn't copy the link, so here it is."
       <input
         readonly
@@ -74,5 +82,7 @@ pub view UncopiedLink() {
         }
       />
     </label>
+  } else if room.kept.link > 0.0 {
+    <div class="uncopied" style.height="{room.kept.link}px"></div>
   }
 }
