@@ -11,11 +11,25 @@ import path from "node:path"
 
 // Each of these runs in the page, and leaves a picture to lose.
 const pictures = {
+  "the first screen": async () => {},
   "a tumble": async () => {
     await walk(80, 10)
     if (!document.querySelector(".verdict").innerText.includes("Tumbled on step 2")) {
       throw new Error("it didn't tumble on step 2")
     }
+  },
+  "a shadow": async () => {
+    await walk(80, 10)
+    await click("Try again")
+  },
+  "a moment of a replay": async () => {
+    await walk(80, 10)
+    await slide("Moment", 60)
+  },
+  "the editor": async () => {
+    await click("Your stairs")
+    await click("Edit stairs")
+    await slide("Rise", 28)
   },
 }
 
@@ -127,23 +141,26 @@ async function check(name, setUp, send) {
   await run(() => until(() => document.querySelector(".handle")))
   await run(setUp)
 
-  const before = await run(async () => {
-    await settle()
-    const canvas = document.querySelector("canvas")
-    window.restored = new Promise(resolve => canvas.addEventListener("contextrestored", resolve))
-    return look()
-  })
+  for (const time of ["first", "second"]) {
+    const before = await run(async () => {
+      await settle()
+      const canvas = document.querySelector("canvas")
+      window.restored = new Promise(resolve => canvas.addEventListener("contextrestored", resolve))
+      return look()
+    })
 
-  await send("Browser.crashGpuProcess")
-  const after = await run(async () => {
-    await restored
-    await frame()
-    await frame()
-    return look()
-  })
+    await send("Browser.crashGpuProcess")
+    const after = await run(async () => {
+      await restored
+      await frame()
+      await frame()
+      return look()
+    })
 
-  assert.ok(after.pixels === before.pixels, `${name} didn't come back as it was`)
-  assert.equal(after.words, before.words)
+    assert.ok(after.pixels === before.pixels, `${name} didn't come back as it was, the ${time} time`)
+    assert.equal(after.words, before.words)
+  }
+
   console.log(`${name} came back`)
 }
 
