@@ -11,9 +11,9 @@ fn keeps_focus(handle: EventHandle) -> Bool {
   event.current_target?.as<Node>()?.contains(event.related_target?.as<Node>()) else false
 }
 
-// A field's `change` isn't enough to go by. A key sends one at each repeat, and a drag sends none if
-// it's interrupted or ends where it began. Nothing is heard of a field that's taken away while it's
-// held, so each new press ends the last one too.
+// A field's `change` isn't enough to go by. A key sends one at each repeat, and a drag sends none
+// if it's interrupted or ends where it began. Nothing is heard of a field that's taken away while
+// it's held, so each new press ends the last one too.
 pub view Hold(children: view(), on.release) {
   var held_key: Text? = none
 
