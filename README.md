@@ -9,7 +9,7 @@ It's a web page written in Stet. Stet's pages are experimental, and this one has
 Chromium.
 
     stet run --watch    # serves it at http://127.0.0.1:8080, and needs Node 22.15 or later
-    stet test           # the page's tests need Chromium
+    stet test           # the page's tests need Chromium, and --scripts runs test/ too
     stet prove
     stet release        # writes the site to site/dist
 
@@ -34,6 +34,8 @@ Changing one clears the card and the marks. On a phone or a tablet, where the ca
 picture, it leaves an empty frame until the next throw, another tab, or the editor opening or
 closing. If a card arrives while a finger rests on a slider, the page scrolls to keep that slider
 where it is.
+
+If the browser resets its graphics, the picture comes back by itself, just as it was.
 
 ## The rules
 
@@ -291,6 +293,8 @@ those are the real ones is only tested.
   layouts and the most extreme ones.
 - That a slider stays where it is while it's used, in six sizes of window. Touches are Chromium's
   emulation, and no real phone has been tried.
+- That each kind of still picture comes back after a reset, pixel for pixel. test/graphics_reset.mjs
+  restarts Chromium's graphics process under the built site.
 - That each shortcut acts on a new press, and never on a held key's repeats.
 - Where the steps, books and slippers lie, reading an arch and a flick from a drag, and what the
   page says, lists and draws. The tests read back some of the canvas's pixels, and not all of the

@@ -17,6 +17,9 @@ const longest_gap_ms = 100.0
 
 var eye: Camera? = none
 
+// A browser that resets its graphics hands the canvas back empty.
+var is_wiped = false
+
 fn camera_goal(size: Vector) -> Camera {
   if game.shows_whole_staircase or game.is_editing {
     wide = camera.whole(game.stairs, game.shown_coils(), size)
@@ -57,6 +60,7 @@ fn scene_from(camera: Camera) -> Scene {
 
 fn animate(canvas: HTMLCanvasElement) {
   pen = canvas.get_context("2d") else return
+  canvas.on_contextrestored(_ => @is_wiped = true)
   var painted: Scene? = none
   var last_frame = await Window.next_frame()
   loop {
@@ -70,8 +74,9 @@ fn animate(canvas: HTMLCanvasElement) {
     moved = (@eye else goal).toward(goal, seconds)
     @eye = moved
     shown = scene_from(moved)
-    if painted != shown { shown.paint(pen) }
+    if painted != shown or @is_wiped { shown.paint(pen) }
     painted = shown
+    @is_wiped = false
   }
 }
 
