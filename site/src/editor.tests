@@ -229,6 +229,22 @@ test "two windows share the layout and Undo, and an edit in one abandons the oth
   }
 }
 
+test "an added step is picked, and Undo leaves the picked number alone" {
+  tab = open_editor()
+  tab.click("Step 5")
+  for (button, heading) in [
+    ("Remove step", "Step 4 of 4"),
+    ("Undo", "Step 4 of 5"),
+    ("Add a step", "Step 5 of 6"),
+    ("Undo", "Step 5 of 5"),
+  ] {
+    tab.click(button)
+    expect tab.texts(css(".editor legend"))[0] == heading
+  }
+
+  expect tab.is_disabled("Undo")
+}
+
 test "when another window removes the picked step, the last one is picked" {
   (first, second) = (open_editor(), open_editor())
   first.click("Step 5")

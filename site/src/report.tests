@@ -198,6 +198,56 @@ test "settling into a slipper isn't a hop, and nor is going on down after a tumb
   expect tab.count(css(".footfalls .stride")) == strides and listed(tab).size == strides
 }
 
+test "a pile that stays still on the doormat has won, though it would have crept off" {
+  set_time_limit(2m)
+  tab = played(House.cellar, throw_of(45, 10, 63, 72))
+  expect tab.texts(css(".verdict h2")) == ["Standing on the doormat!"]
+  expect tab.texts(css(".account")) == ["It took 7 strides, and reached the doormat at 4.0 s."]
+  expect listed(tab).has("6 red end, Step 7 54")
+}
+
+test "a slow walk is over when neither end has landed lower for five seconds" {
+  set_time_limit(2m)
+  tab = played(House.cottage, throw_of(45, 3, 86, 30))
+  expect tab.texts(css(".verdict h2")) == ["Stalled on step 2"]
+  expect tab.texts(css(".account"))
+    == ["The red end landed at 1.5 s, and neither end landed lower."]
+  expect tab.texts(css(".clock")) == ["6.2 s"]
+}
+
+test "scrapes aren't footfalls, so a walk can begin with a long hop" {
+  set_time_limit(2m)
+  tab = played(House.moving_day, throw_of(50, 5, 92, 89))
+  expect listed(tab)[..2] == ["hop red end, The slipper on step 4 84", "1 blue end, Step 5 22"]
+  expect tab.texts(css(".footfalls small"))[0] == "84 cm down · 1.1 s"
+  expect tab.texts(css(".verdict h2")) == ["Standing on the doormat!"]
+  expect tab.has_text(css(".account"), "It took 6 strides")
+}
+
+// This and the next are among README.md's known limits.
+test "with an end stuck in a slipper on the last step, the advice points the wrong way" {
+  set_time_limit(2m)
+  tab = open_game()
+  tab.visit("/#stairs=14.25-28.22.slipper-28.57")
+  set_sliders(tab, 43, 7, 90, 91)
+  expect let_go(tab) == "Stalled on the doormat"
+  expect tab.texts(css(".verdict .muted")) == ["It arrived too fast. Try a softer spring."]
+  tab.type("Stiffness", "8")
+  expect let_go(tab) == "Standing on the doormat!"
+  expect tab.has_text(css(".account"), "It took 2 strides")
+}
+
+test "a stall is named for a brief touch of the floor, though its last stride is on the doormat" {
+  set_time_limit(2m)
+  tab = played(House.cellar, throw_of(46, 7, 90, 17))
+  expect tab.texts(css(".verdict h2")) == ["Stalled on the floor"]
+  expect tab.texts(css(".footfalls b")).last() == "8"
+  expect tab.texts(css(".footfalls .place")).last() == "The doormat"
+  tab.click("Your tries (1)")
+  expect tab.texts(css("tbody td"))
+    == ["1", "46", "7", "90", "17", "8", "Stalled at the bottom", "Set up"]
+}
+
 test "each footfall has a badge in its end's color, below where it landed" {
   set_time_limit(2m)
   tab = open_game()

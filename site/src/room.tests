@@ -141,3 +141,20 @@ test "the card's room is given back for a new walk, another tab or the editor" {
   (picture, strip) = (tab.bounding_box(css("canvas")), tab.bounding_box(css(".replay")))
   expect tab.is_visible("Done") or strip.y - picture.y - picture.height < 20.0
 }
+
+test "only a slider leaves an empty frame, which outlasts other sliders and Show last walk" {
+  set_time_limit(2m)
+  frame = "How the next walk ends will be shown here."
+  tab = open_touch_screen(375, 667)
+  tab.type("Arch", "20")
+  _ = let_go(tab)
+  tab.click("Try again")
+  expect not tab.is_visible(frame) and tab.bounding_box(css(".cards")).height == 0.0
+
+  _ = let_go(tab)
+  tab.type("Arch", "21")
+  expect tab.is_visible(frame)
+  tab.type("Flick", "30")
+  tab.click("Show last walk")
+  expect tab.is_visible(frame)
+}

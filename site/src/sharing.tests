@@ -59,6 +59,21 @@ test "a link that's pasted into an open page abandons its walk, and works a seco
   }
 }
 
+test "a link to the layout that's showing is no edit, but it does put the spring back on top" {
+  set_time_limit(2m)
+  first_link = "/#stairs=20.24-20.24-20.24-20.24-20.24-20.44"
+  tab = open_tab(first_link)
+  tab.set_frame_rate(10)
+  expect tab.texts(css("[aria-selected=true]")) == ["Your stairs"] and tab.is_disabled("Undo")
+  expect let_go(tab) == "Standing on the doormat!"
+  tab.visit(first_link)
+  expect tab.count(css(".verdict")) == 0
+  expect tab.texts(css(".last-walk p"))
+    == ["Last walk: 44 coils, stiffness 5, arch 80%, flick 45%. Standing on the doormat!"]
+  expect ticked(tab) == ["Your stairs"] and tab.is_visible("Your tries (1)")
+  expect tab.is_disabled("Undo")
+}
+
 test "a link that isn't a staircase says so, and changes nothing" {
   set_time_limit(2m)
   first = open_editor()

@@ -1,6 +1,6 @@
 // Which of a player's moves in the editor make one edit, as Undo shows.
 import random
-import test_tabs { BrowserTab, css }
+import test_tabs { BrowserTab, css, wait }
 import ./helpers { move_thumb, open_editor, open_touch_screen, thumb_at, touch_thumb }
 
 with test_tabs
@@ -146,6 +146,24 @@ test "three presses of a key are three edits" {
 // The picked step and the bottom, with what's on the step.
 fn all_shown(tab: BrowserTab) -> Text {
   "{lengths(tab)} {tab.texts(css("label:has([name=clutter]:checked)"))[0]}"
+}
+
+test "another window's edit is kept, and cuts a held key's edit in two" {
+  set_time_limit(2m)
+  (first, second) = (open_editor(), open_editor())
+  first.focus("Doormat")
+  hold_until(first, "right", 46)
+  second.click("A book")
+  wait(200ms)
+  for _ in 0..2 { first.key_repeat("right") }
+  first.key_up("right")
+  expect all_shown(first) == "20 24 20 48 A book"
+  for earlier in ["20 24 20 46 A book", "20 24 20 46 Nothing", "20 24 20 44 Nothing"] {
+    first.click("Undo")
+    expect all_shown(first) == earlier
+  }
+
+  expect first.is_disabled("Undo")
 }
 
 // Between them, these go through a range and back, from the first layout.
