@@ -1,7 +1,7 @@
 // The layout that's being built, and the ones that Undo can bring back.
 import json { Json }
 import ./houses { House }
-import ./layout { Edit, Layout, Part, edited }
+import ./layout { Edit, Layout, edited }
 
 const most_undone = 50
 
@@ -38,35 +38,44 @@ pub fn Draft.undo(edit self) {
   if @earlier.pop() is some(previous) { @layout = previous }
 }
 
-// A drag of a slider, by the move that it made last. A held key counts as a drag.
-pub data Stroke { change: Edit, is_held: Bool = true }
+// One use of one of the editor's controls, from the press of a pointer or a key to its release.
+// However many moves it makes, only the latest is an edit to undo.
+pub data Adjustment { latest: Edit, is_finished: Bool = false }
 
-fn Stroke.holds(self, part: Part?) -> Bool { @is_held and @change.part() == part }
-
-// A drag and any others that have overlapped it, with the one that moved last at the end. It has
-// the draft as it was before them, and as they've left it so far.
-pub data Slide { before: Draft, strokes: List<Stroke>, after: Draft }
-
-// Ends the drag of one part, and gives none if that leaves nothing held.
-pub fn Slide.release(take self, part: Part) -> Slide? {
-  strokes = @strokes.map(it => Stroke { ..it, is_held: it.is_held and not it.holds(part) })
-  if strokes.any(it => it.is_held) { Slide { ..self, strokes } } else { none }
+fn Adjustment.goes_on_with(self, change: Edit) -> Bool {
+  not @is_finished and @latest.sets_same_field(change)
 }
 
-// One move of a slider. In what can be undone, it takes the place of its drag's earlier moves,
-// unless some other kind of edit has come since, or one from another window.
-pub fn Draft.slide(edit self, change: Edit, so_far: Slide?) -> Slide {
+// An adjustment and any others that have overlapped it, with the one that moved last at the end. It
+// has the draft as it was before them, and as they've left it so far.
+pub data Underway { before: Draft, adjustments: List<Adjustment>, after: Draft }
+
+// Finishes the adjustment of the field that `change` sets, and gives none if it was the last.
+pub fn Underway.finish(take self, change: Edit) -> Underway? {
+  adjustments = @adjustments.map(it => if it.goes_on_with(change) {
+    Adjustment { ..it, is_finished: true }
+  } else {
+    it
+  })
+
+  if adjustments.all(it => it.is_finished) { none } else { Underway { ..self, adjustments } }
+}
+
+// One move of a control. In what can be undone, it takes the place of its adjustment's earlier
+// moves, unless some other kind of edit has come since, or one from another window.
+pub fn Draft.adjust(edit self, change: Edit, so_far: Underway?) -> Underway {
   // Whatever is known of earlier moves, it changes only what it names, and takes nothing back.
   claim @layout == edited(old @layout, change)
 
   spec going_on = if so_far?.after == old self { so_far } else { none }
   claim result.before == (going_on?.before else old self) and result.after == self
 
-  // However long a drag, it's one edit at most, if no other has overlapped it.
-  spec is_alone = going_on is not some(it) or it.strokes.all(other => other.holds(change.part()))
+  // However long an adjustment, it's one edit at most, if no other has overlapped it.
+  spec is_alone =
+    going_on is not some(it) or it.adjustments.all(other => other.goes_on_with(change))
   claim if is_alone {
     all_earlier = result.before.earlier + [result.before.layout]
-    result.strokes == [Stroke { change }]
+    result.adjustments == [Adjustment { latest: change }]
       and if @layout == result.before.layout {
         @earlier == result.before.earlier
       } else {
@@ -75,14 +84,20 @@ pub fn Draft.slide(edit self, change: Edit, so_far: Slide?) -> Slide {
   }
 
   next = edited(@layout, change)
-  var others = List<Stroke>()
-  if so_far is some(slide) and slide.after == self {
-    self = slide.before
-    others = slide.strokes.filter(it => not it.holds(change.part()))
+
+  // An earlier move can't just be undone. It may lie under another adjustment's, and if Undo was
+  // full, it pushed the oldest layout out. So the draft is wound back, and the others are replayed.
+  var others = List<Adjustment>()
+  if so_far is some(underway) and underway.after == self {
+    self = underway.before
+    others = underway.adjustments.filter(it => not it.goes_on_with(change))
   }
 
   before = copy self
-  for other in others { @apply(other.change) }
+  for other in others { @apply(other.latest) }
+
+  // The replay only decides what Undo holds. `next` comes from the layout that the player saw, so
+  // no slip in the replay could lose an edit.
   @apply(:replace(next))
-  Slide { before, strokes: others + [Stroke { change }], after: self }
+  Underway { before, adjustments: others + [Adjustment { latest: change }], after: self }
 }

@@ -23,32 +23,32 @@ test "an edit that changes nothing leaves nothing to undo" {
   expect draft == Draft()
 }
 
-test "a drag is one edit, or none if it ends where it began, even when Undo is full" {
+test "an adjustment is one edit, or none if it ends where it began, even when Undo is full" {
   start = after_edits(each(0, 50))
-  var draft = copy start, once = copy start, slide: Slide? = none
-  for rise in 21..=25 { slide = draft.slide(:rise(2, rise), slide) }
+  var draft = copy start, once = copy start, so_far: Underway? = none
+  for rise in 21..=25 { so_far = draft.adjust(:rise(2, rise), so_far) }
   once.apply(:rise(2, 25))
   expect draft == once
 
-  _ = draft.slide(:rise(2, 20), slide)
+  _ = draft.adjust(:rise(2, 20), so_far)
   expect draft == start
 }
 
-test "a drag keeps an edit that another window makes in the middle of it" {
+test "an adjustment keeps an edit that another window makes in the middle of it" {
   var draft = Draft()
-  slide = draft.slide(:rise(2, 21), none)
+  so_far = draft.adjust(:rise(2, 21), none)
   draft.apply(:clutter(4, :book))
-  _ = draft.slide(:rise(2, 22), slide)
+  _ = draft.adjust(:rise(2, 22), so_far)
   expect draft.layout.steps[1].rise == 22 and draft.layout.steps[3].clutter == :book
   expect draft.earlier.size == 3
 }
 
-test "two drags at once are two edits, however often they take turns, even when Undo is full" {
+test "two adjustments at once are two edits, however often they take turns, even when Undo is full" {
   start = after_edits(each(0, 50))
-  var draft = copy start, twice = copy start, slide: Slide? = none
+  var draft = copy start, twice = copy start, so_far: Underway? = none
   for i in 0..60 {
-    slide = draft.slide(:rise(1, 14 + i % 15), slide)
-    slide = draft.slide(:tread(1, 22 + i % 7), slide)
+    so_far = draft.adjust(:rise(1, 14 + i % 15), so_far)
+    so_far = draft.adjust(:tread(1, 22 + i % 7), so_far)
   }
 
   twice.apply(:rise(1, 28))
@@ -56,9 +56,9 @@ test "two drags at once are two edits, however often they take turns, even when 
   expect draft == twice
 }
 
-test "a drag that goes on after another step is picked leaves the first step's edit alone" {
+test "an adjustment that goes on after another step is picked leaves the first step's edit alone" {
   var draft = Draft()
-  slide = draft.slide(:rise(1, 28), none)
-  _ = draft.slide(:rise(2, 14), slide)
+  so_far = draft.adjust(:rise(1, 28), none)
+  _ = draft.adjust(:rise(2, 14), so_far)
   expect draft.layout.steps[..2].map(it => it.rise) == [28, 14] and draft.earlier.size == 2
 }

@@ -1,11 +1,11 @@
 // The buttons of Your stairs, and the editor that they open.
 import icons { Icon }
 import widgets/menus
+import ./adjustable { Adjustable }
 import ./controls { Slider }
 import ./game
-import ./hold { Hold }
 import ./houses { House }
-import ./layout { Part, narrowest_doormat, widest_doormat }
+import ./layout { Edit, narrowest_doormat, widest_doormat }
 import ./sharing { CopyButton, UncopiedLink }
 import ./stairs { Clutter, least_rise, least_tread, most_rise, most_tread }
 import ./workshop
@@ -68,35 +68,19 @@ view PickedStep() {
     </div>
     <Centimeters
       name="Rise"
-      part={:rise(number)}
       setting={step.rise}
       least={least_rise}
       most={most_rise}
-      on.slide={workshop.move(:rise(number, value))}
+      edit_to={rise => :rise(number, rise)}
     />
     <Centimeters
       name="Tread"
-      part={:tread(number)}
       setting={step.tread}
       least={least_tread}
       most={most_tread}
-      on.slide={workshop.move(:tread(number, value))}
+      edit_to={tread => :tread(number, tread)}
     />
-    <Hold on.release={workshop.release(:clutter(number))}>
-      <div class="choices" role="radiogroup" aria-label="What's on the step">
-        for clutter in Clutter.all {
-          <label>
-            <input
-              type="radio"
-              name="clutter"
-              checked={clutter == step.clutter}
-              on.change={workshop.move(:clutter(number, clutter))}
-            />
-            {label_of(clutter)}
-          </label>
-        }
-      </div>
-    </Hold>
+    <ClutterChoice setting={step.clutter} edit_to={clutter => :clutter(number, clutter)}/>
     <div class="tools">
       <button class="small" disabled={not workshop.can_add} on.click={workshop.add_step()}>
         "Add a step"
@@ -121,32 +105,49 @@ view Bottom() {
     <legend>"The bottom"</legend>
     <Centimeters
       name="Last rise"
-      part={:last_rise}
       setting={workshop.layout.last_rise}
       least={least_rise}
       most={most_rise}
-      on.slide={workshop.move(:last_rise(value))}
+      edit_to={rise => :last_rise(rise)}
     />
     <Centimeters
       name="Doormat"
-      part={:doormat}
       setting={workshop.layout.doormat_width}
       least={narrowest_doormat}
       most={widest_doormat}
-      on.slide={workshop.move(:doormat(value))}
+      edit_to={width => :doormat(width)}
     />
   </fieldset>
 }
 
-view Centimeters(name: Str, part: Part, setting: Int, least: Int, most: Int, on.slide: Int) {
-  <Hold on.release={workshop.release(part)}>
+// `edit_to` names a control's field, both for its moves and for finishing its adjustment.
+view Centimeters(name: Str, setting: Int, least: Int, most: Int, edit_to: fn(Int) -> Edit) {
+  <Adjustable on.finish={workshop.finish_adjusting(edit_to(setting))}>
     <Slider
       name={name}
       setting={setting}
       unit=" cm"
       least={least}
       most={most}
-      on.slide={on.slide(value)}
+      on.slide={workshop.adjust(edit_to(value))}
     />
-  </Hold>
+  </Adjustable>
+}
+
+view ClutterChoice(setting: Clutter, edit_to: fn(Clutter) -> Edit) {
+  <Adjustable on.finish={workshop.finish_adjusting(edit_to(setting))}>
+    <div class="choices" role="radiogroup" aria-label="What's on the step">
+      for clutter in Clutter.all {
+        <label>
+          <input
+            type="radio"
+            name="clutter"
+            checked={clutter == setting}
+            on.change={workshop.adjust(edit_to(clutter))}
+          />
+          {label_of(clutter)}
+        </label>
+      }
+    </div>
+  </Adjustable>
 }

@@ -25,17 +25,13 @@ pub type Edit =
   | doormat(DoormatWidth)
   | replace(Layout)
 
-// What one of the editor's controls sets.
-pub type Part = rise(step: Int) | tread(step: Int) | clutter(step: Int) | last_rise | doormat
-
-pub fn Edit.part(self) -> Part? {
-  match self {
-    :rise(step, _) => :rise(step)
-    :tread(step, _) => :tread(step)
-    :clutter(step, _) => :clutter(step)
-    :last_rise(_) => :last_rise
-    :doormat(_) => :doormat
-    :add(_) | :remove(_) | :replace(_) => none
+// Two edits of one field, such as the rise of step 2, leave it as the later one alone would.
+pub fn Edit.sets_same_field(self, other: Edit) -> Bool {
+  match (self, other) {
+    (:rise(a, _), :rise(b, _)) | (:tread(a, _), :tread(b, _)) => a == b
+    (:clutter(a, _), :clutter(b, _)) => a == b
+    (:last_rise(_), :last_rise(_)) | (:doormat(_), :doormat(_)) => true
+    else => false
   }
 }
 

@@ -67,3 +67,18 @@ test "an edit of a step that isn't there changes nothing" {
   ]
   for change in changes { expect edited(layout, change) == layout }
 }
+
+test "edits set the same field only if they name the same thing on the same step" {
+  fields: List<List<Edit>> = [
+    [:rise(1, 14), :rise(1, 22)],
+    [:rise(2, 14), :rise(2, 22)],
+    [:tread(1, 22), :tread(1, 28)],
+    [:tread(2, 22), :tread(2, 28)],
+    [:clutter(1, :book), :clutter(1, :nothing)],
+    [:clutter(2, :book), :clutter(2, :nothing)],
+    [:last_rise(14), :last_rise(22)],
+    [:doormat(30), :doormat(60)],
+  ]
+  (i, j) = (each(0..8), each(0..8))
+  expect fields[i][0].sets_same_field(fields[j][1]) == (i == j)
+}

@@ -1,8 +1,8 @@
 // The layout of Your stairs, which the browser keeps and its windows share, and the step that's
 // picked in this one.
 import storage
-import ./draft { Draft, Slide }
-import ./layout { Edit, Part, fewest_steps, most_steps }
+import ./draft { Draft, Underway }
+import ./layout { Edit, fewest_steps, most_steps }
 
 live saved = storage.slot("your_stairs", Draft())
 pub live layout = @saved.value.layout
@@ -14,7 +14,7 @@ pub live can_remove = @layout.steps.size > fewest_steps
 var asked_for = 1
 pub live picked = min(@asked_for, @layout.steps.size)
 
-var slide: Slide? = none
+var underway: Underway? = none
 
 pub fn pick(step: Int) { @asked_for = step }
 
@@ -22,13 +22,14 @@ pub fn apply(change: Edit) { @saved.change(draft => draft.apply(change)) }
 
 pub fn undo() { @saved.change(draft => draft.undo()) }
 
-// A field's moves are one edit, until its part is released.
-pub fn move(change: Edit) {
-  so_far = @slide
-  @slide = @saved.change(draft => draft.slide(change, so_far))
+// A field's moves are one edit, until its adjustment is finished.
+pub fn adjust(change: Edit) {
+  so_far = @underway
+  @underway = @saved.change(draft => draft.adjust(change, so_far))
 }
 
-pub fn release(part: Part) { @slide = @slide?.release(part) }
+// Any edit of a field will do to say which one.
+pub fn finish_adjusting(change: Edit) { @underway = @underway?.finish(change) }
 
 pub fn add_step() {
   copied = @picked
