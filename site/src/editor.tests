@@ -3,12 +3,13 @@ import test_tabs { BrowserTab, css, open_blank_tab, role, wait }
 import ./camera
 import ./draft { Draft }
 import ./helpers {
-  color_in_hall, first_layout, layout_shown, stage_size, let_go, open_editor, open_game,
-  open_your_stairs, set_sliders, ticked, verdict,
+  color_in_hall, edit_your_stairs, first_layout, layout_shown, let_go, open_editor, open_game,
+  open_your_stairs, play_throw, stage_size, ticked, verdict,
 }
 import ./houses { House }
 import ./layout { edited }
 import ./plane { vector }
+import ./run { throw_of }
 
 with test_tabs
 
@@ -69,8 +70,7 @@ test "a copy of Library walks as it does, and editing the copy leaves Library al
   tab = open_editor()
   tab.click("Start from")
   tab.click(role(:menuitem, "Library"))
-  set_sliders(tab, 60, 4, 53, 71)
-  expect let_go(tab) == "Standing on the doormat!"
+  expect play_throw(tab, throw_of(60, 4, 53, 71)) == "Standing on the doormat!"
   footfalls = tab.texts(css(".footfalls li"))
   expect tab.texts(css(".footfalls b")) == ["1", "2", "hop", "3", "4", "hop"]
   expect tab.texts(css(".footfalls .place"))
@@ -180,8 +180,7 @@ test "one drag by a finger is one edit too" {
   tab.add_touch_screen()
   tab.resize(360, 700)
   tab.visit("/")
-  tab.click("Your stairs")
-  tab.click("Edit stairs")
+  edit_your_stairs(tab)
   tab.finger_down("Rise", 80.0, 14.0)
   for x in [60.0, 40.0, 20.0, 2.0] { tab.finger_move("Rise", x, 14.0) }
   tab.finger_up()
@@ -269,8 +268,7 @@ test "a saved layout that breaks a limit isn't used" {
   tab = open_game()
   tab.store(:local, "your_stairs", json.encode(draft).replace(from, to))
   tab.reload()
-  tab.click("Your stairs")
-  tab.click("Edit stairs")
+  edit_your_stairs(tab)
   expect layout_shown(tab) == first_layout and tab.is_disabled("Undo")
 }
 

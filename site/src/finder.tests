@@ -1,6 +1,7 @@
 import test_tabs { BrowserTab, becomes_true, css, wait }
-import ./helpers { let_go, open_your_stairs, save_layout, set_sliders, sliders, ticked }
+import ./helpers { let_go, open_your_stairs, play_throw, save_layout, sliders, ticked }
 import ./layout { Layout, edited }
+import ./run { throw_of }
 import ./search { awkward, hopeless, one_slipper }
 
 with test_tabs
@@ -99,8 +100,7 @@ test "misses and a found throw belong to one layout" {
   expect search_to_the_end(tab).starts_with("Found a throw")
   save_layout(tab, edited(one_slipper(), :doormat(45)))
   expect tab.count(css(".news")) == 0
-  set_sliders(tab, 44, 5, 20, 45)
-  _ = let_go(tab)
+  _ = play_throw(tab, throw_of(44, 5, 20, 45))
   expect not tab.is_visible(offer)
   save_layout(tab, one_slipper())
   _ = let_go(tab)

@@ -2,8 +2,7 @@
 import page { Rect }
 import test_tabs { BoundingBox, BrowserTab, css, wait }
 import ./camera { Camera }
-import ./hand { Throw }
-import ./helpers { let_go, open_game, open_your_stairs, save_layout, set_sliders, stage_size }
+import ./helpers { let_go, open_game, open_your_stairs, play_throw, save_layout, stage_size }
 import ./houses { House }
 import ./layout { two_flights }
 import ./plane { Vector, vector }
@@ -68,14 +67,6 @@ fn dot_at(tab: BrowserTab, pixel: Vector) -> BoundingBox {
   }
 }
 
-fn miss(tab: BrowserTab, house: House, throw: Throw) -> Run {
-  tab.click(house.title)
-  set_sliders(tab, throw.design.length, throw.design.stiffness, throw.arch, throw.flick)
-  _ = let_go(tab)
-  wait(3s)
-  finished(house.stairs(), throw)
-}
-
 fn wide_view(tab: BrowserTab, house: House, run: Run) -> Camera {
   camera.whole(house.stairs(), run.coils_at(F64(run.last_frame())), stage_size(tab))
 }
@@ -89,7 +80,9 @@ test "the flag isn't cut off by the top of the picture, or hidden by the verdict
   )
   tab = open_game()
   tab.resize(width, height)
-  run = miss(tab, house, throw)
+  _ = play_throw(tab, throw, on: house)
+  wait(3s)
+  run = finished(house.stairs(), throw)
   expect_flag_in_sight(tab, wide_view(tab, house, run), run)
 }
 
@@ -115,7 +108,9 @@ test "wherever a miss begins, its flag is in sight in any window, far off and cl
     (House.library, throw_of(36, 5, 89, 60)),
   )
   tab = open_game()
-  run = miss(tab, house, throw)
+  _ = play_throw(tab, throw, on: house)
+  wait(3s)
+  run = finished(house.stairs(), throw)
   for is_close in [false, true] {
     if is_close {
       tab.click("Show where it began")
@@ -144,7 +139,9 @@ test "the tallest card doesn't hide the flag" {
   tab.click(house.title)
   tab.type("Arch", "20")
   for _ in 0..2 { _ = let_go(tab) }
-  run = miss(tab, house, throw)
+  _ = play_throw(tab, throw, on: house)
+  wait(3s)
+  run = finished(house.stairs(), throw)
   expect tab.has_text(css(".account"), "It ended up standing on the doormat")
   expect tab.is_visible("Set up a throw that works")
   for (width, height) in windows {
@@ -163,8 +160,7 @@ test "on Your stairs, the picture backs away to keep the flag in sight" {
   )
   tab = open_your_stairs()
   save_layout(tab, layout)
-  set_sliders(tab, throw.design.length, throw.design.stiffness, throw.arch, throw.flick)
-  _ = let_go(tab)
+  _ = play_throw(tab, throw)
   run = finished(layout, throw)
   for (width, height) in [(360, 700), (800, 360), (1130, 650)] {
     tab.resize(width, height)

@@ -1,7 +1,9 @@
 import json
-import test_tabs { BrowserTab, TestColor, becomes_true, css, open_blank_tab, open_tab, wait }
+import test_tabs { BrowserTab, becomes_true, css, open_blank_tab, open_tab, wait }
 import ./camera { Camera }
 import ./draft { Draft }
+import ./hand { Throw }
+import ./houses { House }
 import ./layout { Layout }
 import ./plane { Vector, vector }
 
@@ -29,9 +31,14 @@ pub fn open_your_stairs() -> BrowserTab {
   tab
 }
 
-pub fn open_editor() -> BrowserTab {
-  tab = open_your_stairs()
+pub fn edit_your_stairs(tab: BrowserTab) {
+  tab.click("Your stairs")
   tab.click("Edit stairs")
+}
+
+pub fn open_editor() -> BrowserTab {
+  tab = open_game()
+  edit_your_stairs(tab)
   tab
 }
 
@@ -58,11 +65,11 @@ pub fn save_layout(tab: BrowserTab, layout: Layout) {
 
 pub fn ticked(tab: BrowserTab) -> List<Text> { tab.texts(css("[role=tab]:has(.done)")) }
 
-pub fn set_sliders(tab: BrowserTab, length: Int, stiffness: Int, arch: Int, flick: Int) {
-  tab.type("Length", "{length}")
-  tab.type("Stiffness", "{stiffness}")
-  tab.type("Arch", "{arch}")
-  tab.type("Flick", "{flick}")
+pub fn set_sliders(tab: BrowserTab, throw: Throw) {
+  tab.type("Length", "{throw.design.length}")
+  tab.type("Stiffness", "{throw.design.stiffness}")
+  tab.type("Arch", "{throw.arch}")
+  tab.type("Flick", "{throw.flick}")
 }
 
 // The pixel of a slider where its thumb is at a setting.
@@ -94,6 +101,13 @@ pub fn verdict(tab: BrowserTab) -> Text {
 pub fn let_go(tab: BrowserTab) -> Text {
   tab.click("Let go")
   verdict(tab)
+}
+
+// Plays a throw until its card shows, and gives the headline. With `on`, it goes to that tab first.
+pub fn play_throw(tab: BrowserTab, throw: Throw, on: House? = none) -> Text {
+  if on is some(house) { tab.click(house.title) }
+  set_sliders(tab, throw)
+  let_go(tab)
 }
 
 pub fn stage_size(tab: BrowserTab) -> Vector {

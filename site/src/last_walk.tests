@@ -1,6 +1,9 @@
 // Which walk is the shadow, as its line tells.
 import test_tabs { BrowserTab, css, wait }
-import ./helpers { let_go, open_editor, open_game, open_your_stairs, set_sliders, ticked, verdict }
+import ./helpers {
+  let_go, open_editor, open_game, open_your_stairs, play_throw, set_sliders, ticked, verdict,
+}
+import ./run { throw_of }
 
 with test_tabs
 
@@ -11,8 +14,7 @@ const stall = "Last walk: 44 coils, stiffness 5, arch 20%, flick 45%. Stalled on
 fn line(tab: BrowserTab) -> Text? { tab.texts(css(".last-walk p")).first() }
 
 fn stall_at_the_top(tab: BrowserTab) {
-  set_sliders(tab, 44, 5, 20, 45)
-  expect let_go(tab) == "Stalled on the top step"
+  expect play_throw(tab, throw_of(44, 5, 20, 45)) == "Stalled on the top step"
 }
 
 test "each tab's shadow is its last finished walk, until a reload" {
@@ -27,7 +29,7 @@ test "each tab's shadow is its last finished walk, until a reload" {
   expect line(tab) == home
 
   // It stays through the next walk, its card and its replay.
-  set_sliders(tab, 59, 9, 80, 51)
+  set_sliders(tab, throw_of(59, 9, 80, 51))
   tab.click("Let go")
   wait(2s)
   expect line(tab) == home
@@ -38,7 +40,7 @@ test "each tab's shadow is its last finished walk, until a reload" {
   expect line(tab) == tumble
 
   // An abandoned walk doesn't take its place.
-  set_sliders(tab, 44, 5, 80, 45)
+  set_sliders(tab, throw_of(44, 5, 80, 45))
   tab.click("Let go")
   wait(2s)
   tab.click("Back to the top")
@@ -46,8 +48,7 @@ test "each tab's shadow is its last finished walk, until a reload" {
 
   tab.click("Library")
   expect line(tab) is none
-  set_sliders(tab, 60, 4, 53, 71)
-  _ = let_go(tab)
+  _ = play_throw(tab, throw_of(60, 4, 53, 71))
   tab.click("Next: Cellar")
   expect line(tab) is none
   tab.click("Library finished")
@@ -125,7 +126,7 @@ test "a shadow changes nothing about a walk, its card, or what's saved" {
   (plain, shadowed) = (open_game(), open_game())
   stall_at_the_top(shadowed)
   saved = shadowed.stored(:local, "notebook")
-  set_sliders(shadowed, 44, 5, 80, 45)
+  set_sliders(shadowed, throw_of(44, 5, 80, 45))
   expect line(shadowed) == stall and shadowed.stored(:local, "notebook") == saved
 
   for tab in [plain, shadowed] { _ = let_go(tab) }

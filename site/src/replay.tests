@@ -1,8 +1,7 @@
 import test_tabs { BrowserTab, css, wait }
-import ./hand { Throw }
-import ./helpers { let_go, open_game, set_sliders }
+import ./helpers { let_go, open_game, play_throw }
 import ./houses { House }
-import ./run { finished }
+import ./run { finished, throw_of }
 
 with test_tabs
 
@@ -40,9 +39,8 @@ test "a finished walk can be wound to any moment, played, paused and slowed" {
 test "Show where it began plays up to the tumble, and stops there" {
   set_time_limit(2m)
   tab = open_game()
-  set_sliders(tab, 44, 5, 80, 100)
-  _ = let_go(tab)
-  throw = Throw { ..House.first_flight.hint(), flick: 100 }
+  throw = throw_of(44, 5, 80, 100)
+  _ = play_throw(tab, throw)
   began = finished(House.first_flight.stairs(), throw).walk.verdict().contact()
   tab.click("Show where it began")
   expect moment(tab) == began.frame - 45 and tab.is_visible("Whole staircase")

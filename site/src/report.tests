@@ -1,20 +1,16 @@
 import test_tabs { BrowserTab, css, wait }
 import ./camera
-import ./hand { Throw }
-import ./helpers { color_in_hall, let_go, open_game, set_sliders, stage_size }
+import ./helpers { color_in_hall, let_go, open_game, play_throw, stage_size }
 import ./houses { House }
 import ./plane { vector }
 import ./run { finished, throw_of }
-import ./spring { Design }
 
 with test_tabs
 
 test "a walk to the doormat lists every footfall, and leads on to the next staircase" {
   set_time_limit(2m)
   tab = open_game()
-  tab.click("Library")
-  set_sliders(tab, 56, 3, 80, 45)
-  expect let_go(tab) == "Standing on the doormat!"
+  expect play_throw(tab, throw_of(56, 3, 80, 45), on: :library) == "Standing on the doormat!"
   expect tab.texts(css(".footfalls .blue")) == ["1", "3", "5", "7"]
   expect tab.texts(css(".footfalls .red")) == ["2", "4", "6"]
   expect tab.texts(css(".footfalls .place")) == [
@@ -49,9 +45,7 @@ fn listed(tab: BrowserTab) -> List<Text> {
 test "a hop is listed in its turn with no number, and the next drop is measured from it" {
   set_time_limit(2m)
   tab = open_game()
-  tab.click("Library")
-  set_sliders(tab, 60, 4, 53, 71)
-  expect let_go(tab) == "Standing on the doormat!"
+  expect play_throw(tab, throw_of(60, 4, 53, 71), on: :library) == "Standing on the doormat!"
   expect listed(tab) == [
     "1 blue end, Step 1 20",
     "2 red end, The book on step 2 17",
@@ -70,23 +64,12 @@ test "a hop is listed in its turn with no number, and the next drop is measured 
 test "a spring that hops onto the doormat and stalls there is told that it arrived too fast" {
   set_time_limit(2m)
   tab = open_game()
-  tab.click("Library")
-  set_sliders(tab, 36, 5, 89, 60)
-  expect let_go(tab) == "Stalled on the doormat"
+  expect play_throw(tab, throw_of(36, 5, 89, 60), on: :library) == "Stalled on the doormat"
   expect tab.texts(css(".verdict .muted")) == ["It arrived too fast. Try a softer spring."]
   expect tab.texts(css(".footfalls .stride")) == ["1", "2", "3", "4"]
   expect listed(tab).last() == "hop red end, The doormat 24"
   expect tab.texts(css(".footfalls small")).last() == "24 cm down · 2.9 s"
   expect tab.has_text(css(".account"), "The red end landed at 2.9 s")
-}
-
-// Plays a throw on a fresh page, until its card shows.
-fn played(house: House, throw: Throw) -> BrowserTab {
-  tab = open_game()
-  tab.click(house.title)
-  set_sliders(tab, throw.design.length, throw.design.stiffness, throw.arch, throw.flick)
-  _ = let_go(tab)
-  tab
 }
 
 test "the advice leaves out what the sliders can't give" {
@@ -102,20 +85,23 @@ test "the advice leaves out what the sliders can't give" {
     (House.cellar, throw_of(60, 10, 99, 60), mix),
     (House.first_flight, throw_of(32, 9, 83, 0), "It took off. Try a softer spring."),
   )
-  expect played(house, throw).texts(css(".verdict .muted")) == [advice]
+  tab = open_game()
+  _ = play_throw(tab, throw, on: house)
+  expect tab.texts(css(".verdict .muted")) == [advice]
 }
 
 test "a full flick that stalls on the top step is told only to arch further" {
   set_time_limit(2m)
-  tab = played(House.library, throw_of(46, 3, 16, 100))
-  expect tab.texts(css(".verdict h2")) == ["Stalled on the top step"]
+  tab = open_game()
+  expect play_throw(tab, throw_of(46, 3, 16, 100), on: :library) == "Stalled on the top step"
   expect tab.texts(css(".verdict .muted")) == ["Try arching it further."]
 }
 
 test "the longest spring stalls on a slipper after three strides, and is told only to be stiffer" {
   set_time_limit(2m)
-  tab = played(House.bedtime, throw_of(60, 3, 74, 93))
-  expect tab.texts(css(".verdict h2")) == ["Stalled on the slipper on step 4"]
+  tab = open_game()
+  expect play_throw(tab, throw_of(60, 3, 74, 93), on: :bedtime)
+    == "Stalled on the slipper on step 4"
   expect tab.texts(css(".verdict .muted")) == ["It needs more reach. Try a stiffer spring."]
   expect tab.texts(css(".footfalls .stride")) == ["1", "2", "3"]
 }
@@ -124,8 +110,8 @@ const too_late = "It ended up standing on the doormat, but that doesn't count af
 
 test "a tumble that ends standing on the doormat says so, and is still a tumble" {
   set_time_limit(2m)
-  tab = played(House.first_flight, throw_of(59, 9, 80, 51))
-  expect tab.texts(css(".verdict h2")) == ["Tumbled on step 4"]
+  tab = open_game()
+  expect play_throw(tab, throw_of(59, 9, 80, 51)) == "Tumbled on step 4"
   expect tab.texts(css(".account"))
     == ["After 3 strides, its side hit at 2.6 s with neither end down. {too_late}"]
   expect tab.texts(css(".verdict .muted"))
@@ -138,7 +124,9 @@ test "a tumble that ends standing on the doormat says so, and is still a tumble"
 
 test "a fall that ends standing on the doormat says so too" {
   set_time_limit(2m)
-  account = played(House.first_flight, throw_of(41, 10, 66, 41)).texts(css(".account"))[0]
+  tab = open_game()
+  _ = play_throw(tab, throw_of(41, 10, 66, 41))
+  account = tab.texts(css(".account"))[0]
   expect account.contains("it left the stairs altogether") and account.ends_with(" s. {too_late}")
 }
 
@@ -150,15 +138,16 @@ test "another tumble, or a win, isn't told that standing doesn't count" {
     (House.library, throw_of(49, 1, 85, 0), "After "),
     (House.first_flight, throw_of(44, 5, 80, 45), "It took 6 strides"),
   )
-  account = played(house, throw).texts(css(".account"))[0]
+  tab = open_game()
+  _ = play_throw(tab, throw, on: house)
+  account = tab.texts(css(".account"))[0]
   expect account.starts_with(opening) and not account.contains(too_late)
 }
 
 test "the blue end can hop too" {
   set_time_limit(2m)
   tab = open_game()
-  set_sliders(tab, 57, 10, 98, 98)
-  expect let_go(tab) == "Standing on the doormat!"
+  expect play_throw(tab, throw_of(57, 10, 98, 98)) == "Standing on the doormat!"
   expect tab.has_text(css(".account"), "It took 3 strides")
   expect listed(tab) == [
     "1 blue end, Step 2 40",
@@ -173,9 +162,7 @@ test "the blue end can hop too" {
 test "an end that bounces before it hops adds no line for its bounces" {
   set_time_limit(2m)
   tab = open_game()
-  tab.click("Library")
-  set_sliders(tab, 58, 1, 54, 74)
-  expect let_go(tab) == "Standing on the doormat!"
+  expect play_throw(tab, throw_of(58, 1, 54, 74), on: :library) == "Standing on the doormat!"
   expect tab.has_text(css(".account"), "It took 5 strides")
   expect listed(tab)[3..] == [
     "4 red end, The book on step 4 17",
@@ -187,29 +174,27 @@ test "an end that bounces before it hops adds no line for its bounces" {
 
 test "settling into a slipper isn't a hop, and nor is going on down after a tumble" {
   set_time_limit(2m)
-  (house, length, stiffness, arch, flick, headline, strides) = each(
-    (House.bedtime, 58, 3, 72, 56, "Stalled on the slipper on step 4", 4),
-    (House.first_flight, 59, 9, 80, 51, "Tumbled on step 4", 3),
+  (house, throw, headline, strides) = each(
+    (House.bedtime, throw_of(58, 3, 72, 56), "Stalled on the slipper on step 4", 4),
+    (House.first_flight, throw_of(59, 9, 80, 51), "Tumbled on step 4", 3),
   )
   tab = open_game()
-  tab.click(house.title)
-  set_sliders(tab, length, stiffness, arch, flick)
-  expect let_go(tab) == headline
+  expect play_throw(tab, throw, on: house) == headline
   expect tab.count(css(".footfalls .stride")) == strides and listed(tab).size == strides
 }
 
 test "a pile that stays still on the doormat has won, though it would have crept off" {
   set_time_limit(2m)
-  tab = played(House.cellar, throw_of(45, 10, 63, 72))
-  expect tab.texts(css(".verdict h2")) == ["Standing on the doormat!"]
+  tab = open_game()
+  expect play_throw(tab, throw_of(45, 10, 63, 72), on: :cellar) == "Standing on the doormat!"
   expect tab.texts(css(".account")) == ["It took 7 strides, and reached the doormat at 4.0 s."]
   expect listed(tab).has("6 red end, Step 7 54")
 }
 
 test "a slow walk is over when neither end has landed lower for five seconds" {
   set_time_limit(2m)
-  tab = played(House.cottage, throw_of(45, 3, 86, 30))
-  expect tab.texts(css(".verdict h2")) == ["Stalled on step 2"]
+  tab = open_game()
+  expect play_throw(tab, throw_of(45, 3, 86, 30), on: :cottage) == "Stalled on step 2"
   expect tab.texts(css(".account"))
     == ["The red end landed at 1.5 s, and neither end landed lower."]
   expect tab.texts(css(".clock")) == ["6.2 s"]
@@ -217,10 +202,10 @@ test "a slow walk is over when neither end has landed lower for five seconds" {
 
 test "scrapes aren't footfalls, so a walk can begin with a long hop" {
   set_time_limit(2m)
-  tab = played(House.moving_day, throw_of(50, 5, 92, 89))
+  tab = open_game()
+  expect play_throw(tab, throw_of(50, 5, 92, 89), on: :moving_day) == "Standing on the doormat!"
   expect listed(tab)[..2] == ["hop red end, The slipper on step 4 84", "1 blue end, Step 5 22"]
   expect tab.texts(css(".footfalls small"))[0] == "84 cm down · 1.1 s"
-  expect tab.texts(css(".verdict h2")) == ["Standing on the doormat!"]
   expect tab.has_text(css(".account"), "It took 6 strides")
 }
 
@@ -229,8 +214,7 @@ test "with an end stuck in a slipper on the last step, the advice points the wro
   set_time_limit(2m)
   tab = open_game()
   tab.visit("/#stairs=14.25-28.22.slipper-28.57")
-  set_sliders(tab, 43, 7, 90, 91)
-  expect let_go(tab) == "Stalled on the doormat"
+  expect play_throw(tab, throw_of(43, 7, 90, 91)) == "Stalled on the doormat"
   expect tab.texts(css(".verdict .muted")) == ["It arrived too fast. Try a softer spring."]
   tab.type("Stiffness", "8")
   expect let_go(tab) == "Standing on the doormat!"
@@ -239,8 +223,8 @@ test "with an end stuck in a slipper on the last step, the advice points the wro
 
 test "a stall is named for a brief touch of the floor, though its last stride is on the doormat" {
   set_time_limit(2m)
-  tab = played(House.cellar, throw_of(46, 7, 90, 17))
-  expect tab.texts(css(".verdict h2")) == ["Stalled on the floor"]
+  tab = open_game()
+  expect play_throw(tab, throw_of(46, 7, 90, 17), on: :cellar) == "Stalled on the floor"
   expect tab.texts(css(".footfalls b")).last() == "8"
   expect tab.texts(css(".footfalls .place")).last() == "The doormat"
   tab.click("Your tries (1)")
@@ -266,16 +250,13 @@ test "each footfall has a badge in its end's color, below where it landed" {
 
 test "a stall and a tumble are each flagged where they began" {
   set_time_limit(2m)
-  (house, stiffness, flick, headline, color) = each(
-    (House.bedtime, 2, 45, "Stalled on the slipper on step 4", (138, 90, 0)),
-    (House.first_flight, 5, 100, "Tumbled on step 2", (142, 36, 112)),
+  (house, throw, headline, color) = each(
+    (House.bedtime, throw_of(44, 2, 80, 45), "Stalled on the slipper on step 4", (138, 90, 0)),
+    (House.first_flight, throw_of(44, 5, 80, 100), "Tumbled on step 2", (142, 36, 112)),
   )
   tab = open_game()
-  tab.click(house.title)
-  set_sliders(tab, 44, stiffness, 80, flick)
-  expect let_go(tab) == headline
+  expect play_throw(tab, throw, on: house) == headline
   wait(3s)
-  throw = Throw { design: Design { length: 44, stiffness }, arch: 80, flick }
   run = finished(house.stairs(), throw)
   began = run.walk.verdict().contact()
   wide = camera.whole(house.stairs(), run.coils_at(F64(run.last_frame())), stage_size(tab))

@@ -1,6 +1,6 @@
 // Checks that a slider stays where it is on the screen while it's used.
 import test_tabs { BoundingBox, BrowserTab, becomes_true, css, wait }
-import ./helpers { let_go, move_thumb, open_touch_screen, touch_thumb, verdict }
+import ./helpers { edit_your_stairs, let_go, move_thumb, open_touch_screen, touch_thumb, verdict }
 import ./sharing { Copier, Refusing }
 
 with test_tabs
@@ -36,10 +36,7 @@ test "on a phone or a tablet, a slider clears the card and stays under the finge
   (width, height) = each((375, 667), (390, 800), (768, 1024))
   name = each("Arch", "Doormat")
   tab = open_touch_screen(width, height)
-  if name == "Doormat" {
-    for button in ["Your stairs", "Edit stairs"] { tab.click(button) }
-  }
-
+  if name == "Doormat" { edit_your_stairs(tab) }
   tab.type("Arch", "20")
   expect let_go(tab) == "Stalled on the top step"
   scroll_slider_to(tab, name, F64(height))
@@ -87,7 +84,8 @@ test "a slider doesn't move as it takes away a link that wasn't copied, or goes 
   set_time_limit(2m)
   (width, height) = each(windows)
   tab = open_touch_screen(width, height)
-  for button in ["Your stairs", "Edit stairs", "Copy link"] { tab.click(button) }
+  edit_your_stairs(tab)
+  tab.click("Copy link")
   expect tab.count(css("input[readonly]")) == 1
   scroll(tab, "Rise", :least, height)
   expect_still_under_finger(tab, "Rise", 28)

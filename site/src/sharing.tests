@@ -1,16 +1,13 @@
-import test_tabs { BrowserTab, css, open_blank_tab, open_tab, wait }
-import ./helpers { first_layout, layout_shown, let_go, open_editor, open_game, ticked }
+import test_tabs { css, open_blank_tab, open_tab, wait }
+import ./helpers {
+  edit_your_stairs, first_layout, layout_shown, let_go, open_editor, open_game, ticked,
+}
 
 with test_tabs
 
 const slipper_link = "/#stairs=20.24-20.24.slipper-20.24-20.24-20.24-20.44"
 const slipper_layout: List<Text> = ["20 24", "20 24 A slipper", "20 24", "20 24", "20 24", "20 44"]
 const refusal = "That link isn't a staircase."
-
-fn edit_your_stairs(tab: BrowserTab) {
-  tab.click("Your stairs")
-  tab.click("Edit stairs")
-}
 
 test "a link takes the layout alone to another browser, as one edit that isn't made again" {
   set_time_limit(2m)

@@ -1,9 +1,7 @@
 import test_tabs { BrowserTab, css, wait }
-import ./hand { Throw }
-import ./helpers { color_in_hall, let_go, open_game, set_sliders, stage_size }
+import ./helpers { color_in_hall, let_go, open_game, play_throw, stage_size }
 import ./houses { House }
-import ./run { finished }
-import ./spring { Design }
+import ./run { finished, throw_of }
 import ./walk { Footfall }
 
 with test_tabs
@@ -75,11 +73,9 @@ test "a hop has a badge of its own, which appears at its moment, on a phone too"
   set_time_limit(2m)
   tab = open_game()
   tab.resize(each(1280, 360), 800)
-  tab.click("Library")
-  set_sliders(tab, 60, 4, 53, 71)
-  _ = let_go(tab)
+  throw = throw_of(60, 4, 53, 71)
+  _ = play_throw(tab, throw, on: :library)
   wait(3s)
-  throw = Throw { design: Design { length: 60, stiffness: 4 }, arch: 53, flick: 71 }
   footfalls = finished(House.library.stairs(), throw).walk.footfalls[1..]
   wide = camera.whole(House.library.stairs(), [], stage_size(tab))
   badges = ["blue stride", "red stride", "red hop", "blue stride", "red stride", "red hop"]
@@ -99,14 +95,12 @@ test "a hop has a badge of its own, which appears at its moment, on a phone too"
 test "an end that trails onto a step that the other skipped leaves its mark there, at its moment" {
   set_time_limit(2m)
   tab = open_game()
-  tab.click("Bedtime")
-  set_sliders(tab, 60, 3, 74, 93)
-  _ = let_go(tab)
+  throw = throw_of(60, 3, 74, 93)
+  _ = play_throw(tab, throw, on: :bedtime)
   wait(3s)
   expect tab.texts(css(".footfalls .stride")) == ["1", "2", "3"]
 
   // The red end strides to step 3, and then the blue end comes down on step 2, which is 41 down.
-  throw = Throw { design: Design { length: 60, stiffness: 3 }, arch: 74, flick: 93 }
   contacts = finished(House.bedtime.stairs(), throw).walk.contacts
   landing = contacts.first_where(it => it.surface.step == 2) else panic("it missed step 2")
   expect landing.touch == :landing(:head) and landing.frame == 153

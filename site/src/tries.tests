@@ -1,17 +1,16 @@
 import test_tabs { css, wait }
-import ./helpers { let_go, open_game, set_sliders, sliders, ticked, verdict }
+import ./helpers { let_go, open_game, play_throw, set_sliders, sliders, ticked, verdict }
 import ./houses { House }
+import ./run { throw_of }
 
 with test_tabs
 
 test "a finished staircase is ticked, even after a reload, and a failed one isn't" {
   set_time_limit(2m)
   tab = open_game()
-  set_sliders(tab, 44, 5, 20, 0)
-  _ = let_go(tab)
+  _ = play_throw(tab, throw_of(44, 5, 20, 0))
   expect tab.count(css(".done")) == 0
-  set_sliders(tab, 44, 5, 80, 45)
-  _ = let_go(tab)
+  _ = play_throw(tab, throw_of(44, 5, 80, 45))
   tab.reload()
   expect tab.count(css(".done")) == 1 and tab.count(css("[aria-selected=true] .done")) == 1
 }
@@ -23,11 +22,10 @@ test "each try that's played out is listed once, and can be set up again" {
   expect tab.is_visible("You haven't tried this staircase yet.")
   tab.click("Close")
 
-  set_sliders(tab, 31, 2, 20, 7)
-  _ = let_go(tab)
+  _ = play_throw(tab, throw_of(31, 2, 20, 7))
   tab.click("Replay")
   wait(5s)
-  set_sliders(tab, 44, 5, 80, 45)
+  set_sliders(tab, throw_of(44, 5, 80, 45))
   tab.click("Let go")
   wait(2s)
   _ = let_go(tab)
@@ -69,7 +67,7 @@ test "two tabs that play at the same time both keep their tries and their ticks"
   set_time_limit(2m)
   (first, second) = (open_game(), open_game())
   second.click("Cellar")
-  set_sliders(second, 36, 2, 80, 45)
+  set_sliders(second, throw_of(36, 2, 80, 45))
   first.click("Let go")
   second.click("Let go")
   for tab in [first, second] { expect verdict(tab) == "Standing on the doormat!" }
@@ -83,7 +81,7 @@ test "after three misses there's a hint, and it gets home" {
   set_time_limit(2m)
   tab = open_game()
   tab.click("Moving day")
-  set_sliders(tab, 30, 5, 10, 0)
+  set_sliders(tab, throw_of(30, 5, 10, 0))
   for misses in 1..=3 {
     _ = let_go(tab)
     expect tab.is_visible("Set up a throw that works") == (misses == 3)

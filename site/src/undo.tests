@@ -1,16 +1,11 @@
 // Which of a player's moves in the editor make one edit, as Undo shows.
 import random
 import test_tabs { BrowserTab, css, wait }
-import ./helpers { move_thumb, open_editor, open_touch_screen, thumb_at, touch_thumb }
+import ./helpers {
+  edit_your_stairs, move_thumb, open_editor, open_touch_screen, thumb_at, touch_thumb,
+}
 
 with test_tabs
-
-fn open_phone_editor() -> BrowserTab {
-  tab = open_touch_screen(375, 667)
-  tab.click("Your stairs")
-  tab.click("Edit stairs")
-  tab
-}
 
 // The picked step's rise and tread, the last rise and the doormat.
 fn lengths(tab: BrowserTab) -> Text {
@@ -31,7 +26,8 @@ fn history(tab: BrowserTab) -> List<Text> {
 test "an interrupted drag is one finished edit, and the next drag is another" {
   set_time_limit(2m)
   (name, setting, after) = each(("Doormat", 60, "28 24 20 60"), ("Rise", 14, "14 24 20 44"))
-  tab = open_phone_editor()
+  tab = open_touch_screen(375, 667)
+  edit_your_stairs(tab)
   touch_thumb(tab, "Rise")
   move_thumb(tab, "Rise", 28)
   tab.cancel_touch()
@@ -43,7 +39,8 @@ test "an interrupted drag is one finished edit, and the next drag is another" {
 
 test "a second finger on another slider keeps the first one's edit" {
   set_time_limit(2m)
-  tab = open_phone_editor()
+  tab = open_touch_screen(375, 667)
+  edit_your_stairs(tab)
   touch_thumb(tab, "Rise")
   move_thumb(tab, "Rise", 28)
   end = thumb_at(tab, "Tread", 28)
@@ -77,8 +74,7 @@ test "however fingers come, move, lift and are interrupted, each drag is one edi
   set_time_limit(4m)
   var dice = random.new(each(1, 2, 3, 4))
   tab = open_touch_screen(768, 1024)
-  tab.click("Your stairs")
-  tab.click("Edit stairs")
+  edit_your_stairs(tab)
 
   // Each slider has a finger of its own. While that's down, this has the number of its drag.
   var held: List<Int?> = [none, none, none, none]

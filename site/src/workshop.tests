@@ -1,8 +1,9 @@
 import json
 import test_tabs { css, wait }
-import ./helpers { let_go, open_game, open_your_stairs, save_layout, set_sliders, ticked, verdict }
+import ./helpers { let_go, open_game, open_your_stairs, play_throw, save_layout, ticked, verdict }
 import ./houses { House }
 import ./layout { edited }
+import ./run { throw_of }
 
 with test_tabs
 
@@ -20,9 +21,7 @@ test "Your stairs walks as First flight does, but has its own tries and tick" {
 test "a win on Moving day leads to Your stairs" {
   set_time_limit(2m)
   tab = open_game()
-  tab.click("Moving day")
-  set_sliders(tab, 56, 8, 80, 45)
-  _ = let_go(tab)
+  _ = play_throw(tab, throw_of(56, 8, 80, 45), on: :moving_day)
   tab.click("Next: Your stairs")
   expect tab.texts(css("[aria-selected=true]")) == ["Your stairs"]
 }

@@ -3,10 +3,10 @@ import math { tau }
 import test_tabs { BrowserTab, wait }
 import ../camera
 import ../hand { Throw }
-import ../helpers { color_in_hall, let_go, open_editor, open_game, set_sliders, stage_size }
+import ../helpers { color_in_hall, open_editor, open_game, play_throw, stage_size }
 import ../houses { House }
 import ../layout { edited }
-import ../run { Run, finished, throw_of }
+import ../run { finished, throw_of }
 import ../stairs { Staircase }
 import ../walk { Contact }
 
@@ -37,11 +37,12 @@ fn has_cross(tab: BrowserTab, view_of: Camera, contact: Contact) -> Bool {
   count_inked(tab, view_of, contact, tips) == 4
 }
 
-// The steps of the run's contacts that have a ring, and of those that have a cross.
-fn marked(tab: BrowserTab, stairs: Staircase, run: Run) -> (List<Int>, List<Int>) {
+// Of the steps that a throw comes down on, those that have a ring, and those that have a cross.
+fn marked(tab: BrowserTab, stairs: Staircase, throw: Throw) -> (List<Int>, List<Int>) {
   if tab.is_visible("Whole staircase") { tab.click("Whole staircase") }
   wait(3s)
   wide = camera.whole(stairs, [], stage_size(tab))
+  run = finished(stairs, throw)
   var contacts = run.walk.footfalls.map(it => it.contact) + run.walk.trailings
   began = run.walk.verdict().contact()
   if not contacts.any(it => it.surface.step == began.surface.step) { contacts.push(began) }
@@ -51,25 +52,24 @@ fn marked(tab: BrowserTab, stairs: Staircase, run: Run) -> (List<Int>, List<Int>
   )
 }
 
-fn play(tab: BrowserTab, stairs: Staircase, throw: Throw) -> Run {
-  set_sliders(tab, throw.design.length, throw.design.stiffness, throw.arch, throw.flick)
-  _ = let_go(tab)
-  finished(stairs, throw)
-}
-
 const first_flight: Staircase = House.first_flight.stairs()
+
+// These are named for how they end on First flight.
+const home: Throw = throw_of(44, 5, 80, 45)
+const tumble: Throw = throw_of(59, 9, 80, 51)
+const stall: Throw = throw_of(44, 5, 20, 45)
 
 test "a walk's rings appear when its marks go, and stay behind the next walk, on a phone too" {
   set_time_limit(4m)
   tab = open_game()
   tab.resize(each(1280, 360), 800)
-  home = play(tab, first_flight, throw_of(44, 5, 80, 45))
+  _ = play_throw(tab, home)
   expect marked(tab, first_flight, home) == ([], [])
   tab.type("Flick", "46")
   expect marked(tab, first_flight, home) == ([1, 2, 3, 4, 5, 6], [])
 
   // The tumble ends standing on the doormat's ring, until it's wound back.
-  tumble = play(tab, first_flight, throw_of(59, 9, 80, 51))
+  _ = play_throw(tab, tumble)
   rings = marked(tab, first_flight, home).0
   expect rings.has(5) and not rings.has(6)
   tab.type("Moment", "0")
@@ -87,11 +87,10 @@ test "hops have rings, a trailing end has none, and a shadow is there on coming 
   }
 
   tab = open_game()
-  tab.click(house.title)
-  run = play(tab, house.stairs(), throw)
+  _ = play_throw(tab, throw, on: house)
   tab.click("Cellar")
   tab.click(if house == :library { "Library finished" } else { "Bedtime" })
-  expect marked(tab, house.stairs(), run) == (rings, crosses)
+  expect marked(tab, house.stairs(), throw) == (rings, crosses)
 }
 
 test "the shadow shows with the editor open, but only on the layout that was walked" {
@@ -101,27 +100,28 @@ test "the shadow shows with the editor open, but only on the layout that was wal
   tab.click("Step 2")
   tab.click("A slipper")
   tab.click("Done")
-  run = play(tab, stairs, throw_of(44, 5, 80, 45))
+  throw = throw_of(44, 5, 80, 45)
+  _ = play_throw(tab, throw)
   tab.click("Try again")
-  expect marked(tab, stairs, run) == ([1, 2, 3], [3])
+  expect marked(tab, stairs, throw) == ([1, 2, 3], [3])
   tab.click("Edit stairs")
   tab.click("Step 4")
-  expect marked(tab, stairs, run) == ([1, 2, 3], [3])
+  expect marked(tab, stairs, throw) == ([1, 2, 3], [3])
 
   // A book leaves the camera where it was.
   tab.click("A book")
-  expect marked(tab, stairs, run) == ([], [])
+  expect marked(tab, stairs, throw) == ([], [])
   tab.click("Undo")
-  expect marked(tab, stairs, run) == ([1, 2, 3], [3])
+  expect marked(tab, stairs, throw) == ([1, 2, 3], [3])
   tab.click("First flight")
-  expect marked(tab, first_flight, run) == ([], [])
+  expect marked(tab, first_flight, throw) == ([], [])
 }
 
 test "Show last walk hides the shadow, which is still replaced, and its cross shows round the spring" {
   set_time_limit(4m)
   tab = open_game()
   tab.resize(each(1280, 360), 800)
-  home = play(tab, first_flight, throw_of(44, 5, 80, 45))
+  _ = play_throw(tab, home)
   tab.type("Flick", "46")
   tab.click("Show last walk")
   expect marked(tab, first_flight, home) == ([], [])
@@ -129,7 +129,7 @@ test "Show last walk hides the shadow, which is still replaced, and its cross sh
     "Last walk: 44 coils, stiffness 5, arch 80%, flick 45%. Standing on the doormat!"
   )
 
-  stall = play(tab, first_flight, throw_of(44, 5, 20, 45))
+  _ = play_throw(tab, stall)
   tab.click("Try again")
   expect marked(tab, first_flight, stall) == ([], [])
   expect tab.is_visible(
@@ -143,7 +143,8 @@ test "Show last walk hides the shadow, which is still replaced, and its cross sh
 test "the path of each end is gray" {
   set_time_limit(2m)
   tab = open_game()
-  run = play(tab, first_flight, throw_of(44, 5, 80, 45))
+  _ = play_throw(tab, home)
+  run = finished(first_flight, home)
   tab.click("Back to the top")
   wait(3s)
   close = camera.close_on(vector(-6.0, 4.0), stage_size(tab))
