@@ -1,10 +1,9 @@
 import json
 import test_tabs { BrowserTab, css, open_blank_tab, role, wait }
-import ./camera
 import ./draft { Draft }
 import ./helpers {
   color_in_hall, edit_your_stairs, first_layout, layout_shown, let_go, open_editor, open_game,
-  open_your_stairs, play_throw, stage_size, ticked, verdict,
+  open_your_stairs, play_throw, ticked, verdict, wide_view,
 }
 import ./houses { House }
 import ./layout { edited }
@@ -123,7 +122,7 @@ test "a click or a key picks a step, and the picture highlights it and follows i
   tab.resize(each(1280, 360), 700)
   wait(3s)
   stairs = House.first_flight.stairs()
-  wide = camera.whole(stairs, [], stage_size(tab))
+  wide = wide_view(tab, stairs)
   middles = List.filled_by(5, i => vector(12.0 + 24.0 * F64(i), -19.6 - 20.0 * F64(i)))
   yellow = (255, 210, 62)
   for i in reverse 0..5 {
@@ -141,7 +140,7 @@ test "a click or a key picks a step, and the picture highlights it and follows i
   tab.press("w")
   tab.type("Rise", "28")
   wait(3s)
-  taller = camera.whole(edited(stairs, :rise(2, 28)), [], stage_size(tab))
+  taller = wide_view(tab, edited(stairs, :rise(2, 28)))
   expect color_in_hall(tab, taller, vector(36.0, -47.6)) == yellow
   tab.click("Done")
   wait(3s)
@@ -301,7 +300,7 @@ test "on a phone, a card arrives in sight, and doesn't move the picture by scrol
   tab.focus("Your tries (1)")
   wait(3s)
   expect tab.bounding_box(css(".verdict")).overlaps(tab.bounding_box(css("canvas")))
-  wide = camera.whole(House.first_flight.stairs(), [], stage_size(tab))
+  wide = wide_view(tab, House.first_flight.stairs())
   expect color_in_hall(tab, wide, vector(12.0, -19.6)) == (255, 210, 62)
 }
 

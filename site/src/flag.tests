@@ -2,7 +2,9 @@
 import page { Rect }
 import test_tabs { BoundingBox, BrowserTab, css, wait }
 import ./camera { Camera }
-import ./helpers { let_go, open_game, open_your_stairs, play_throw, save_layout, stage_size }
+import ./helpers {
+  badge_drop, let_go, open_game, open_your_stairs, play_throw, save_layout, stage_size, wide_view,
+}
 import ./houses { House }
 import ./layout { two_flights }
 import ./plane { Vector, vector }
@@ -52,7 +54,7 @@ fn expect_flag_in_sight(tab: BrowserTab, view_of: Camera, run: Run) {
 
   // Nor does the label hide a footfall's badge.
   for footfall in run.walk.footfalls[1..] {
-    badge = vector(footfall.contact.x, F64(footfall.contact.surface.height) - 12.6)
+    badge = vector(footfall.contact.x, F64(footfall.contact.surface.height) - badge_drop)
     expect not label.overlaps(dot_at(tab, view_of.to_pixels(badge)))
   }
 }
@@ -67,10 +69,6 @@ fn dot_at(tab: BrowserTab, pixel: Vector) -> BoundingBox {
   }
 }
 
-fn wide_view(tab: BrowserTab, house: House, run: Run) -> Camera {
-  camera.whole(house.stairs(), run.coils_at(F64(run.last_frame())), stage_size(tab))
-}
-
 test "the flag isn't cut off by the top of the picture, or hidden by the verdict or a button" {
   set_time_limit(2m)
   (house, throw, width, height) = each(
@@ -83,7 +81,7 @@ test "the flag isn't cut off by the top of the picture, or hidden by the verdict
   _ = play_throw(tab, throw, on: house)
   wait(3s)
   run = finished(house.stairs(), throw)
-  expect_flag_in_sight(tab, wide_view(tab, house, run), run)
+  expect_flag_in_sight(tab, wide_view(tab, house.stairs(), run: run), run)
 }
 
 const windows: List<(Int, Int)> = [
@@ -120,7 +118,12 @@ test "wherever a miss begins, its flag is in sight in any window, far off and cl
     for (width, height) in windows {
       tab.resize(width, height)
       wait(200ms)
-      view_of = if is_close { close_view(tab, run) } else { wide_view(tab, house, run) }
+      view_of = if is_close {
+        close_view(tab, run)
+      } else {
+        wide_view(tab, house.stairs(), run: run)
+      }
+
       expect_flag_in_sight(tab, view_of, run)
     }
   }
@@ -147,7 +150,7 @@ test "the tallest card doesn't hide the flag" {
   for (width, height) in windows {
     tab.resize(width, height)
     wait(200ms)
-    expect_flag_in_sight(tab, wide_view(tab, house, run), run)
+    expect_flag_in_sight(tab, wide_view(tab, house.stairs(), run: run), run)
   }
 }
 
@@ -173,7 +176,7 @@ test "on Your stairs, the picture backs away to keep the flag in sight" {
       height: it.height,
     })
 
-    wide = camera.whole(layout, run.coils_at(F64(run.last_frame())), stage_size(tab))
+    wide = wide_view(tab, layout, run: run)
     expect_flag_in_sight(tab, wide.clear_of(covers, layout), run)
   }
 }

@@ -1,6 +1,5 @@
 import test_tabs { BrowserTab, css, open_blank_tab, wait }
-import ./camera
-import ./helpers { let_go, open_game, sliders, stage_size, verdict }
+import ./helpers { let_go, open_game, sliders, top_step_view, verdict, wide_view }
 import ./houses { House }
 import ./plane { Vector, vector }
 
@@ -10,7 +9,7 @@ const untouched: List<Text> = ["44 coils", "5 of 10", "80%", "45%"]
 
 // The pixel of the canvas that's some centimeters to the right of the top of the standing spring.
 fn pixel(tab: BrowserTab, right: F64) -> Vector {
-  camera.close_on(vector(-6.0, 4.0), stage_size(tab)).to_pixels(vector(-8.4 + right, 10.0))
+  top_step_view(tab).to_pixels(vector(-8.4 + right, 10.0))
 }
 
 fn point(tab: BrowserTab, right: F64) {
@@ -122,8 +121,8 @@ test "whatever the camera does, only the pointer's own movement makes the throw"
 
   // A full arch is 36 cm, at some scale that the camera has passed through.
   percent = arch.strip_suffix("%")?.to_float() else panic("it isn't a percent")
-  closest = camera.close_on(vector(0.0, 0.0), stage_size(tab)).scale
-  widest = camera.whole(House.cellar.stairs(), [], stage_size(tab)).scale
+  closest = top_step_view(tab).scale
+  widest = wide_view(tab, House.cellar.stairs()).scale
   expect (pull / closest / 0.36).round() <= percent <= (pull / widest / 0.36).round()
 }
 

@@ -6,6 +6,8 @@ import ./hand { Throw }
 import ./houses { House }
 import ./layout { Layout }
 import ./plane { Vector, vector }
+import ./run { Run }
+import ./stairs { Staircase }
 
 // A low frame rate makes a whole walk quick to play.
 pub fn open_game() -> BrowserTab {
@@ -114,6 +116,23 @@ pub fn stage_size(tab: BrowserTab) -> Vector {
   box = tab.bounding_box(css("canvas"))
   vector(box.width.round(), box.height.round())
 }
+
+// Where the camera comes to rest on the whole staircase. It takes in the end of a `run` too.
+pub fn wide_view(tab: BrowserTab, stairs: Staircase, run: Run? = none) -> Camera {
+  coils = if run is some(it) { it.coils_at(F64(it.last_frame())) } else { [] }
+  camera.whole(stairs, coils, stage_size(tab))
+}
+
+// Where the camera comes to rest close up, before a throw.
+pub fn top_step_view(tab: BrowserTab) -> Camera {
+  camera.close_on(vector(-6.0, 4.0), stage_size(tab))
+}
+
+// How far a badge hangs below its footfall, and the color of each end's marks. These are the tests'
+// own numbers, so that a slip in the painting can't change them too.
+pub const badge_drop = 12.6
+pub const red = (216, 67, 47)
+pub const blue = (47, 111, 222)
 
 // The color that's painted at a point of the hall.
 pub fn color_in_hall(tab: BrowserTab, camera: Camera, point: Vector) -> (Int, Int, Int) {

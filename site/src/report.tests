@@ -1,6 +1,5 @@
 import test_tabs { BrowserTab, css, wait }
-import ./camera
-import ./helpers { color_in_hall, let_go, open_game, play_throw, stage_size }
+import ./helpers { badge_drop, blue, color_in_hall, let_go, open_game, play_throw, red, wide_view }
 import ./houses { House }
 import ./plane { vector }
 import ./run { finished, throw_of }
@@ -239,12 +238,12 @@ test "each footfall has a badge in its end's color, below where it landed" {
   wait(3s)
   stairs = House.first_flight.stairs()
   run = finished(stairs, House.first_flight.hint())
-  wide = camera.whole(stairs, run.coils_at(F64(run.last_frame())), stage_size(tab))
+  wide = wide_view(tab, stairs, run: run)
   footfalls = run.walk.footfalls
   for stride, height in [0.0, -20.0, -40.0, -60.0, -80.0, -100.0, -118.0] {
-    color = color_in_hall(tab, wide, vector(footfalls[stride].contact.x + 2.5, height - 12.6))
-    expect (color == (47, 111, 222)) == (stride % 2 == 1)
-    expect (color == (216, 67, 47)) == (stride % 2 == 0 and stride > 0)
+    color = color_in_hall(tab, wide, vector(footfalls[stride].contact.x + 2.5, height - badge_drop))
+    expect (color == blue) == (stride % 2 == 1)
+    expect (color == red) == (stride % 2 == 0 and stride > 0)
   }
 }
 
@@ -259,6 +258,6 @@ test "a stall and a tumble are each flagged where they began" {
   wait(3s)
   run = finished(house.stairs(), throw)
   began = run.walk.verdict().contact()
-  wide = camera.whole(house.stairs(), run.coils_at(F64(run.last_frame())), stage_size(tab))
+  wide = wide_view(tab, house.stairs(), run: run)
   expect color_in_hall(tab, wide, vector(began.x, F64(began.surface.height))) == color
 }

@@ -1,5 +1,7 @@
 import test_tabs { BrowserTab, css, wait }
-import ./helpers { color_in_hall, let_go, open_game, play_throw, stage_size }
+import ./helpers {
+  badge_drop, blue, color_in_hall, let_go, open_game, play_throw, red, top_step_view, wide_view,
+}
 import ./houses { House }
 import ./run { finished, throw_of }
 import ./walk { Footfall }
@@ -14,7 +16,7 @@ fn is_red(color: (Int, Int, Int)) -> Bool { color.0 > 2 * color.1 and color.0 > 
 
 test "the standing spring is as tall as its length makes it, with its blue end up" {
   tab = open_game()
-  close = camera.close_on(vector(-6.0, 4.0), stage_size(tab))
+  close = top_step_view(tab)
 
   // 60 coils stand 13 cm high, and 28 stand 6.3.
   for (length, top) in [(60, 13.0), (28, 6.3)] {
@@ -30,7 +32,7 @@ test "books and slippers are painted on the steps where the spring meets them" {
   tab = open_game()
   tab.click("Moving day")
   wait(3s)
-  wide = camera.whole(House.moving_day.stairs(), [], stage_size(tab))
+  wide = wide_view(tab, House.moving_day.stairs())
 
   // Step 4 runs from 75 across and is 88 down, and step 9 runs from 195 and is 195 down.
   expect color_in_hall(tab, wide, vector(82.0, -86.0)) == (253, 238, 230)
@@ -43,28 +45,28 @@ test "winding back moves the spring in the picture, and takes away the later foo
   _ = let_go(tab)
   wait(3s)
   run = finished(House.first_flight.stairs(), House.first_flight.hint())
-  wide = camera.whole(House.first_flight.stairs(), [], stage_size(tab))
+  wide = wide_view(tab, House.first_flight.stairs())
   top_of_pile = run.frames[run.last_frame()].head().center - vector(0.0, bow + 0.3)
-  fifth_badge = vector(run.walk.footfalls[5].contact.x + 2.5, -112.6)
+  fifth_badge = vector(run.walk.footfalls[5].contact.x + 2.5, -100.0 - badge_drop)
   expect is_blue(color_in_hall(tab, wide, top_of_pile))
-  expect color_in_hall(tab, wide, fifth_badge) == (47, 111, 222)
+  expect color_in_hall(tab, wide, fifth_badge) == blue
 
   tab.type("Moment", "60")
   wait(200ms)
   expect not is_blue(color_in_hall(tab, wide, top_of_pile))
-  expect color_in_hall(tab, wide, fifth_badge) != (47, 111, 222)
+  expect color_in_hall(tab, wide, fifth_badge) != blue
 }
 
 // What's painted below a footfall. A stride's badge is solid, and a hop's is long and hollow.
 fn badge_below(tab: BrowserTab, wide: Camera, footfall: Footfall) -> Text {
-  center = vector(footfall.contact.x, F64(footfall.contact.surface.height) - 12.6)
+  center = vector(footfall.contact.x, F64(footfall.contact.surface.height) - badge_drop)
   size = max(3.4, 8.0 / wide.scale)
   [inner, middle, outer] = [0.75, 1.4, 1.73].map(
     share => color_in_hall(tab, wide, center - vector(size * share, 0.0))
   ) else panic("there are three")
 
-  if inner == (47, 111, 222) { return "blue stride" }
-  if inner == (216, 67, 47) { return "red stride" }
+  if inner == blue { return "blue stride" }
+  if inner == red { return "red stride" }
   if middle.1 < 200 { return "none" }
   if is_blue(outer) { "blue hop" } else if is_red(outer) { "red hop" } else { "none" }
 }
@@ -77,7 +79,7 @@ test "a hop has a badge of its own, which appears at its moment, on a phone too"
   _ = play_throw(tab, throw, on: :library)
   wait(3s)
   footfalls = finished(House.library.stairs(), throw).walk.footfalls[1..]
-  wide = camera.whole(House.library.stairs(), [], stage_size(tab))
+  wide = wide_view(tab, House.library.stairs())
   badges = ["blue stride", "red stride", "red hop", "blue stride", "red stride", "red hop"]
   for footfall in footfalls {
     expect tab.count(css(".tick[x1='{footfall.contact.frame}']")) == 1
@@ -104,10 +106,10 @@ test "an end that trails onto a step that the other skipped leaves its mark ther
   contacts = finished(House.bedtime.stairs(), throw).walk.contacts
   landing = contacts.first_where(it => it.surface.step == 2) else panic("it missed step 2")
   expect landing.touch == :landing(:head) and landing.frame == 153
-  wide = camera.whole(House.bedtime.stairs(), [], stage_size(tab))
+  wide = wide_view(tab, House.bedtime.stairs())
   for (frame, is_marked) in [(400, true), (152, false), (153, true)] {
     tab.type("Moment", "{frame}")
     wait(200ms)
-    expect is_blue(color_in_hall(tab, wide, vector(landing.x, -41.0 - 12.6))) == is_marked
+    expect is_blue(color_in_hall(tab, wide, vector(landing.x, -41.0 - badge_drop))) == is_marked
   }
 }

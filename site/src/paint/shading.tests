@@ -1,9 +1,8 @@
 // Reads the shadow back from the canvas, at the places where its walk's own marks were.
 import math { tau }
 import test_tabs { BrowserTab, wait }
-import ../camera
 import ../hand { Throw }
-import ../helpers { color_in_hall, open_editor, open_game, play_throw, stage_size }
+import ../helpers { color_in_hall, open_editor, open_game, play_throw, top_step_view, wide_view }
 import ../houses { House }
 import ../layout { edited }
 import ../run { finished, throw_of }
@@ -41,7 +40,7 @@ fn has_cross(tab: BrowserTab, view_of: Camera, contact: Contact) -> Bool {
 fn marked(tab: BrowserTab, stairs: Staircase, throw: Throw) -> (List<Int>, List<Int>) {
   if tab.is_visible("Whole staircase") { tab.click("Whole staircase") }
   wait(3s)
-  wide = camera.whole(stairs, [], stage_size(tab))
+  wide = wide_view(tab, stairs)
   run = finished(stairs, throw)
   var contacts = run.walk.footfalls.map(it => it.contact) + run.walk.trailings
   began = run.walk.verdict().contact()
@@ -147,7 +146,7 @@ test "the path of each end is gray" {
   run = finished(first_flight, home)
   tab.click("Back to the top")
   wait(3s)
-  close = camera.close_on(vector(-6.0, 4.0), stage_size(tab))
+  close = top_step_view(tab)
 
   // The head is over step 3 just before it lands there, and the tail is over step 2.
   (head, tail) = (run.walk.footfalls[3].contact, run.walk.footfalls[2].contact)
