@@ -1,8 +1,8 @@
 import test_tabs { BrowserTab, becomes_true, css, wait }
 import ./helpers { let_go, open_your_stairs, play_throw, save_layout, sliders, ticked }
-import ./layout { Layout, edited }
+import ./layout { Layout, edited, one_slipper }
 import ./run { throw_of }
-import ./search { awkward, hopeless, one_slipper }
+import ./search { awkward, hopeless }
 
 with test_tabs
 

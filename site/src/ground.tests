@@ -23,7 +23,8 @@ fn some_corner(surfaces: [Surface], edit rng: random.Rng) -> Vector {
   vector(F64(surfaces[at].right), F64(max(surfaces[at].height, surfaces[at + 1].height)))
 }
 
-fn across_at(degrees: F64) -> Vector {
+// The direction of a coil's bar, when it's tilted by so many degrees.
+pub fn across_at(degrees: F64) -> Vector {
   vector((degrees * pi / 180.0).cos(), (degrees * pi / 180.0).sin())
 }
 

@@ -5,6 +5,9 @@ pub fn layout_of(steps: List<Step>, last_rise: Rise, doormat_width: Int) -> Layo
   Staircase { steps, last_rise, doormat_width }
 }
 
+// First flight, with a slipper on step 2.
+pub fn one_slipper() -> Layout { edited(House.first_flight.stairs(), :clutter(2, :slipper)) }
+
 // A layout whose first `upper` steps are alike, and so are its other `lower`. The pairs are a rise
 // and a tread.
 pub fn two_flights(upper: Int, first: (Int, Int), lower: Int, second: (Int, Int)) -> Layout {

@@ -1,13 +1,9 @@
 // These springs are posed by hand, on either side of each limit. On these stairs, step 1 runs from
 // 0 to 24 and is 20 down, and the bare floor starts at 164 and is 120 down.
-import math { pi }
+import ./ground { across_at }
 import ./houses { House }
 import ./plane { Vector, vector }
 import ./spring { Design }
-
-fn across_at(degrees: F64) -> Vector {
-  vector((degrees * pi / 180.0).cos(), (degrees * pi / 180.0).sin())
-}
 
 // An upright pile of 28 coils, each tilted alike. The tail is at the bottom unless it's past 90°.
 fn pile(bottom: Vector, degrees: F64) -> Spring {

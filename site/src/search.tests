@@ -1,8 +1,6 @@
-import ./layout { Layout, edited, layout_of }
+import ./layout { Layout, layout_of, one_slipper }
 import ./run { throw_of }
 import ./stairs { Step }
-
-pub fn one_slipper() -> Layout { edited(House.first_flight.stairs(), :clutter(2, :slipper)) }
 
 pub fn awkward() -> Layout {
   steps: List<Step> = [

@@ -1,4 +1,4 @@
-import ./layout { edited }
+import ./layout { one_slipper }
 import ./run { finished, started, throw_of }
 
 // The names of the surfaces that the points lie on.
@@ -12,10 +12,6 @@ fn places(points: [Vector], course: Course) -> List<Text> {
 }
 
 const first_flight = Course.house(:first_flight)
-
-fn own_with_slipper() -> Course {
-  :own(edited(House.first_flight.stairs(), :clutter(2, :slipper)))
-}
 
 test "there's a ring for each stride and hop, and a cross where a miss began" {
   set_time_limit(2m)
@@ -35,7 +31,7 @@ test "there's a ring for each stride and hop, and a cross where a miss began" {
       none,
     )
     4 => (
-      own_with_slipper(),
+      :own(one_slipper()),
       throw_of(44, 5, 80, 45),
       ["step 1", "the slipper on step 2", "step 3"],
       "step 3",
@@ -56,7 +52,8 @@ test "there's a ring for each stride and hop, and a cross where a miss began" {
 
 test "each tab keeps its last finished walk, and Your stairs shows it only on its own layout" {
   set_time_limit(2m)
-  (copy_of_first, with_slipper) = (Course.own(House.first_flight.stairs()), own_with_slipper())
+  (copy_of_first, with_slipper) =
+    (Course.own(House.first_flight.stairs()), Course.own(one_slipper()))
   courses = [first_flight, Course.house(:cellar), copy_of_first, with_slipper]
   var shadows = Shadows()
   for (course, arch, is_finished, arches) in [

@@ -2,7 +2,7 @@
 import random
 import test_tabs { BrowserTab, css, wait }
 import ./helpers {
-  edit_your_stairs, move_thumb, open_editor, open_touch_screen, thumb_at, touch_thumb,
+  edit_your_stairs, layout_shown, move_thumb, open_editor, open_touch_screen, thumb_at, touch_thumb,
 }
 
 with test_tabs
@@ -21,6 +21,57 @@ fn history(tab: BrowserTab) -> List<Text> {
   }
 
   shown
+}
+
+// The places are shares of the slider's width. Gives the width that it showed at each.
+fn drag_doormat(tab: BrowserTab, places: [F64]) -> List<Text> {
+  box = tab.bounding_box("Doormat")
+  var widths = List<Text>()
+  for i, place in places {
+    tab.point_at("Doormat", box.width * place, box.height / 2.0)
+    if i == 0 { tab.pointer_down() }
+    wait(200ms)
+    widths.push(tab.texts(css(".editor .slider b"))[3])
+  }
+
+  tab.pointer_up()
+  widths
+}
+
+test "one drag of a slider is one edit, and the layout follows it on the way" {
+  tab = open_editor()
+  expect drag_doormat(tab, [0.47, 0.01, 0.5, 0.99]) == ["44 cm", "30 cm", "45 cm", "60 cm"]
+  expect drag_doormat(tab, [0.99, 0.5, 0.99]) == ["60 cm", "45 cm", "60 cm"]
+  expect drag_doormat(tab, [0.99, 0.5, 0.01]) == ["60 cm", "45 cm", "30 cm"]
+  expect history(tab) == ["20 24 20 30", "20 24 20 60", "20 24 20 44"]
+}
+
+test "one drag by a finger is one edit too" {
+  set_time_limit(2m)
+  tab = open_touch_screen(360, 700)
+  edit_your_stairs(tab)
+  tab.finger_down("Rise", 80.0, 14.0)
+  for x in [60.0, 40.0, 20.0, 2.0] { tab.finger_move("Rise", x, 14.0) }
+  tab.finger_up()
+  expect tab.value("Rise") == "14" and history(tab) == ["14 24 20 44", "20 24 20 44"]
+}
+
+// A browser sends no change for a drag that ends where it began.
+test "a drag that another window interrupted isn't taken back by the next drag" {
+  set_time_limit(2m)
+  (first, second) = (open_editor(), open_editor())
+  box = first.bounding_box("Rise")
+  first.point_at("Rise", box.width * 0.44, box.height / 2.0)
+  first.pointer_down()
+  first.point_at("Rise", box.width * 0.99, box.height / 2.0)
+  second.click("A book")
+  wait(200ms)
+  first.point_at("Rise", box.width * 0.44, box.height / 2.0)
+  first.pointer_up()
+  expect first.value("Rise") == "20"
+  _ = drag_doormat(first, [0.47, 0.99])
+  shown = layout_shown(first)
+  expect shown[0] == "20 24 A book" and shown[5] == "20 60"
 }
 
 test "an interrupted drag is one finished edit, and the next drag is another" {

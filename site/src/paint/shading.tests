@@ -4,7 +4,7 @@ import test_tabs { BrowserTab, wait }
 import ../hand { Throw }
 import ../helpers { color_in_hall, open_editor, open_game, play_throw, top_step_view, wide_view }
 import ../houses { House }
-import ../layout { edited }
+import ../layout { one_slipper }
 import ../run { finished, throw_of }
 import ../stairs { Staircase }
 import ../walk { Contact }
@@ -94,7 +94,7 @@ test "hops have rings, a trailing end has none, and a shadow is there on coming 
 
 test "the shadow shows with the editor open, but only on the layout that was walked" {
   set_time_limit(4m)
-  stairs = edited(first_flight, :clutter(2, :slipper))
+  stairs = one_slipper()
   tab = open_editor()
   tab.click("Step 2")
   tab.click("A slipper")
