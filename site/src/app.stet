@@ -6,18 +6,19 @@ import widgets/toasts
 import widgets/tooltips
 import ./controls { Controls }
 import ./editor { Editor }
-import ./finder
+import ./finder { SearchNews }
 import ./game
 import ./help { HelpDialog }
 import ./keys
 import ./replay { Replay }
-import ./report { Footfalls, LastWalk, SearchNews, VerdictCard }
+import ./report { Footfalls, LastWalk, VerdictCard }
 import ./room
 import ./sharing { BrowserCopier, Copier }
 import ./sound
 import ./speaker { BrowserSpeaker, Speaker }
 import ./stage { Stage }
 import ./tries { TriesDialog }
+import ./workshop
 
 with Speaker = BrowserSpeaker {}, Copier = BrowserCopier {}
 
@@ -44,7 +45,7 @@ view Page() {
       <HouseTabs/>
     </header>
     <main>
-      <tabs.Panel id="houses" class="house" class.editing={game.is_editing}>
+      <tabs.Panel id="houses" class="house" class.editing={workshop.is_editing}>
         <div class="stage">
           <Stage/>
           <Cards/>

@@ -3,6 +3,7 @@ import icons { Icon }
 import widgets/menus
 import ./adjustable { Adjustable }
 import ./controls { Slider }
+import ./framing
 import ./game
 import ./houses { House }
 import ./layout { Edit, narrowest_doormat, widest_doormat }
@@ -18,16 +19,19 @@ table label_of(clutter: Clutter) -> Str {
 }
 
 pub view Editor() {
-  // On a phone, opening or closing the editor moves it.
   fn toggle() {
-    game.toggle_editor()
+    game.drop()
+    workshop.toggle_editor()
+    framing.follow(:editor_toggled)
+
+    // On a phone, opening or closing the editor moves it.
     Window.scroll_into_view("editor-tools")
   }
 
   <section class="editor" aria-label="Your layout">
     <div class="tools" id="editor-tools">
-      <button class="small" aria-expanded={game.is_editing} on.click={toggle()}>
-        if game.is_editing {
+      <button class="small" aria-expanded={workshop.is_editing} on.click={toggle()}>
+        if workshop.is_editing {
           <Icon name={icons.check}/>"Done"
         } else {
           <Icon name={icons.pencil}/>"Edit stairs"
@@ -39,7 +43,7 @@ pub view Editor() {
       <CopyButton/>
     </div>
     <UncopiedLink/>
-    if game.is_editing {
+    if workshop.is_editing {
       <PickedStep/>
       <Bottom/>
     }

@@ -3,6 +3,7 @@ import storage
 import ./coil { Coil }
 import ./course { Course }
 import ./finder
+import ./framing
 import ./gesture { Drag }
 import ./ground { Ground }
 import ./hand { Throw }
@@ -46,11 +47,6 @@ pub var is_slow = false
 // While a finished run is being played again, this says where that stops and whether it's slowed.
 data Replay { until: Int, is_slow: Bool }
 var replay: Replay? = none
-
-pub var shows_whole_staircase = false
-
-// While the editor is open, the picture stays on the whole staircase.
-pub var is_editing = false
 
 var shadows = Shadows()
 pub live last_walk = @shadows.on(@course)
@@ -100,7 +96,7 @@ pub fn shown_coils() -> List<Coil> {
 pub fn reset() {
   if @phase is :thrown(run) {
     @shadows.keep(run, @course)
-    @shows_whole_staircase = false
+    framing.follow(:walk_cleared)
   }
 
   @phase = :ready
@@ -113,8 +109,8 @@ pub fn visit(chosen: Course) {
   finder.stop()
   reset()
   @course = chosen
-  if chosen is :house(_) { @is_editing = false }
-  @shows_whole_staircase = true
+  if chosen is :house(_) { workshop.close_editor() }
+  framing.follow(:course_chosen)
 }
 
 // A change of layout, in this window or another, is a move to a new course.
@@ -130,15 +126,15 @@ pub fn choose(chosen: Throw) {
   @throw = chosen
 }
 
-pub fn toggle_view() { @shows_whole_staircase = not @shows_whole_staircase }
+// This is `choose`, except that the search's news stays.
+task set_up_found_throw {
+  run while finder.progress is :found(found)
+
+  reset()
+  @throw = found
+}
 
 pub fn toggle_last_walk() { @shows_last_walk = not @shows_last_walk }
-
-pub fn toggle_editor() {
-  drop()
-  @is_editing = not @is_editing
-  @shows_whole_staircase = true
-}
 
 pub fn let_go() {
   reset()
@@ -148,7 +144,7 @@ pub fn let_go() {
 fn begin_throw() {
   finder.stop()
   @phase = :arching
-  @shows_whole_staircase = false
+  framing.follow(:throw_begun)
 }
 
 pub fn grab(pointer: Int, pixel: Vector, time: F64, scale: F64) {
@@ -194,7 +190,7 @@ pub fn replay_up_to(frame: Int) {
   if not @is_over { return }
   seek(max(0, frame - lead_up))
   @replay = Replay { until: frame, is_slow: true }
-  @shows_whole_staircase = false
+  framing.follow(:lead_up_replayed)
 }
 
 // Moves the game on by the time between two pictures.
@@ -237,5 +233,5 @@ fn play(seconds: F64) {
 fn finish() {
   entry = Try(@course, @throw, @walk else return)
   @saved.change(notebook => notebook.add(entry))
-  @shows_whole_staircase = true
+  framing.follow(:walk_finished)
 }

@@ -1,5 +1,6 @@
 // The keyboard's shortcuts.
 import widgets/shortcuts { Command }
+import ./framing
 import ./game
 
 pub type Action = let_go | reset | replay | slow | zoom
@@ -25,6 +26,6 @@ pub fn press(event: KeyEvent) {
     :reset => game.reset()
     :replay => game.toggle_replay()
     :slow => game.toggle_slow()
-    :zoom => game.toggle_view()
+    :zoom => framing.toggle()
   }
 }

@@ -1,11 +1,11 @@
 // The list of footfalls, and the card that gives the verdict.
 import icons { Icon }
-import ./finder
+import ./finder { SearchNews }
 import ./game
 import ./room
-import ./search
 import ./walk { Footfall, Walk }
 import ./words
+import ./workshop
 
 const misses_for_hint = 3
 
@@ -55,7 +55,7 @@ pub view VerdictCard(walk: Walk) {
 
   // On a phone the open editor pins the picture, and the card could arrive behind it.
   task come_into_sight {
-    if game.is_editing and not room.is_gripped() { Window.scroll_into_view("verdict") }
+    if workshop.is_editing and not room.is_gripped() { Window.scroll_into_view("verdict") }
   }
 
   <div
@@ -95,32 +95,11 @@ view Hint() {
     <button
       class="link"
       on.click={
-        finder.start()
+        finder.start(game.stairs)
         Window.focus("stop-search")
       }
     >
       "Find a throw that works"
     </button>
-  }
-}
-
-pub view SearchNews() {
-  total = search.throws.size
-
-  match finder.progress {
-    :idle => return
-    :walking(done) => {
-      <div class="searching">
-        // A screen reader would read the whole card again at each new number.
-        <span aria-hidden="true">"Trying {done + 1} of {total}"</span>
-        <progress aria-label="Throws tried" max={total} value={done}></progress>
-        <button class="small" id="stop-search" on.click={finder.stop()}>"Stop"</button>
-      </div>
-    }
-    :found => <p class="news">
-      "Found a throw that gets home. It's on the sliders, so press Let go."
-    </p>
-    :none_got_home => <p class="news">"None of {total} throws got home."</p>
-    :unavailable => <p class="news">"The search couldn't start. Check your connection."</p>
   }
 }

@@ -3,6 +3,7 @@
 import browser
 import page
 import ./game
+import ./workshop
 
 // The heights of the card and of a link that wasn't copied, and how far the page and the controls
 // are scrolled, in pixels.
@@ -34,7 +35,7 @@ task give_back_for_walk {
 }
 
 task give_back_for_other_controls {
-  restart on game.course.title(), game.is_editing
+  restart on game.course.title(), workshop.is_editing
 
   @kept = Room {}
 }

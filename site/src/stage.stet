@@ -3,6 +3,7 @@ import browser
 import icons { Icon }
 import page { Rect }
 import ./camera { Camera }
+import ./framing
 import ./game
 import ./handle { Handle }
 import ./paint/guide
@@ -21,7 +22,7 @@ var eye: Camera? = none
 var is_wiped = false
 
 fn camera_goal(size: Vector) -> Camera {
-  if game.shows_whole_staircase or game.is_editing {
+  if framing.is_wide {
     wide = camera.whole(game.stairs, game.shown_coils(), size)
     return if game.course is :own(_) { wide.clear_of(covers(), game.stairs) } else { wide }
   }
@@ -49,7 +50,7 @@ fn scene_from(camera: Camera) -> Scene {
     camera,
     density: min(window.device_pixel_ratio, 2.0),
     course: game.course,
-    picked: if game.is_editing { workshop.picked } else { none },
+    picked: if workshop.is_editing { workshop.picked } else { none },
     coils: game.shown_coils(),
     guide: if can_grab() { guide.toward(game.poses, game.throw.arch) } else { none },
     marks: if game.run is some(run) { marks.left_by(run, game.shown_frame()) } else { Marks {} },
@@ -88,7 +89,7 @@ fn pick_step(click: PointerEvent) {
 
 pub view Stage() {
   // The editor's row of numbers does the same for the keyboard.
-  <div class="picker" role="presentation" on.click={if game.is_editing { pick_step(event) }}>
+  <div class="picker" role="presentation" on.click={if workshop.is_editing { pick_step(event) }}>
     <canvas
       role="img"
       aria-label="The spring on the stairs"
@@ -97,10 +98,10 @@ pub view Stage() {
   </div>
 
   // These would be in the way of a click on a step.
-  if game.is_editing { return }
+  if workshop.is_editing { return }
   if can_grab() and @eye is some(eye) { <div class="overlay"><Handle camera={eye}/></div> }
-  <button class="small zoom" on.click={game.toggle_view()}>
-    if game.shows_whole_staircase {
+  <button class="small zoom" on.click={framing.toggle()}>
+    if framing.is_wide {
       <Icon name={icons.zoom_in}/>"Close up"
     } else {
       <Icon name={icons.zoom_out}/>"Whole staircase"

@@ -1,5 +1,5 @@
-// The layout of Your stairs, which the browser keeps and its windows share, and the step that's
-// picked in this one.
+// The layout of Your stairs, which the browser keeps and its windows share, and the state of
+// the editor in this one.
 import storage
 import ./draft { Draft, Underway }
 import ./layout { Edit, fewest_steps, most_steps }
@@ -10,11 +10,17 @@ pub live can_undo = not @saved.value.earlier.is_empty()
 pub live can_add = @layout.steps.size < most_steps
 pub live can_remove = @layout.steps.size > fewest_steps
 
+pub var is_editing = false
+
 // If the step that was asked for has gone, the last one is picked.
 var asked_for = 1
 pub live picked = min(@asked_for, @layout.steps.size)
 
 var underway: Underway? = none
+
+pub fn toggle_editor() { @is_editing = not @is_editing }
+
+pub fn close_editor() { @is_editing = false }
 
 pub fn pick(step: Int) { @asked_for = step }
 
