@@ -10,7 +10,8 @@ import ./finder { SearchNews }
 import ./game
 import ./help { HelpDialog }
 import ./keys
-import ./replay { Replay }
+import ./playback
+import ./replay { ReplayStrip }
 import ./report { Footfalls, LastWalk, VerdictCard }
 import ./room
 import ./sharing { BrowserCopier, Copier }
@@ -50,7 +51,7 @@ view Page() {
           <Stage/>
           <Cards/>
         </div>
-        <Replay/>
+        <ReplayStrip/>
         <aside style.--scrolled="{room.kept.aside_scroll}px">
           <p class="blurb">{game.course.blurb()}</p>
           if game.course is :own(_) { <Editor/> }
@@ -73,7 +74,7 @@ view Cards() {
     style.--kept="{room.kept.card}px"
     on.mount={room.watch_cards(element)}
   >
-    if game.is_over and game.walk is some(walk) {
+    if playback.is_over and playback.walk is some(walk) {
       <VerdictCard walk={walk}/>
     } else if finder.progress != :idle {
       <div class="search-card"><SearchNews/></div>

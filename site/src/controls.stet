@@ -4,6 +4,7 @@ import ./game
 import ./hand { Throw }
 import ./room
 import ./spring { Design, fewest_coils, most_coils, stiffest }
+import ./windup
 
 fn change_design(design: Design) { game.choose(Throw { ..game.throw, design }) }
 
@@ -45,7 +46,7 @@ pub view Controls() {
     </fieldset>
     <div class="buttons">
       <button class="primary" on.click={game.let_go()}><Icon name={icons.play}/>"Let go"</button>
-      <button disabled={game.is_ready} on.click={game.reset()}>
+      <button disabled={windup.is_ready} on.click={game.reset()}>
         <Icon name={icons.rotate_ccw}/>"Back to the top"
       </button>
     </div>

@@ -4,11 +4,11 @@ import widgets/menus
 import ./adjustable { Adjustable }
 import ./controls { Slider }
 import ./framing
-import ./game
 import ./houses { House }
 import ./layout { Edit, narrowest_doormat, widest_doormat }
 import ./sharing { CopyButton, UncopiedLink }
 import ./stairs { Clutter, least_rise, least_tread, most_rise, most_tread }
+import ./windup
 import ./workshop
 
 table label_of(clutter: Clutter) -> Str {
@@ -20,7 +20,7 @@ table label_of(clutter: Clutter) -> Str {
 
 pub view Editor() {
   fn toggle() {
-    game.drop()
+    windup.drop()
     workshop.toggle_editor()
     framing.follow(:editor_toggled)
 

@@ -2,6 +2,7 @@
 import ./camera { Camera }
 import ./game
 import ./plane { Vector, vector }
+import ./windup
 
 // The tip takes this many pixels to the left of the spring and above it, and the view's button
 // takes this many in the corner.
@@ -22,20 +23,23 @@ pub view Handle(camera: Camera) {
 
   <div
     class="handle"
-    class.held={game.drag is not none}
+    class.held={windup.drag is not none}
     style.left="{at.x}px"
     style.top="{at.y}px"
     on.pointerdown={
       if event.button == 0 {
-        game.grab(event.id, pixel_of(event), event.time_stamp, camera.scale)
+        windup.grab(event.id, pixel_of(event), event.time_stamp, camera.scale)
       }
     }
-    on.pointermove={game.pull(event.id, pixel_of(event), event.time_stamp)}
-    on.pointerup={game.flick(event.id, pixel_of(event), event.time_stamp)}
-    on.pointercancel={if game.drag?.pointer == event.id { game.drop() }}
+    on.pointermove={windup.pull(event.id, pixel_of(event), event.time_stamp)}
+    on.pointerup={
+      (arch, flick) = windup.lift(event.id, pixel_of(event), event.time_stamp) else return
+      game.throw_by_hand(arch, flick)
+    }
+    on.pointercancel={if windup.drag?.pointer == event.id { windup.drop() }}
   >
     <span class="tip" class.ahead={not tip_fits(at)}>
-      if game.drag is some(drag) { "Arch {drag.arch()}%" } else { "Drag the top over, and flick" }
+      if windup.drag is some(drag) { "Arch {drag.arch()}%" } else { "Drag the top over, and flick" }
     </span>
   </div>
 }

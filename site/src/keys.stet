@@ -2,6 +2,8 @@
 import widgets/shortcuts { Command }
 import ./framing
 import ./game
+import ./playback
+import ./windup
 
 pub type Action = let_go | reset | replay | slow | zoom
 
@@ -16,7 +18,7 @@ pub const commands: List<Command<Action>> = [
 var listener = shortcuts.Listener()
 
 pub fn press(event: KeyEvent) {
-  if event.key == "Escape" { game.drop() }
+  if event.key == "Escape" { windup.drop() }
   chosen = @listener.press(event, commands) else return
 
   // A held key acts once. The listener still hears its repeats, to keep them from the browser.
@@ -24,8 +26,8 @@ pub fn press(event: KeyEvent) {
   match chosen {
     :let_go => game.let_go()
     :reset => game.reset()
-    :replay => game.toggle_replay()
-    :slow => game.toggle_slow()
+    :replay => playback.toggle_replay()
+    :slow => playback.toggle_slow_motion()
     :zoom => framing.toggle()
   }
 }

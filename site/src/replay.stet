@@ -1,6 +1,6 @@
 // The strip below the stage. It charts the wave, and plays a finished walk again.
 import icons { Icon }
-import ./game
+import ./playback
 import ./run { Run }
 import ./wave
 import ./words
@@ -8,42 +8,42 @@ import ./words
 // While a walk is going on, the chart leaves room for at least this many frames.
 const frames_expected = 480
 
-pub view Replay() {
+pub view ReplayStrip() {
   <section class="replay" aria-label="Replay">
     <button
       class="icon"
-      aria-label={if game.is_replaying { "Pause" } else { "Replay" }}
-      disabled={not game.is_over}
-      on.click={game.toggle_replay()}
+      aria-label={if playback.is_replaying { "Pause" } else { "Replay" }}
+      disabled={not playback.is_over}
+      on.click={playback.toggle_replay()}
     >
-      <Icon name={if game.is_replaying { icons.pause } else { icons.play }}/>
+      <Icon name={if playback.is_replaying { icons.pause } else { icons.play }}/>
     </button>
     <div class="chart">
-      if game.run is some(run) {
+      if playback.run is some(run) {
         <Chart run={run}/>
       } else {
         <p>"The wave that runs through the coils will be charted here."</p>
       }
-      if game.is_over and game.run is some(run) {
+      if playback.is_over and playback.run is some(run) {
         <input
           type="range"
           aria-label="Moment"
-          aria-valuetext={words.seconds(game.shown_frame())}
+          aria-valuetext={words.seconds(playback.shown_frame())}
           min="0"
           max={run.last_frame()}
-          value={game.shown_frame()}
-          on.input={game.seek(value)}
+          value={playback.shown_frame()}
+          on.input={playback.seek(value)}
         />
       }
     </div>
-    <b class="clock">{words.seconds(game.shown_frame())}</b>
+    <b class="clock">{words.seconds(playback.shown_frame())}</b>
     <button
       class="icon"
       aria-label="Slow motion"
       data-tip="Slow motion"
       data-tip-keys="S"
-      aria-pressed={game.is_slow}
-      on.click={game.toggle_slow()}
+      aria-pressed={playback.is_slow_motion}
+      on.click={playback.toggle_slow_motion()}
     >
       <Icon name={icons.snail}/>
     </button>
@@ -71,6 +71,6 @@ view Chart(run: Run) {
     for footfall in run.walk.footfalls[1..] key footfall.contact.surface.height {
       <line class="tick" x1={footfall.contact.frame} x2={footfall.contact.frame} y1="0" y2="100"/>
     }
-    <line class="playhead" x1={game.playhead} x2={game.playhead} y1="0" y2="100"/>
+    <line class="playhead" x1={playback.playhead} x2={playback.playhead} y1="0" y2="100"/>
   </svg>
 }

@@ -2,6 +2,7 @@
 import icons { Icon }
 import ./finder { SearchNews }
 import ./game
+import ./playback
 import ./room
 import ./walk { Footfall, Walk }
 import ./words
@@ -22,7 +23,7 @@ pub view LastWalk() {
 }
 
 pub view Footfalls() {
-  live footfalls = game.walk?.footfalls else []
+  live footfalls = playback.walk?.footfalls else []
 
   <section class="footfalls">
     <h2>"Footfalls"</h2>
@@ -70,7 +71,9 @@ pub view VerdictCard(walk: Walk) {
     <div class="row">
       if verdict is not :home(_) {
         <button class="primary" on.click={game.reset()}>"Try again"</button>
-        <button on.click={game.replay_up_to(verdict.contact().frame)}>"Show where it began"</button>
+        <button on.click={playback.replay_up_to(verdict.contact().frame)}>
+          "Show where it began"
+        </button>
       } else if game.next_course is some(next) {
         <button class="primary" on.click={game.visit(next)}>
           "Next: {next.title()}"<Icon name={icons.arrow_right}/>

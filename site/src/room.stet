@@ -3,6 +3,8 @@
 import browser
 import page
 import ./game
+import ./playback
+import ./windup
 import ./workshop
 
 // The heights of the card and of a link that wasn't copied, and how far the page and the controls
@@ -29,7 +31,7 @@ pub fn keep() {
 
 // The room is given back when the player has turned from the sliders to something else.
 task give_back_for_walk {
-  run while not game.is_ready and game.drag is none and not game.is_over
+  run while windup.is_throwing and not playback.is_over
 
   @kept = Room {}
 }

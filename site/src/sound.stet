@@ -1,6 +1,6 @@
 // A twang for each footfall, a note lower each time, and a chime for getting home.
 import storage
-import ./game
+import ./playback
 import ./speaker { Speaker }
 
 // Semitones down a pentatonic scale.
@@ -15,9 +15,9 @@ pub live is_muted = @preference.value
 var footfalls_heard = 0
 
 live footfalls_shown =
-  game.walk?.footfalls.count(it => 0 < it.contact.frame <= game.shown_frame()) else 0
+  playback.walk?.footfalls.count(it => 0 < it.contact.frame <= playback.shown_frame()) else 0
 
-live is_home = game.is_over and game.walk?.verdict() is some(:home(_))
+live is_home = playback.is_over and playback.walk?.verdict() is some(:home(_))
 
 pub fn toggle() {
   @preference.set(not @is_muted)
@@ -32,10 +32,10 @@ pub fn wake() {
 task twang {
   restart on @footfalls_shown
 
-  footfalls = game.walk?.footfalls else []
+  footfalls = playback.walk?.footfalls else []
   for number in @footfalls_heard..@footfalls_shown {
     // The first footfall is the start, which is silent.
-    if game.shown_frame() - footfalls[number + 1].contact.frame > recent_frames { continue }
+    if playback.shown_frame() - footfalls[number + 1].contact.frame > recent_frames { continue }
     below = 12.0 * F64(number / scale.size) + scale[number % scale.size]
     play(880.0 * (-below / 12.0).exp2(), swoop: 3.0)
   }

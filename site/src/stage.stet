@@ -11,6 +11,8 @@ import ./paint/marks { Marks }
 import ./paint/picking
 import ./paint/scene { Scene }
 import ./plane { Vector, vector }
+import ./playback
+import ./windup
 import ./workshop
 
 // A hidden tab gets no frames, so a long gap counts as a short one.
@@ -27,13 +29,13 @@ fn camera_goal(size: Vector) -> Camera {
     return if game.course is :own(_) { wide.clear_of(covers(), game.stairs) } else { wide }
   }
 
-  if game.run is none { return camera.close_on(vector(-6.0, 4.0), size) }
+  if playback.run is none { return camera.close_on(vector(-6.0, 4.0), size) }
   coils = game.shown_coils()
   middle = vector(coils.sum(coil => coil.center.x), coils.sum(coil => coil.center.y))
   camera.close_on(middle / F64(coils.size), size)
 }
 
-fn can_grab() -> Bool { game.is_ready or game.drag is not none }
+fn can_grab() -> Bool { not windup.is_throwing }
 
 // The cards and the button for the view lie over the canvas, wherever the styles put them.
 // A card that's as wide as the canvas lies below it, even when it has been scrolled behind it.
@@ -53,9 +55,13 @@ fn scene_from(camera: Camera) -> Scene {
     picked: if workshop.is_editing { workshop.picked } else { none },
     coils: game.shown_coils(),
     guide: if can_grab() { guide.toward(game.poses, game.throw.arch) } else { none },
-    marks: if game.run is some(run) { marks.left_by(run, game.shown_frame()) } else { Marks {} },
+    marks: if playback.run is some(run) {
+      marks.left_by(run, playback.shown_frame())
+    } else {
+      Marks {}
+    },
     shadow: if game.shows_last_walk { game.last_walk } else { none },
-    covers: if game.is_over { covers() } else { [] },
+    covers: if playback.is_over { covers() } else { [] },
   }
 }
 
