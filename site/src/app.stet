@@ -10,9 +10,11 @@ import ./finder { SearchNews }
 import ./game
 import ./help { HelpDialog }
 import ./keys
+import ./last_walk { LastWalk }
 import ./playback
 import ./replay { ReplayStrip }
-import ./report { Footfalls, LastWalk, VerdictCard }
+import ./report { Footfalls, VerdictCard }
+import ./results
 import ./room
 import ./sharing { BrowserCopier, Copier }
 import ./sound
@@ -56,7 +58,7 @@ view Page() {
           <p class="blurb">{game.course.blurb()}</p>
           if game.course is :own(_) { <Editor/> }
           <Controls/>
-          <LastWalk/>
+          if game.shadow is some(shadow) { <LastWalk shadow={shadow}/> }
           <Footfalls/>
           <Extras/>
         </aside>
@@ -103,7 +105,7 @@ view HouseTabs() {
   >
     view label(course) {
       {course.title()}
-      if game.has_finished(course) {
+      if results.has_finished(course) {
         <span class="done" role="img" aria-label="finished"><Icon name={icons.check}/></span>
       }
     }

@@ -1,5 +1,5 @@
-// What the player has chosen, and how far the spring has got.
-import storage
+// The course and the throw that the player has chosen, and the moves that begin or end a walk. Each
+// move tells the parts that it concerns, and none of those imports this file.
 import ./coil { Coil }
 import ./course { Course }
 import ./finder
@@ -7,10 +7,11 @@ import ./framing
 import ./ground { Ground }
 import ./hand { Percent, Throw }
 import ./houses { House }
-import ./notebook { Notebook, Try }
+import ./last_walk
+import ./notebook { Try }
 import ./playback
+import ./results
 import ./run { Run }
-import ./shadow { Shadows }
 import ./spring { Spring }
 import ./windup
 import ./workshop
@@ -18,13 +19,6 @@ import ./workshop
 // This only changes along with `reset`, so a walk is never shown or counted on another course.
 pub var course = Course.house(:first_flight)
 pub var throw = House.first_flight.hint()
-
-var shadows = Shadows()
-pub live last_walk = @shadows.on(@course)
-pub var shows_last_walk = true
-
-live saved = storage.slot("notebook", Notebook {})
-pub live tries = @saved.value.tries_on(@course)
 
 // What the tabs offer, in order.
 pub live courses: List<Course> =
@@ -35,6 +29,9 @@ pub live next_course: Course? = if @course is :house(house) {
 } else {
   none
 }
+
+pub live tries = results.tries_on(@course)
+pub live shadow = last_walk.shadow_on(@course)
 
 pub live stairs = @course.stairs()
 live design = @throw.design
@@ -47,8 +44,6 @@ tested claim if playback.run is some(run) { run.is_on(@stairs) }
 // No pointer can take hold of a spring that has been let go.
 tested claim if playback.run is not none { windup.is_throwing }
 
-pub fn has_finished(offered: Course) -> Bool { @saved.value.has_finished(offered) }
-
 pub fn held_pose() -> Spring { @poses[windup.shown_arch()] }
 
 pub fn shown_coils() -> List<Coil> {
@@ -58,7 +53,7 @@ pub fn shown_coils() -> List<Coil> {
 // Puts the spring back on the top step. This is the only way that a walk leaves the picture.
 pub fn reset() {
   if playback.run is some(run) {
-    @shadows.keep(run, @course)
+    last_walk.keep(run, @course)
     framing.follow(:walk_cleared)
   }
 
@@ -95,8 +90,6 @@ task set_up_found_throw {
   @throw = found
 }
 
-pub fn toggle_last_walk() { @shows_last_walk = not @shows_last_walk }
-
 pub fn let_go() {
   reset()
   begin_throw()
@@ -129,7 +122,6 @@ pub fn advance(seconds: F64) {
 }
 
 fn finish() {
-  entry = Try(@course, @throw, playback.walk else return)
-  @saved.change(notebook => notebook.add(entry))
+  results.add(Try(@course, @throw, playback.walk else return))
   framing.follow(:walk_finished)
 }

@@ -10,18 +10,6 @@ import ./workshop
 
 const misses_for_hint = 3
 
-pub view LastWalk() {
-  shadow = game.last_walk else return
-
-  <div class="last-walk">
-    <p>{words.last_walk(shadow)}</p>
-    <label>
-      <input type="checkbox" checked={game.shows_last_walk} on.change={game.toggle_last_walk()}/>
-      "Show last walk"
-    </label>
-  </div>
-}
-
 pub view Footfalls() {
   live footfalls = playback.walk?.footfalls else []
 

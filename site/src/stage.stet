@@ -6,6 +6,7 @@ import ./camera { Camera }
 import ./framing
 import ./game
 import ./handle { Handle }
+import ./last_walk
 import ./paint/guide
 import ./paint/marks { Marks }
 import ./paint/picking
@@ -60,7 +61,7 @@ fn scene_from(camera: Camera) -> Scene {
     } else {
       Marks {}
     },
-    shadow: if game.shows_last_walk { game.last_walk } else { none },
+    shadow: if last_walk.is_shown { game.shadow } else { none },
     covers: if playback.is_over { covers() } else { [] },
   }
 }
