@@ -18,10 +18,6 @@ body { background: var(--paper) }
   background: var(--paper);
 }
 
-/* However much goes from the page or the controls, they can stay scrolled as far as room.stet says. */
-.page::after, aside::after { content: ""; position: absolute; top: 0; left: 0; width: 1px; pointer-events: none }
-.page::after { height: calc(100dvh + var(--scrolled)) }
-
 .page > header {
   display: flex;
   align-items: center;
@@ -240,8 +236,6 @@ legend, .footfalls h2 {
 .verdict h2 { margin: 0; font-size: 1.35rem; color: var(--tone) }
 .verdict p, .search-card p { margin: 0 }
 
-.vacancy { display: none }
-
 .news { font-weight: 600 }
 .searching { display: flex; align-items: center; gap: 0.6rem; width: 100% }
 .searching span { flex: none; font-variant-numeric: tabular-nums }
@@ -289,14 +283,6 @@ dialog h2 { margin: 0 }
 .chart input::-moz-range-thumb { width: 2px }
 .chart:has(:focus-visible) { outline: 2px solid var(--primary); outline-offset: 2px }
 
-@media (width > 56rem) {
-  aside::after { height: calc(100% + var(--scrolled)) }
-
-  /* A scroll bar goes in the page's margin, so the sliders keep their width as it comes and goes. */
-  .editing aside, aside:has(.last-walk) { margin-right: -1.25rem; padding-right: 0 }
-  aside > * { width: 20rem }
-}
-
 @media (max-width: 70rem) {
   .page > header { flex-wrap: wrap; height: auto; padding-block: 0.6rem }
   .page > header [role="tablist"] { order: 1; width: 100%; overflow-x: auto }
@@ -316,9 +302,35 @@ dialog h2 { margin: 0 }
   .stage canvas { flex: none; height: min(24rem, 52dvh) }
   .buttons { order: -1 }
 
-  /* The card is above the sliders here, so it leaves its room when one of them clears it. */
+  /* The editor comes just below the picture, which stays in sight as the rest scrolls under it. */
+  .editing .stage, .editing aside { display: contents }
+  .editing canvas { position: sticky; top: 0; z-index: 2; order: -2 }
+  .editing .editor { order: -1 }
+  .editing :is(.verdict, .search-card) { margin-top: 0 }
+  :root:has(.editing) { scroll-padding-top: calc(min(24rem, 52dvh) + 0.5rem) }
+}
+
+/* Keeping the sliders still. The lengths in variables come from steady.stet. */
+
+/* However much goes from the page or the controls, they stay long enough to be scrolled as they were. */
+.page::after, aside::after { content: ""; position: absolute; top: 0; left: 0; width: 1px; pointer-events: none }
+.page::after { height: calc(100dvh + var(--page-scroll)) }
+
+.vacancy { display: none }
+
+@media (width > 56rem) {
+  aside::after { height: calc(100% + var(--aside-scroll)) }
+
+  /* A scroll bar goes in the page's margin, so the sliders keep their width as it comes and goes. */
+  .editing aside, aside:has(.last-walk) { margin-right: -1.25rem; padding-right: 0 }
+  aside > * { width: 20rem }
+}
+
+@media (max-width: 56rem) {
   :root { scrollbar-gutter: stable }
-  .cards { display: flex; flex-direction: column; min-height: var(--kept) }
+
+  /* The card is above the sliders here, so it leaves its space when one of them clears it. */
+  .cards { display: flex; flex-direction: column; min-height: var(--card-height) }
 
   .vacancy {
     display: grid;
@@ -332,10 +344,5 @@ dialog h2 { margin: 0 }
     color: var(--muted-foreground);
   }
 
-  /* The editor comes just below the picture, which stays in sight as the rest scrolls under it. */
-  .editing .stage, .editing aside { display: contents }
-  .editing canvas { position: sticky; top: 0; z-index: 2; order: -2 }
-  .editing .editor { order: -1 }
-  .editing :is(.verdict, .search-card, .vacancy) { margin-top: 0 }
-  :root:has(.editing) { scroll-padding-top: calc(min(24rem, 52dvh) + 0.5rem) }
+  .editing .vacancy { margin-top: 0 }
 }

@@ -15,30 +15,24 @@ import ./playback
 import ./replay { ReplayStrip }
 import ./report { Footfalls, VerdictCard }
 import ./results
-import ./room
 import ./sharing { BrowserCopier, Copier }
 import ./sound
 import ./speaker { BrowserSpeaker, Speaker }
 import ./stage { Stage }
+import ./steady
 import ./tries { TriesDialog }
 import ./workshop
 
 with Speaker = BrowserSpeaker {}, Copier = BrowserCopier {}
 
 view Page() {
-  <div
+  <steady.Frame
     class="page light"
-    style.--scrolled="{room.kept.page_scroll}px"
     on.keydown={
       sound.wake()
       keys.press(event)
     }
-    on.pointerdown={room.press(event)}
-    on.pointerup={
-      sound.wake()
-      room.lift(event)
-    }
-    on.pointercancel={room.lift(event)}
+    on.pointerup={sound.wake()}
   >
     <header>
       <hgroup>
@@ -54,36 +48,31 @@ view Page() {
           <Cards/>
         </div>
         <ReplayStrip/>
-        <aside style.--scrolled="{room.kept.aside_scroll}px">
+        <steady.Aside>
           <p class="blurb">{game.course.blurb()}</p>
           if game.course is :own(_) { <Editor/> }
           <Controls/>
           if game.shadow is some(shadow) { <LastWalk shadow={shadow}/> }
           <Footfalls/>
           <Extras/>
-        </aside>
+        </steady.Aside>
       </tabs.Panel>
     </main>
     <toasts.ToastList/>
     <tooltips.Tooltips/>
-  </div>
+  </steady.Frame>
 }
 
 view Cards() {
-  <div
-    class="cards"
-    role="status"
-    style.--kept="{room.kept.card}px"
-    on.mount={room.watch_cards(element)}
-  >
+  <steady.CardSpace role="status">
     if playback.is_over and playback.walk is some(walk) {
       <VerdictCard walk={walk}/>
     } else if finder.progress != :idle {
       <div class="search-card"><SearchNews/></div>
-    } else if room.kept.card > 0.0 {
-      <p class="vacancy" aria-hidden="true">"How the next walk ends will be shown here."</p>
+    } else {
+      <steady.NoCard/>
     }
-  </div>
+  </steady.CardSpace>
 }
 
 view HouseTabs() {

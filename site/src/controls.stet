@@ -2,8 +2,8 @@
 import icons { Icon }
 import ./game
 import ./hand { Throw }
-import ./room
 import ./spring { Design, fewest_coils, most_coils, stiffest }
+import ./steady
 import ./windup
 
 fn change_design(design: Design) { game.choose(Throw { ..game.throw, design }) }
@@ -64,17 +64,13 @@ pub view Slider(
   <div class="slider">
     <span aria-hidden="true">{name}</span>
     <b aria-hidden="true">"{setting}{unit}"</b>
-    <input
-      type="range"
+    <steady.Range
       aria-label={name}
       aria-valuetext="{setting}{unit}"
       min={least}
       max={most}
       value={setting}
-      on.input={
-        room.keep()
-        on.slide(value)
-      }
+      on.input={on.slide(value)}
     />
   </div>
 }

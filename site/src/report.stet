@@ -3,7 +3,7 @@ import icons { Icon }
 import ./finder { SearchNews }
 import ./game
 import ./playback
-import ./room
+import ./steady
 import ./walk { Footfall, Walk }
 import ./words
 import ./workshop
@@ -44,7 +44,7 @@ pub view VerdictCard(walk: Walk) {
 
   // On a phone the open editor pins the picture, and the card could arrive behind it.
   task come_into_sight {
-    if workshop.is_editing and not room.is_gripped() { Window.scroll_into_view("verdict") }
+    if workshop.is_editing { steady.scroll_into_view("verdict") }
   }
 
   <div

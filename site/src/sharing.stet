@@ -6,7 +6,7 @@ import widgets/toasts
 import ./game
 import ./layout { Layout }
 import ./link
-import ./room
+import ./steady
 import ./workshop
 
 // The clipboard is behind a port of our own, so that a test can refuse.
@@ -82,7 +82,7 @@ pub view UncopiedLink() {
         }
       />
     </label>
-  } else if room.kept.link > 0.0 {
-    <div class="uncopied" style.height="{room.kept.link}px"></div>
+  } else {
+    <steady.NoLink/>
   }
 }

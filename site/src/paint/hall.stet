@@ -1,4 +1,4 @@
-// The room around the stairs. Nothing here touches the spring.
+// The hall around the stairs. Nothing here touches the spring.
 import ./brush { Pen, depth, disc, line, oval, panel, polygon }
 import ./clutter
 import ./picking

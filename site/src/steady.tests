@@ -124,7 +124,7 @@ test "a card that arrives doesn't move a slider that a finger is resting on" {
   expect_at(tab, "Stiffness", place)
 }
 
-test "the card's room is given back for a new walk, another tab or the editor" {
+test "the card's space is given back for a new walk, another tab or the editor" {
   set_time_limit(2m)
   tab = open_touch_screen(375, 667)
   tab.click("Your stairs")
