@@ -22,10 +22,11 @@ pub BrowserCopier is Copier {
   }
 }
 
-// A link that the browser wouldn't copy, and the layout that it holds.
-var uncopied: (Layout, Text)? = none
+// A link that the browser wouldn't copy. It's always to the layout that's showing.
+var uncopied: Text? = none
 
-// If it came back with its layout, it would move a slider in mid-drag, and take its focus.
+// After an edit it would be a link to some other staircase. It's forgotten and not just hidden,
+// since if it came back with its layout, it would move a slider that's in use, and take its focus.
 task forget_link {
   restart on workshop.layout
 
@@ -59,8 +60,9 @@ action copy_link() {
   if await Copier.write(address) is :copied {
     @uncopied = none
     toasts.show("Link copied.", kind: :success)
-  } else {
-    @uncopied = (layout, address)
+  } else if layout == workshop.layout {
+    // The browser may be slow to refuse, and a link to an earlier layout is of no use by then.
+    @uncopied = address
   }
 }
 
@@ -68,9 +70,8 @@ pub view CopyButton() {
   <button class="small" on.click={copy_link()}><Icon name={icons.link}/>"Copy link"</button>
 }
 
-// It goes when the layout changes, since it would then be a link to some other staircase.
 pub view UncopiedLink() {
-  if @uncopied is some((layout, address)) and layout == workshop.layout {
+  if @uncopied is some(address) {
     <label class="uncopied">
       "This browser wouldn't copy the link, so here it is."
       <input

@@ -101,6 +101,8 @@ test "a link that the browser won't copy is shown, until the layout changes"
   expect tab.value(field).ends_with(slipper_link) and not tab.is_visible("Link copied.")
   tab.click("Books")
   expect tab.count(field) == 0
+  tab.click("Undo")
+  expect tab.count(field) == 0
 }
 
 test "on a phone, a link brings the tab of Your stairs into sight" {
