@@ -15,6 +15,11 @@ pub fn Course.stairs(self) -> Staircase {
   }
 }
 
+// A player's layout can be any shape, so the camera backs away from the card for it, and the
+// picture on the wall moves out of its rail's way. The six never change, and look right as they
+// are. Fitting them too would shrink Cellar in a short window, and move Cottage's picture.
+pub fn Course.needs_fitting(self) -> Bool { self is :own(_) }
+
 pub fn Course.title(self) -> Str {
   match self {
     :house(house) => house.title

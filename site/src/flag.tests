@@ -2,6 +2,7 @@
 import page { Rect }
 import test_tabs { BoundingBox, BrowserTab, css, wait }
 import ./camera { Camera }
+import ./clearance
 import ./helpers {
   badge_drop, let_go, open_game, open_your_stairs, play_throw, save_layout, stage_size, wide_view,
 }
@@ -177,7 +178,7 @@ test "on Your stairs, the picture backs away to keep the flag in sight" {
     })
 
     wide = wide_view(tab, layout, run: run)
-    expect_flag_in_sight(tab, wide.clear_of(covers, layout), run)
+    expect_flag_in_sight(tab, clearance.back_away(wide, covers, layout), run)
   }
 }
 

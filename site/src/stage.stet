@@ -3,6 +3,7 @@ import browser
 import icons { Icon }
 import page { Rect }
 import ./camera { Camera }
+import ./clearance
 import ./framing
 import ./game
 import ./handle { Handle }
@@ -27,7 +28,8 @@ var is_wiped = false
 fn camera_goal(size: Vector) -> Camera {
   if framing.is_wide {
     wide = camera.whole(game.stairs, game.shown_coils(), size)
-    return if game.course is :own(_) { wide.clear_of(covers(), game.stairs) } else { wide }
+    if not game.course.needs_fitting() { return wide }
+    return clearance.back_away(wide, covers(), game.stairs)
   }
 
   if playback.run is none { return camera.close_on(vector(-6.0, 4.0), size) }

@@ -74,6 +74,10 @@ pub fn Staircase.treads(self) -> List<Surface> {
   treads
 }
 
+// These two take a staircase's `treads`.
+pub fn floor_of(treads: [Surface]) -> Surface { treads[treads.size - 1] }
+pub fn above_floor(treads: [Surface]) -> [Surface] { treads[..treads.size - 1] }
+
 fn Surface.next_tread(self, rise: Int, width: Int) -> Surface {
   Surface { ..self, left: @right, right: @right + width, height: @height - rise, step: @step + 1 }
 }

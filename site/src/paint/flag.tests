@@ -1,5 +1,6 @@
 import ./marks { Marks }
 import ../camera
+import ../clearance
 import ../layout { Layout, drawn_layout, extremes }
 import ../walk { Contact, Footfall }
 
@@ -26,7 +27,7 @@ fn expect_all_in_sight(layout: Layout) {
   for (width, height, has_card) in pictures {
     card = Rect { x: width - 328.0, y: 16.0, width: 312.0, height: 320.0 }
     covers: List<Rect> = if has_card { [button, card] } else { [button] }
-    wide = camera.whole(layout, [], vector(width, height)).clear_of(covers, layout)
+    wide = clearance.back_away(camera.whole(layout, [], vector(width, height)), covers, layout)
     for i, contact in contacts {
       footfalls = contacts[1..i + 1].map(it => Footfall {
         contact: it,

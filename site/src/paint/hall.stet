@@ -6,7 +6,7 @@ import ./staircase { beyond, far, height_along, near, rail_over }
 import ../camera { Camera }
 import ../course { Course }
 import ../plane { Vector, vector }
-import ../stairs { Surface }
+import ../stairs { Surface, above_floor, floor_of }
 
 table Decor | wall: Str | stripe: Str | paneling: Str | door: Str {
   sunny     | "#f6e7c6" | "#f1deb6"   | "#35595c"     | "#c4523f"
@@ -18,6 +18,16 @@ table Decor | wall: Str | stripe: Str | paneling: Str | door: Str {
   mint      | "#dcefe4" | "#cfe7da"   | "#573a56"     | "#d9772f"
 }
 
+table decor_of(course: Course) -> Decor {
+  :house(:first_flight) => :sunny
+  :house(:library)      => :sage
+  :house(:cellar)       => :stone
+  :house(:cottage)      => :rose
+  :house(:bedtime)      => :dusk
+  :house(:moving_day)   => :sky
+  :own(_)               => :mint
+}
+
 const usual_picture_place = vector(88.0, 0.0)
 const picture_size = vector(30.0, 23.0)
 const door_size = vector(66.0, 134.0)
@@ -26,18 +36,15 @@ const door_size = vector(66.0, 134.0)
 const picture_margin = 6.0
 
 pub fn paint(pen: Pen, camera: Camera, course: Course, picked: Int?) {
-  decor = if course is :house(house) { Decor.all[Int(house)] } else { Decor.mint }
+  decor = decor_of(course)
   stairs = course.stairs()
   treads = stairs.treads()
   skirting = skirting_below(treads)
+  picture_at = if course.needs_fitting() { picture_place(treads) } else { usual_picture_place }
   (left_edge, right_edge) = (camera.to_hall(vector(0.0, 0.0)).x, camera.to_hall(camera.size).x)
 
   paint_wall(pen, decor, skirting.y, left_edge, right_edge)
-  paint_picture(
-    pen,
-    if course is :own(_) { picture_place(treads) } else { usual_picture_place },
-    decor,
-  )
+  paint_picture(pen, picture_at, decor)
   paint_door(pen, door_place(treads), decor)
   staircase.paint(pen, treads, decor.paneling, left_edge)
   paint_moldings(pen, treads)
@@ -49,7 +56,7 @@ pub fn paint(pen: Pen, camera: Camera, course: Course, picked: Int?) {
 
 // Where the stairs, the floor and the wall all meet.
 fn skirting_below(treads: [Surface]) -> Vector {
-  floor = treads[treads.size - 1]
+  floor = floor_of(treads)
   vector(F64(floor.left), F64(floor.height)) + depth * far
 }
 
@@ -108,8 +115,8 @@ fn paint_door(pen: Pen, at: Vector, decor: Decor) {
 
 // A sunken panel under each step, from the floor up.
 fn paint_moldings(pen: Pen, treads: [Surface]) {
-  floor = F64(treads[treads.size - 1].height)
-  for tread in treads[..treads.size - 1] {
+  floor = F64(floor_of(treads).height)
+  for tread in above_floor(treads) {
     height = F64(tread.height) - floor - 14.0
     corner = vector(F64(tread.left) + 3.5, floor + 5.0) + depth * near
     panel(pen, "#00000020", corner, F64(tread.right - tread.left) - 7.0, height, rounding: 1.0)

@@ -13,6 +13,17 @@ import ../walk { Contact, Footfall, Gait, Verdict }
 const red = "#d8432f"
 const blue = "#2f6fde"
 
+// A badge hangs this many centimeters below its print, which puts it 9 down the paneling.
+pub const badge_drop = 9.0 - depth.y * near
+
+// Its radius is in centimeters, but it stops shrinking at a number of pixels that can still be
+// read.
+const usual_badge_radius = 3.4
+pub const least_badge_radius = 8.0
+
+// A stride's white rim reaches this many times as far.
+pub const badge_rim = 1.15
+
 pub data Marks {
   footfalls: List<Footfall> = [],
   trailings: List<Contact> = [],
@@ -53,8 +64,9 @@ pub fn Marks.paint_traces(self, pen: Pen, camera: Camera) {
   pen.set_line_dash([])
 }
 
-// The badges stop shrinking while their numbers can still be read.
-fn badge_radius_for(camera: Camera) -> F64 { max(3.4, 8.0 / camera.scale) }
+fn badge_radius_for(camera: Camera) -> F64 {
+  max(usual_badge_radius, least_badge_radius / camera.scale)
+}
 
 // It hangs on the paneling below a print. A trailing end's has no gait.
 data Badge { contact: Contact, gait: Gait?, center: Vector }
@@ -85,7 +97,7 @@ fn Marks.badges(self, size: F64) -> List<Badge> {
 }
 
 fn badge_for(contact: Contact, gait: Gait?) -> Badge {
-  Badge { contact, gait, center: contact.spot() + vector(0.0, depth.y * near - 9.0) }
+  Badge { contact, gait, center: contact.spot() - vector(0.0, badge_drop) }
 }
 
 // A square over the middle of each badge and dot, in pixels.
@@ -122,7 +134,7 @@ fn paint_dot(pen: Pen, color: Str, center: Vector, size: F64) {
 }
 
 fn paint_stride_badge(pen: Pen, color: Str, number: Int, center: Vector, size: F64) {
-  disc(pen, "#ffffff", center, size * 1.15)
+  disc(pen, "#ffffff", center, size * badge_rim)
   disc(pen, color, center, size)
   lettering(pen, "#ffffff", "{number}", center, size * 1.2)
 }

@@ -2,7 +2,7 @@
 import ./brush { Pen, depth, face, panel }
 import ./staircase { far, near }
 import ../plane { Vector, vector }
-import ../stairs { Staircase, most_rise }
+import ../stairs { Staircase, floor_of, most_rise }
 
 const highlight = "#ffd23e"
 
@@ -20,7 +20,7 @@ pub fn step_at(stairs: Staircase, point: Vector) -> Int? {
 
 pub fn paint(pen: Pen, stairs: Staircase, step: Int) {
   treads = stairs.treads()
-  (above, tread, floor) = (treads[step - 1], treads[step], treads[stairs.floor_step()])
+  (above, tread, floor) = (treads[step - 1], treads[step], floor_of(treads))
   (left, right, height) = (F64(tread.left), F64(tread.right), F64(tread.height))
   foot = vector(left, F64(floor.height)) + depth * near
   panel(pen, "{highlight}70", foot, right - left, height - F64(floor.height))

@@ -1,7 +1,7 @@
 // The woodwork: the steps, the paneling below them and the banister behind.
 import ./brush { Pen, depth, disc, face, line, panel, polygon }
 import ../plane { Vector, vector }
-import ../stairs { Surface }
+import ../stairs { Surface, above_floor }
 
 // How far the stairs reach in front of the spring's path, and behind it.
 pub const near = -15.0
@@ -55,7 +55,7 @@ fn baluster_foot(tread: Surface) -> Vector { nose(tread) + vector(-6.0, 0.0) + d
 
 // The handrail's two ends, and any bends between them.
 pub fn rail_over(treads: [Surface]) -> List<Vector> {
-  straighten(treads[..treads.size - 1].map(it => baluster_foot(it) + vector(0.0, rail_height)))
+  straighten(above_floor(treads).map(it => baluster_foot(it) + vector(0.0, rail_height)))
 }
 
 // Leaves out the points that a straight line passes near enough.
@@ -78,7 +78,7 @@ pub fn height_along(rail: [Vector], x: F64) -> F64 {
 fn paint_banister(pen: Pen, treads: [Surface], left_edge: F64) {
   rail = rail_over(treads)
   (rail_start, rail_end) = (rail[0], rail[rail.size - 1])
-  for tread in treads[..treads.size - 1] {
+  for tread in above_floor(treads) {
     foot = baluster_foot(tread)
     paint_baluster(pen, foot, height_along(rail, foot.x))
   }
