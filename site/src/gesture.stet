@@ -10,7 +10,7 @@ const full_drag = 36.0
 const flick_window = 90.0
 
 // Letting go with less of an arch than this just puts the spring back.
-const least_arch = 10
+const least_thrown_arch = 10
 
 data Sample { time: F64, point: Vector }
 
@@ -42,7 +42,7 @@ pub fn Drag.outcome(self) -> (Percent, Percent)? {
   // However the pointer got there, the arch is the one that the tip shows. Under 10 is no throw.
   claim if result is some((arch, _)) { arch == @arch() >= 10 } else { @arch() < 10 }
 
-  if @arch() < least_arch { return none }
+  if @arch() < least_thrown_arch { return none }
   end = @latest()
   window = ((end.time - @samples[0].time) / 2.0).clamp(1.0, flick_window)
 

@@ -35,7 +35,7 @@ pub fn Edit.sets_same_field(self, other: Edit) -> Bool {
   }
 }
 
-// The limits again, in the ticket's own numbers.
+// The limits again, with their numbers written out, so that a slip in a constant is refused.
 pub proof fn is_within_limits(layout: Layout) {
   claim 2 <= layout.steps.size <= 12
   claim every step in layout.steps { 14 <= step.rise <= 28 and 22 <= step.tread <= 28 }

@@ -1,5 +1,6 @@
 // The list of footfalls, and the card that gives the verdict.
 import icons { Icon }
+import ./ends { color_of_landing }
 import ./finder { SearchNews }
 import ./game
 import ./playback
@@ -21,15 +22,15 @@ pub view Footfalls() {
       <ol follow={0}>
         for i in 1..@footfalls.size {
           Footfall { contact, gait } = @footfalls[i]
-          color = words.end_color(contact)
+          color = color_of_landing(contact)
           drop = @footfalls[i - 1].contact.surface.height - contact.surface.height
           <li>
             if gait is :stride(number) {
-              <b class="stride {color}">"{number}"</b>
+              <b class="stride {color.name}">"{number}"</b>
             } else {
-              <b class="hop {color}">"hop"</b>
+              <b class="hop {color.name}">"hop"</b>
             }
-            <span class="sr-only">" {color} end, "</span>
+            <span class="sr-only">" {color.name} end, "</span>
             <span class="place">{game.stairs.name_of(contact.surface)}</span>
             <small>" {drop} cm down · {words.seconds(contact.frame)}"</small>
           </li>

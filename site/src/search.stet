@@ -9,7 +9,7 @@ import ./stairs { Staircase }
 const most_throws = 100
 
 // With less of an arch than this, a spring seldom leaves the top step.
-const least_arch = 50
+const least_searched_arch = 50
 
 pub const throws: List<Throw> =
   House.all.map(it => it.hint()) + List.filled_by(most_throws - House.all.size, i => spread(i + 1))
@@ -21,7 +21,7 @@ fn spread(number: Int) -> Throw {
   stiffness = setting(number, 0.733892, 1, stiffest)
   Throw {
     design: Design { length, stiffness },
-    arch: setting(number, 0.628707, least_arch, 100),
+    arch: setting(number, 0.628707, least_searched_arch, 100),
     flick: setting(number, 0.538597, 0, 100),
   }
 }

@@ -1,4 +1,5 @@
 // What the page says about a walk.
+import ./ends { color_of_landing }
 import ./hand { Percent, Throw }
 import ./run { frames_a_second }
 import ./shadow { Shadow }
@@ -10,11 +11,6 @@ import ./walk { Contact, Footfall, Verdict, Walk }
 const short_landing = 11.0
 
 pub fn seconds(frame: Int) -> Text { "{(F64(frame) / F64(frames_a_second)).to_fixed(1)} s" }
-
-// The color of the end that made a footfall.
-pub fn end_color(footfall: Contact) -> Literal {
-  if footfall.touch == :landing(:head) { "blue" } else { "red" }
-}
 
 pub fn headline(verdict: Verdict, stairs: Staircase) -> Text {
   match verdict {
@@ -51,7 +47,7 @@ pub fn account(walk: Walk) -> Text {
     :tumble(began) => "After {strides}, {mishap(began)}."
     :stall(began) if began.frame == 0 => "Neither end landed on anything lower."
     :stall(began) =>
-      "The {end_color(began)} end landed at {seconds(began.frame)}, and {sequel(walk)}."
+      "The {color_of_landing(began).name} end landed at {seconds(began.frame)}, and {sequel(walk)}."
   }
 }
 

@@ -1,7 +1,7 @@
 // The books, the slippers and the doormat, each drawn to the size of the surface that it makes.
 import browser
 import ./brush { Pen, depth, disc, face, lettering, line, oval, panel }
-import ../plane { Vector, vector }
+import ../plane { vector }
 import ../stairs { Surface, book_thickness }
 
 const covers: List<Text> = ["#b8433a", "#2f6f73", "#d99a2b", "#5b4b8a", "#3f7a45"]

@@ -1,17 +1,15 @@
 // What a walk leaves behind: its footfalls, the paths of its ends, and a flag for the verdict.
 import browser
 import page { Rect }
-import ./brush { Pen, depth, disc, lettering, line, oval, panel }
+import ./brush { Pen, depth, disc, lettering, line, oval }
 import ./coils
 import ./staircase { near }
 import ../camera { Camera }
 import ../coil { Coil, radius }
+import ../ends { color_of, color_of_landing }
 import ../plane { Vector, vector }
 import ../run { Run }
 import ../walk { Contact, Footfall, Gait, Verdict }
-
-const red = "#d8432f"
-const blue = "#2f6fde"
 
 // A badge hangs this many centimeters below its print, which puts it 9 down the paneling.
 pub const badge_drop = 9.0 - depth.y * near
@@ -59,8 +57,8 @@ pub fn Marks.paint_traces(self, pen: Pen, camera: Camera) {
   for badge in reverse @badges(badge_radius) { paint_badge(pen, badge, badge_radius) }
   for ghost in @ghosts { coils.paint_ghost(pen, ghost, 0.22) }
   pen.set_line_dash([0.1, 1.3])
-  line(pen, red, 0.55, @tail_path)
-  line(pen, blue, 0.55, @head_path)
+  line(pen, color_of(:tail).ink, 0.55, @tail_path)
+  line(pen, color_of(:head).ink, 0.55, @head_path)
   pen.set_line_dash([])
 }
 
@@ -109,16 +107,13 @@ pub fn Marks.badge_boxes(self, camera: Camera) -> List<Rect> {
   })
 }
 
-fn color_of(landing: Contact) -> Str {
-  if landing.touch == :landing(:head) { blue } else { red }
-}
-
 fn paint_print(pen: Pen, landing: Contact) {
-  oval(pen, "{color_of(landing)}70", landing.spot(), radius + 0.6, (radius + 0.6) * depth.y)
+  color = color_of_landing(landing).ink
+  oval(pen, "{color}70", landing.spot(), radius + 0.6, (radius + 0.6) * depth.y)
 }
 
 fn paint_badge(pen: Pen, badge: Badge, size: F64) {
-  color = color_of(badge.contact)
+  color = color_of_landing(badge.contact).ink
   line(pen, color, 0.4, [badge.contact.spot(), badge.center])
   match badge.gait {
     some(:stride(number)) => paint_stride_badge(pen, color, number, badge.center, size)
