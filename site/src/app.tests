@@ -3,6 +3,14 @@ import ./helpers { let_go, open_game, verdict }
 
 with test_tabs
 
+test "README.md's example runs as it's shown" {
+  set_time_limit(2m)
+  tab = open_game()
+  expect tab.texts(css("[aria-selected=true]")) == ["First flight"]
+  expect let_go(tab) == "Standing on the doormat!"
+  expect tab.texts(css(".account")) == ["It took 6 strides, and reached the doormat at 5.2 s."]
+}
+
 test "the sliders show what's chosen" {
   tab = open_tab("/")
   expect tab.texts(css(".slider b")) == ["44 coils", "5 of 10", "80%", "45%"]
