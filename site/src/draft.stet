@@ -52,13 +52,11 @@ pub data Underway { before: Draft, adjustments: List<Adjustment>, after: Draft }
 
 // Finishes the adjustment of the field that `change` sets, and gives none if it was the last.
 pub fn Underway.finish(take self, change: Edit) -> Underway? {
-  adjustments = @adjustments.map(it => if it.goes_on_with(change) {
-    Adjustment { ..it, is_finished: true }
-  } else {
-    it
-  })
+  for edit adjustment in @adjustments {
+    if adjustment.goes_on_with(change) { adjustment.is_finished = true }
+  }
 
-  if adjustments.all(it => it.is_finished) { none } else { Underway { ..self, adjustments } }
+  if @adjustments.all(it => it.is_finished) { none } else { self }
 }
 
 // One move of a control. In what can be undone, it takes the place of its adjustment's earlier

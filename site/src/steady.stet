@@ -22,7 +22,7 @@ pub view Aside(children: view()) {
   <aside style.--aside-scroll="{space.kept.aside_scroll}px">children()</aside>
 }
 
-// The caller's on.input runs after this one.
+// A slider's input. It keeps the space before its caller's on.input changes anything.
 pub view Range(...input) {<input type="range" on.input={space.keep()} .../>}
 
 pub view CardSpace(children: view(), ...div) {

@@ -1,5 +1,5 @@
-// The layout of Your stairs, which the browser keeps and its windows share, and the state of
-// the editor in this one.
+// The layout of Your stairs, which the browser keeps and its windows share, and the state of the
+// editor in this one.
 import storage
 import ./draft { Draft, Underway }
 import ./layout { Edit, fewest_steps, most_steps }

@@ -14,9 +14,10 @@ import ../walk { Contact, Footfall, Gait, Verdict }
 // A badge hangs this many centimeters below its print, which puts it 9 down the paneling.
 pub const badge_drop = 9.0 - depth.y * near
 
-// Its radius is in centimeters, but it stops shrinking at a number of pixels that can still be
-// read.
+// In centimeters.
 const usual_badge_radius = 3.4
+
+// In pixels. The badges stop shrinking while their numbers can still be read.
 pub const least_badge_radius = 8.0
 
 // A stride's white rim reaches this many times as far.
